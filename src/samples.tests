@@ -1,0 +1,48 @@
+// Farms for the tests.
+import ./farm { Farm }
+
+pub const example_file: Str = embed "../examples/farm.json"
+
+// A farm with no luck in it, whose numbers can be worked out by hand. Every fish is a female, who
+// arrives at 1 kg, gains 1 kg a month in warm water and none in cool, and is ripe at 10 months.
+pub const plain_file = `
+  {
+    "first_year": 2030, "last_year": 2031, "steady_from_year": 2030,
+    "tanks": [
+      {"name": "N", "stage": "nursery", "cubic_meters": 10, "max_kg_per_cubic_meter": 10, "water_celsius": [20]},
+      {"name": "G", "count": 2, "stage": "growing", "cubic_meters": 10, "max_kg_per_cubic_meter": 10, "water_celsius": [20]},
+      {"name": "M", "stage": "maturing", "cubic_meters": 20, "max_kg_per_cubic_meter": 10, "water_celsius": [20]},
+      {"name": "C", "stage": "cooling", "cubic_meters": 15, "max_kg_per_cubic_meter": 10, "water_celsius": [8]}
+    ],
+    "species": {
+      "female_percent": 100,
+      "female_kg_by_month": [[0, 0], [128, 128]],
+      "male_kg_by_month": [[0, 0], [128, 128]],
+      "pace_by_celsius": [[10, 0], [20, 1]],
+      "growth_spread_percent": 0,
+      "feed_per_kg_gained_by_kg": [[0, 2]],
+      "monthly_upkeep_feed_percent": 0,
+      "yearly_death_percent_by_kg": [[0, 0]],
+      "eggs": {"ripe_at_months": 10, "ripening_spread_percent": 0, "stay_ripe_months": 4,
+        "ripe_again_after_months": 6, "caviar_percent": 10}
+    },
+    "checks": {"sex_unclear_percent": 0, "sex_wrong_percent": 0, "ripe_missed_percent": 0},
+    "rules": {
+      "sorting_months": [1, 4, 7, 10], "leave_nursery_kg": 3, "check_sex_from_kg": 6,
+      "sell_males_from_kg": 8, "check_eggs_from_months": 9, "give_up_at_months": 22,
+      "thin_above_percent": 80, "cooling_months": 2, "cooling_max_celsius": 10
+    },
+    "plans": [
+      {"name": "ten", "purchases": [{"first": "2030-01", "fish": 10, "kg_each": 1, "age_months": 1}]},
+      {"name": "twenty", "purchases": [{"first": "2030-01", "fish": 20, "kg_each": 1, "age_months": 1}]}
+    ]
+  }
+  `
+
+pub fn plain_farm() -> Farm {
+  farm.parse(plain_file) catch e { panic("{e.message}") }
+}
+
+pub fn example_farm() -> Farm {
+  farm.parse(example_file) catch e { panic("{e.message}") }
+}
