@@ -1,0 +1,90 @@
+// What a fish really is. A Body's fields are private, so the farm learns about them only from the
+// imperfect checks here, and from the caviar at harvest.
+import random { Rng }
+import ./curve { value_at }
+import ./farm { Age, Checks, Species }
+import ./stock { Kg, Weight }
+
+pub type Sex = female | male
+
+pub type Body {
+  sex: Sex,
+  vigor: F64,        // How fast it grows, where the average fish has 1.
+  development: F64,  // Its age in months, each counted at the pace of the water that it was in.
+  first_ripe_at: F64,
+  luck: Rng,
+}
+
+pub fn Body.new(species: Species, age: Age, take luck: Rng) -> Body {
+  sex: Sex = if happens(edit luck, species.female_percent) { :female } else { :male }
+  vigor = vary(edit luck, species.growth_spread_percent)
+  lateness = vary(edit luck, species.eggs.ripening_spread_percent)
+  first_ripe_at = F64(species.eggs.ripe_at_months) * lateness
+  Body { sex, vigor, development: F64(age), first_ripe_at, luck }
+}
+
+fn happens(edit luck: Rng, percent: F64) -> Bool { luck.chance(percent / 100.0) }
+
+// Draws a positive factor, from the log-normal distribution with a mean of 1 and this standard
+// deviation.
+fn vary(edit luck: Rng, spread_percent: F64) -> F64 {
+  variance = (1.0 + (spread_percent / 100.0).powi(2)).ln()
+  (luck.normal() * variance.sqrt() - variance / 2.0).exp()
+}
+
+pub data Growth { gain: Weight, feed_kg: F64 }
+
+// Lives through one month, or returns none if the fish dies in it.
+pub fn Body.live_month(edit self, species: Species, weight: Weight, celsius: F64) -> Growth? {
+  kg = F64(weight)
+  yearly_survival = 1.0 - value_at(species.yearly_death_percent_by_kg, kg) / 100.0
+  if not @luck.chance(yearly_survival.pow(1.0 / 12.0)) { return none }
+
+  curve = match @sex {
+    :female => species.female_kg_by_month
+    :male => species.male_kg_by_month
+  }
+
+  // Rounding can leave a reading a hair outside its curve's values, hence the two floors at zero.
+  pace = max(value_at(species.pace_by_celsius, celsius), 0.0)
+  usual_gain = max(value_at(curve, @development + pace) - value_at(curve, @development), 0.0)
+  @development += pace
+
+  gain = usual_gain * @vigor * vary(edit @luck, species.growth_spread_percent)
+  upkeep = kg * pace * species.monthly_upkeep_feed_percent / 100.0
+  Growth {
+    gain: Kg.from_float(gain, :half_even) else panic("a growth curve has a range"),
+    feed_kg: gain * value_at(species.feed_per_kg_gained_by_kg, kg) + upkeep,
+  }
+}
+
+// Eggs that aren't taken in time are absorbed, and the female starts on new ones.
+fn Body.is_ripe(self, species: Species) -> Bool {
+  if @sex != :female or @development < @first_ripe_at { return false }
+  cycle = F64(species.eggs.stay_ripe_months + species.eggs.ripe_again_after_months)
+  (@development - @first_ripe_at) % cycle < F64(species.eggs.stay_ripe_months)
+}
+
+// Returns none if the check is unclear. An answer may be wrong.
+pub fn Body.check_sex(edit self, checks: Checks) -> Sex? {
+  if happens(edit @luck, checks.sex_unclear_percent) { return none }
+  if not happens(edit @luck, checks.sex_wrong_percent) { return @sex }
+  match @sex {
+    :female => :male
+    :male => :female
+  }
+}
+
+// Whether ripe eggs are found. They may be missed, and a male looks like a female who isn't ready.
+pub fn Body.check_eggs(edit self, species: Species, checks: Checks) -> Bool {
+  is_missed = happens(edit @luck, checks.ripe_missed_percent)
+  @is_ripe(species) and not is_missed
+}
+
+// The kilograms of caviar that a harvest would give now, or none if there are no ripe eggs.
+pub fn Body.caviar_kg(self, species: Species, weight: Weight) -> F64? {
+  claim if result is not none { @sex == :female and not (@development < @first_ripe_at) }
+
+  if not @is_ripe(species) { return none }
+  F64(weight) * species.eggs.caviar_percent / 100.0
+}

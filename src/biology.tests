@@ -1,0 +1,85 @@
+import ./samples { plain_farm }
+
+fn newborns(species: Species) -> List<Body> {
+  List.filled_by(4000, number => Body(species, 0, random.stream(1, number)))
+}
+
+fn percent_of(bodies: [Body], holds: fn(edit Body) -> Bool) -> F64 {
+  var count = 0, subjects = copy bodies
+  for edit body in subjects {
+    if holds(edit body) { count += 1 }
+  }
+
+  100.0 * F64(count) / F64(bodies.size)
+}
+
+fn is_near(value: F64, wanted: F64, margin: F64) -> Bool { (value - wanted).abs() <= margin }
+
+test "a fish follows its curve at the water's pace, and eats for gain and upkeep" {
+  species = Species { ..plain_farm().species, monthly_upkeep_feed_percent: 10.0 }
+  var body = Body(species, 5, random.new(1))
+  expect body.live_month(species, 5, 20.0) == Growth { gain: 1, feed_kg: 2.5 }
+  expect body.live_month(species, 5, 15.0) == Growth { gain: 0.5, feed_kg: 1.25 }
+  expect body.live_month(species, 5, 8.0) == Growth { gain: 0, feed_kg: 0.0 }
+  expect body.development == 6.5
+}
+
+test "a male follows the males' curve, and is never ripe" {
+  curve: farm.GrowthCurve = [(0.0, 0.0), (128.0, 32.0)]
+  species = Species { ..plain_farm().species, female_percent: 0.0, male_kg_by_month: curve }
+  var body = Body(species, each(0..30), random.new(1))
+  expect body.live_month(species, 5, 20.0)?.gain == 0.25
+  expect body.caviar_kg(species, 5) is none and not body.check_eggs(species, plain_farm().checks)
+}
+
+test "eggs ripen, are absorbed, and ripen again" {
+  species = plain_farm().species
+  ripe_ages = List
+    .filled_by(26, age => age)
+    .filter(age => Body(species, age, random.new(1)).caviar_kg(species, 20) == 2.0)
+  expect ripe_ages == [10, 11, 12, 13, 20, 21, 22, 23]
+}
+
+test "growth is uneven by the given spread, and averages out to the curve" {
+  species = Species { ..plain_farm().species, growth_spread_percent: 20.0 }
+  var bodies = newborns(species), total = 0.0, squares = 0.0
+  for edit body in bodies {
+    squares += (body.vigor - 1.0).powi(2)
+    total += F64(body.live_month(species, 1, 20.0)?.gain else panic("none die"))
+  }
+
+  expect is_near(total / 4000.0, 1.0, 0.015) and is_near((squares / 4000.0).sqrt(), 0.2, 0.01)
+}
+
+test "females ripen at different ages" {
+  plain = plain_farm().species
+  bodies =
+    newborns(Species { ..plain, eggs: farm.Eggs { ..plain.eggs, ripening_spread_percent: 10.0 } })
+  expect is_near(percent_of(bodies, body => 9.0 <= body.first_ripe_at <= 11.0), 68.0, 3.0)
+}
+
+test "twelve months of deaths add up to the yearly rate" {
+  species = Species { ..plain_farm().species, yearly_death_percent_by_kg: [(0.0, 60.0)] }
+  dead = percent_of(newborns(species), body => {
+    for _ in 0..12 {
+      if body.live_month(species, 1, 20.0) is none { return true }
+    }
+
+    false
+  })
+
+  expect is_near(dead, 60.0, 3.0)
+}
+
+test "checks fall short as often as the farm says" {
+  species = plain_farm().species
+  checks = Checks { sex_unclear_percent: 20.0, sex_wrong_percent: 25.0, ripe_missed_percent: 30.0 }
+  var females = newborns(species)
+  for edit female in females { female.development = 10.0 }
+  males = newborns(Species { ..species, female_percent: 0.0 })
+
+  expect is_near(percent_of(females, body => body.check_sex(checks) is none), 20.0, 3.0)
+  expect is_near(percent_of(females, body => body.check_sex(checks) == :male), 20.0, 3.0)
+  expect is_near(percent_of(males, body => body.check_sex(checks) == :female), 20.0, 3.0)
+  expect is_near(percent_of(females, body => body.check_eggs(species, checks)), 70.0, 3.0)
+}
