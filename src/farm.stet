@@ -138,6 +138,9 @@ pub fn Tank.celsius(self, month: CalendarMonth) -> F64 {
   @water_celsius[if @water_celsius.size == 1 { 0 } else { month - 1 }]
 }
 
+// A tank that's at its limit has a fullness of 1.
+pub fn Tank.fullness(self, load: Kg) -> F64 { F64(load) / F64(@limit) }
+
 pub fn Purchase.is_due(self, month: time.YearMonth) -> Bool {
   interval = @every_months else return month == @first
   @first <= month <= (@last else month) and @first.months_until(month) % interval == 0

@@ -1,0 +1,103 @@
+import ./biology { Sex }
+import ./samples { plain_farm }
+
+// The plain farm's tanks. They hold 100 kg each, but for 200 kg in maturing and 150 kg in cooling.
+const nursery = 0
+const growing_1 = 1
+const growing_2 = 2
+const maturing = 3
+
+fn young(tank: TankId, weight: Weight, sex_reading: Sex? = none) -> Card {
+  Card { tag: 0, tank, weight, age_months: 5, sex_reading }
+}
+
+// Tags the fish by their positions, and plans their sorting day.
+fn orders_for(fish: [Card]) -> Orders {
+  cards = List.filled_by(fish.size, tag => Card { ..fish[tag], tag })
+  plan_sorting_day(plain_farm().list_tanks(), plain_farm().rules, cards)
+}
+
+fn moves_for(fish: [Card]) -> List<(Tag, TankId?)> {
+  orders_for(fish).moves.map(move => (move.tag, move.to))
+}
+
+test "fish are graded by size into equally full tanks" {
+  expect moves_for([young(nursery, 4), young(nursery, 5), young(nursery, 4), young(nursery, 5)])
+    == [(1, growing_1), (3, growing_1), (0, growing_2), (2, growing_2)]
+}
+
+test "a fish that fits nowhere gets no tank, and a lighter one still may" {
+  expect moves_for([
+    young(maturing, 190, :female),
+    young(growing_1, 11, :female),
+    young(growing_1, 10, :female),
+  ]) == [(1, none), (2, maturing)]
+}
+
+test "sales and onward moves free space on the same day" {
+  orders = orders_for([
+    young(growing_1, 100, :male),
+    young(growing_2, 100, :female),
+    young(nursery, 50),
+    young(nursery, 50),
+  ])
+  expect orders.sales == [Sale { tag: 0, reason: :male }]
+  expect orders.moves.map(move => move.to) == [maturing, growing_1, growing_2]
+}
+
+test "a tank is thinned only above the farm's threshold, and then to an even share" {
+  expect moves_for(List.filled(8, young(growing_1, 10))).is_empty()
+  expect moves_for(List.filled(8, young(growing_1, 11)))
+    == [(0, growing_2), (1, growing_2), (2, growing_2), (3, growing_2)]
+}
+
+test "a tank within its limit isn't thinned if that wouldn't help" {
+  expect moves_for([young(growing_1, 90)]).is_empty()
+  expect moves_for([young(maturing, 200, :female)]).is_empty()
+}
+
+test "with nowhere to go, just an overloaded tank's excess is asked for" {
+  expect moves_for(List.filled(23, young(maturing, 10, :female)))
+    == [(0, none), (1, none), (2, none)]
+}
+
+test "a delivery fills the nursery to its limit, and no further" {
+  tanks = plain_farm().list_tanks()
+  expect place_delivery(tanks, [young(nursery, 97)], 2, 1) == [nursery, nursery]
+  expect place_delivery(tanks, [young(nursery, 97)], 1_000_000_000, 1).size == 3
+}
+
+type SomeTank = Int where 0 <= it <= 4
+type SomeKg = Int where 1 <= it <= 70
+
+test "orders fit, name each fish once, and lack a tank only if none has room" (
+  fish: List<(SomeTank, SomeKg, Sex?, Bool)>,
+) {
+  tanks = plain_farm().list_tanks()
+  var cards = fish.map(((tank, kg, sex, eggs_found)) => {
+    Card { ..young(tank, Kg.units(kg * 1_000_000), sex), eggs_found }
+  })
+
+  orders = orders_for(cards)
+  var handled = Set<Tag>()
+  for sale in orders.sales {
+    cards[sale.tag].weight = 0
+    handled.add(sale.tag)
+  }
+
+  for move in orders.moves {
+    with_room = List.filled_by(tanks.size, id => id).filter(id => {
+      load = cards.filter(card => card.tank == id).sum(card => card.weight)
+      tanks[id].stage == move.stage and load + cards[move.tag].weight <= tanks[id].limit
+    })
+
+    expect not handled.has(move.tag)
+    if move.to is some(to) {
+      expect with_room.has(to) and to != cards[move.tag].tank
+      cards[move.tag].tank = to
+      handled.add(move.tag)
+    } else {
+      expect with_room.is_empty()
+    }
+  }
+}
