@@ -1,0 +1,34 @@
+// What happened in one run of one plan.
+import time
+import ./allocation { MoveReason }
+import ./farm { Stage }
+import ./sorting { SaleReason }
+import ./stock { Census, Kg, TankId }
+
+pub type Action = delivery | move(MoveReason) | sale(SaleReason) | harvest
+pub type Destination = tank(TankId) | no_room(Stage) | off_farm
+
+// Fish that were handled alike. A delivery has no `from`.
+pub data Batch { action: Action, from: TankId?, to: Destination }
+pub data Amount { fish: Int = 0, kg: F64 = 0.0 }
+
+pub data MonthLog {
+  month: time.YearMonth,
+  batches: Map<Batch, Amount> = Map(),
+  feed_kg: F64 = 0.0,
+  caviar_kg: F64 = 0.0,
+  empty_harvests: Int = 0,  // Females whose eggs were lost before their harvest.
+  loads: List<Kg> = [],     // Each tank's, at the end of the month.
+}
+
+pub data YearLog {
+  year: Int,
+  months: List<MonthLog>,
+  census: Census,  // At the end of the year, of all the fish since the start.
+}
+
+pub fn MonthLog.record(edit self, batch: Batch, weight: Kg, fish: Int = 1) {
+  edit amount = @batches.get_or_insert(batch, Amount {})
+  amount.fish += fish
+  amount.kg += F64(weight) * F64(fish)
+}

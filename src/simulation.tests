@@ -1,0 +1,148 @@
+import ./history { Amount }
+import ./samples { example_farm, plain_farm }
+import ./stock { Census, Kg, Place }
+
+fn months_of(farm: Farm, plan: Size = 0, seed: Int = 1) -> List<MonthLog> {
+  run(farm, farm.plans[plan], seed).flat_map(year => year.months)
+}
+
+fn batches_of(farm: Farm) -> List<(Text, Action, Destination, Int)> {
+  months_of(farm).flat_map(log => {
+    log.batches.map((batch, amount) => ("{log.month}", batch.action, batch.to, amount.fish))
+  })
+}
+
+test "ten females go from delivery to caviar, as worked out by hand" {
+  expect batches_of(plain_farm()) == [
+    ("2030-01", :delivery, :tank(0), 10),
+    ("2030-04", :move(:next_stage), :tank(1), 5),
+    ("2030-04", :move(:next_stage), :tank(2), 5),
+    ("2030-07", :move(:next_stage), :tank(3), 5),
+    ("2030-07", :move(:next_stage), :tank(3), 5),
+    ("2030-10", :move(:next_stage), :tank(4), 10),
+    ("2030-12", :harvest, :off_farm, 10),
+  ]
+
+  months = months_of(plain_farm())
+  expect months.sum(log => log.feed_kg) == 180.0 and months.sum(log => log.caviar_kg) == 10.0
+}
+
+test "ripe females with no room to cool stay where they are, until there's room" {
+  months = months_of(plain_farm(), plan: 1)
+  expect months[9].batches.get(Batch {
+    action: :move(:next_stage),
+    from: 3,
+    to: :no_room(:cooling),
+  }) == Amount { fish: 5, kg: 50.0 }
+
+  expect months[9].loads == [0, 0, 0, 55, 150]
+  expect months[11].caviar_kg == 15.0 and months[14].caviar_kg == 6.5
+}
+
+test "young fish that don't fit are turned away, and never count as bought" {
+  var farm = plain_farm()
+  farm.plans[0].purchases[0].fish = 130
+  expect batches_of(farm)[..2]
+    == [("2030-01", :delivery, :tank(0), 100), ("2030-01", :delivery, :no_room(:nursery), 30)]
+
+  census = run(farm, farm.plans[0], 1)[1].census
+  expect census.in_tanks + census.sold + census.harvested + census.dead == 100
+}
+
+test "eggs that are lost during a long cooling give an empty harvest" {
+  var farm = plain_farm()
+  farm.species.pace_by_celsius = [(0.0, 1.0)]
+  farm.rules.cooling_months = 4
+  months = months_of(farm)
+  expect months.sum(log => log.empty_harvests) == 10 and months.sum(log => log.caviar_kg) == 0.0
+}
+
+test "females who are read as male are treated just as males are" {
+  var males = plain_farm(), misread = plain_farm()
+  males.species.female_percent = 0.0
+  misread.checks.sex_wrong_percent = 100.0
+  expect batches_of(misread) == batches_of(males)
+  expect batches_of(misread).last() == ("2030-10", :sale(:male), :off_farm, 5)
+}
+
+test "males who are read as female are kept, like females whose eggs are never found" {
+  var misread = plain_farm(), missed = plain_farm()
+  misread.species.female_percent = 0.0
+  misread.checks.sex_wrong_percent = 100.0
+  missed.checks.ripe_missed_percent = 100.0
+  expect batches_of(misread) == batches_of(missed)
+  expect run(misread, misread.plans[0], 1)[1].census
+    == Census { in_tanks: 0, sold: 10, harvested: 0, dead: 0 }
+}
+
+test "a seed repeats its run, and another seed doesn't" {
+  var farm = example_farm()
+  farm.plans[0].purchases[0].fish = 20
+  expect months_of(farm, seed: 7) == months_of(farm, seed: 7)
+  expect months_of(farm, seed: 7) != months_of(farm, seed: 8)
+}
+
+type Few = Int where 1 <= it <= 40
+type Interval = Int where 1 <= it <= 6
+
+// The plain farm, with luck in everything and a cooling tank that's warm in summer.
+fn chancy_farm(fish: Few, every_months: Interval, cooling_months: Interval) -> Farm {
+  var farm = plain_farm()
+  farm.species.female_percent = 60.0
+  farm.species.growth_spread_percent = 30.0
+  farm.species.eggs.ripening_spread_percent = 20.0
+  farm.species.yearly_death_percent_by_kg = [(0.0, 20.0)]
+  farm.checks = example_farm().checks
+  farm.rules.cooling_months = cooling_months
+  farm.tanks[3].water_celsius = [8.0, 8.0, 8.0, 8.0, 8.0, 15.0, 15.0, 8.0, 8.0, 8.0, 8.0, 8.0]
+  farm.plans[0].purchases[0].fish = fish
+  farm.plans[0].purchases[0].every_months = every_months
+  farm
+}
+
+// Follows each fish in the Stock, and compares that with the month's log.
+test "the log accounts for every fish, and none is harvested before it has cooled" (
+  seed: Int,
+  fish: Few,
+  every_months: Interval,
+  cooling_months: Interval,
+) {
+  farm = chancy_farm(fish, every_months, cooling_months)
+  var simulation = Simulation(farm, farm.plans[0], seed), cooled = Map<Int, Int>()
+  for month in time.YearMonth { year: 2030, month: 1 }.through(time.YearMonth {
+    year: 2031,
+    month: 12,
+  }) {
+    before = simulation.stock
+    log = simulation.run_month(month)
+    after = simulation.stock
+    var expected_in = List.filled_by(5, id => before.fish.count(each => each.place == :tank(id)))
+    var delivered = 0, sold = 0, harvested = 0
+    for batch, amount in log.batches {
+      if batch.action == :delivery { delivered += amount.fish }
+      if batch.action is :sale(_) { sold += amount.fish }
+      if batch.action == :harvest { harvested += amount.fish }
+      if batch.to is :no_room(_) { continue }
+      if batch.from is some(from) { expected_in[from] -= amount.fish }
+      if batch.to is :tank(to) { expected_in[to] += amount.fish }
+    }
+
+    unexplained = List.filled_by(5, id => {
+      expected_in[id] - after.fish.count(each => each.place == :tank(id))
+    })
+
+    expect unexplained.all(missing => missing >= 0)
+    expect unexplained.sum() == after.census().dead - before.census().dead
+    expect sold == after.census().sold - before.census().sold
+    expect harvested == after.census().harvested - before.census().harvested
+    expect delivered == if farm.plans[0].purchases[0].is_due(month) { fish } else { 0 }
+    expect simulation.living.size == after.census().in_tanks
+
+    for tag, entry in before.fish {
+      was_ready = entry.place is :tank(_) and (cooled.get(tag) else 0) >= cooling_months
+      expect was_ready == (entry.place is :tank(_) and after.fish[tag].place == :gone(:harvested))
+      is_cool = after.fish[tag].place == :tank(4) and month.month is not 6 | 7
+      cooled[tag] = if is_cool { (cooled.get(tag) else 0) + 1 } else { 0 }
+    }
+  }
+}
