@@ -10,7 +10,7 @@ pub type Destination = tank(TankId) | no_room(Stage) | off_farm
 
 // Fish that were handled alike. A delivery has no `from`.
 pub data Batch { action: Action, from: TankId?, to: Destination }
-pub data Amount { fish: Int = 0, kg: F64 = 0.0 }
+pub data Amount { fish: Int = 0, kg: F64 = 0.0, lightest: Kg, heaviest: Kg }
 
 pub data MonthLog {
   month: time.YearMonth,
@@ -28,7 +28,9 @@ pub data YearLog {
 }
 
 pub fn MonthLog.record(edit self, batch: Batch, weight: Kg, fish: Int = 1) {
-  edit amount = @batches.get_or_insert(batch, Amount {})
+  edit amount = @batches.get_or_insert(batch, Amount { lightest: weight, heaviest: weight })
   amount.fish += fish
   amount.kg += F64(weight) * F64(fish)
+  amount.lightest = min(amount.lightest, weight)
+  amount.heaviest = max(amount.heaviest, weight)
 }

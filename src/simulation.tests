@@ -33,7 +33,7 @@ test "ripe females with no room to cool stay where they are, until there's room"
     action: :move(:next_stage),
     from: 3,
     to: :no_room(:cooling),
-  }) == Amount { fish: 5, kg: 50.0 }
+  }) == Amount { fish: 5, kg: 50.0, lightest: 10, heaviest: 10 }
 
   expect months[9].loads == [0, 0, 0, 55, 150]
   expect months[11].caviar_kg == 15.0 and months[14].caviar_kg == 6.5
@@ -145,4 +145,11 @@ test "the log accounts for every fish, and none is harvested before it has coole
       cooled[tag] = if is_cool { (cooled.get(tag) else 0) + 1 } else { 0 }
     }
   }
+}
+
+test "a batch keeps the range of its weights" {
+  var log = MonthLog { month: time.YearMonth { year: 2030, month: 1 } }
+  batch = Batch { action: :harvest, from: 4, to: :off_farm }
+  for weight in [5, 9, 2, 4] { log.record(batch, Kg.units(weight * 1_000_000)) }
+  expect log.batches.get(batch) == Amount { fish: 4, kg: 20.0, lightest: 2, heaviest: 9 }
 }
