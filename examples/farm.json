@@ -46,7 +46,7 @@
       {"first": "2027-04", "every_months": 12, "fish": 1000, "kg_each": 0.02, "age_months": 3}
     ]},
     {"name": "ambitious", "purchases": [
-      {"first": "2027-04", "every_months": 12, "fish": 1500, "kg_each": 0.02, "age_months": 3}
+      {"first": "2027-04", "every_months": 12, "fish": 2000, "kg_each": 0.02, "age_months": 3}
     ]},
     {"name": "big-batches", "purchases": [
       {"first": "2027-04", "every_months": 36, "fish": 3000, "kg_each": 0.02, "age_months": 3}

@@ -13,3 +13,10 @@ pub fn format_rows(heading: List<Text>, rows: [List<Text>], text_columns: Int = 
   all.extend(rows)
   unicode.format_table(all, alignments)
 }
+
+// Rounds up, so that a tank that's over its limit never reads as 100%.
+pub fn percent_full(fullness: F64) -> Text {
+  // The small margin keeps a float such as 0.55 * 100 from being taken for more than 55.
+  percent = (fullness * 100.0 - 1e-9).ceil().abs()
+  "{whole(if fullness > 1.0 { max(percent, 101.0) } else { percent })}%"
+}

@@ -34,3 +34,27 @@ pub fn MonthLog.record(edit self, batch: Batch, weight: Kg, fish: Int = 1) {
   amount.lightest = min(amount.lightest, weight)
   amount.heaviest = max(amount.heaviest, weight)
 }
+
+pub data Total { fish: Int = 0, kg: F64 = 0.0 }
+
+pub fn MonthLog.total(self, is_counted: fn(Batch) -> Bool) -> Total {
+  var total = Total {}
+  for batch, amount in @batches {
+    if not is_counted(batch) { continue }
+    total.fish += amount.fish
+    total.kg += amount.kg
+  }
+
+  total
+}
+
+pub fn YearLog.feed_kg(self) -> F64 { @months.sum(log => log.feed_kg) }
+
+pub fn YearLog.caviar_kg(self) -> F64 { @months.sum(log => log.caviar_kg) }
+
+// The live weight of the fish that were sold.
+pub fn YearLog.sold_kg(self) -> F64 {
+  @months.sum(log => log.total(batch => batch.action is :sale(_)).kg)
+}
+
+pub fn all_months(years: [YearLog]) -> List<MonthLog> { years.flat_map(year => year.months) }

@@ -4,12 +4,18 @@ import system
 import ./farm { Farm, Plan }
 import ./moves_report
 import ./simulation
+import ./years_report
 
 // Grows a sturgeon farm's fish through the years, to show whether its stocking plans fit its tanks.
 type Command =
+  | years(farm: cli.File, plan: Text, YearsOptions)  // show a plan's fish and tanks, year by year
   | moves(farm: cli.File, plan: Text, MovesOptions)  // list the moves that a plan requires
 
 type Seed = Int where 0 <= it <= 1_000_000_000_000_000
+
+data YearsOptions {
+  seed: Seed = 1,  // which run of luck to follow
+}
 
 data MovesOptions {
   year: Int?,      // list only this year
@@ -56,6 +62,11 @@ fn list_moves(farm: Farm, plan: Plan, options: MovesOptions) -> Text {
 
 fn run(command: Command) -> Text {
   match command {
+    :years(file, name, options) => {
+      farm = load(file)
+      years = simulation.run(farm, find_plan(farm, name), options.seed)
+      years_report.render(farm.list_tanks(), years)
+    }
     :moves(file, name, options) => {
       farm = load(file)
       list_moves(farm, find_plan(farm, name), options)

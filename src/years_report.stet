@@ -1,0 +1,94 @@
+// Shows one run year by year: its fish, its output and its tanks.
+import ./crowding
+import ./farm { Stage, Tank }
+import ./figures { format_rows, percent_full, tenths, whole }
+import ./history { MonthLog, YearLog }
+import ./stock { Census }
+
+const years_per_block = 10  // This many columns fit a narrow terminal.
+
+pub fn render(tanks: [Tank], years: [YearLog]) -> Text {
+  months = history.all_months(years)
+  sections: List<Text> = [
+    "Fish and output\n{output_table(years)}",
+    "Each tank at its fullest (! is over its limit)\n{tank_tables(tanks, years)}",
+    describe_overloads(tanks, months) + describe_shortages(months),
+  ]
+  sections.join("\n")
+}
+
+fn output_table(years: [YearLog]) -> Text {
+  var rows = List<List<Text>>(), before = Census { in_tanks: 0, sold: 0, harvested: 0, dead: 0 }
+  for log in years {
+    bought = log.months.sum(month => {
+      month.total(batch => batch.action == :delivery and batch.to is :tank(_)).fish
+    })
+
+    rows.push([
+      "{log.year}",
+      bought.with_commas(),
+      (log.census.sold - before.sold).with_commas(),
+      (log.census.harvested - before.harvested).with_commas(),
+      (log.census.dead - before.dead).with_commas(),
+      log.census.in_tanks.with_commas(),
+      whole(log.feed_kg()),
+      whole(log.sold_kg()),
+      tenths(log.caviar_kg()),
+      log.months.sum(month => month.empty_harvests).with_commas(),
+    ])
+    before = log.census
+  }
+
+  format_rows(
+    [
+      "Year", "Bought", "Sold", "Harvested", "Died", "In tanks", "Feed kg", "Sold kg", "Caviar kg",
+      "No eggs",
+    ],
+    rows,
+  )
+}
+
+fn tank_tables(tanks: [Tank], years: [YearLog]) -> Text {
+  var blocks = List<Text>()
+  for block in years.chunks(years_per_block) {
+    var heading: List<Text> = ["Tank", "Stage"], rows = List<List<Text>>()
+    for log in block { heading.push("{log.year}") }
+    for id, tank in tanks {
+      var row: List<Text> = [tank.name, tank.stage.name]
+      for log in block {
+        peak = crowding.peak_fullness(tanks, id, log.months)
+        row.push("{if peak > 1.0 { "!" } else { "" }}{percent_full(peak)}")
+      }
+
+      rows.push(row)
+    }
+
+    blocks.push(format_rows(heading, rows, text_columns: 2))
+  }
+
+  blocks.join("\n")
+}
+
+fn describe_overloads(tanks: [Tank], months: [MonthLog]) -> Text {
+  overloads = crowding.find_overloads(tanks, months)
+  first = overloads.first() else return "No tank is ever over its limit.\n"
+  worst = overloads.max_by(overload => overload.fullness) else panic("there's a first")
+  "Overcrowded: first {tanks[first.tank].name} in {first.month}, "
+    + "and at worst {tanks[worst.tank].name} at {percent_full(worst.fullness)} in {worst.month}.\n"
+}
+
+fn describe_shortages(months: [MonthLog]) -> Text {
+  all = crowding.find_shortages(months)
+  if all.is_empty() { return "No move is refused.\n" }
+
+  var text = ""
+  for stage in Stage.all {
+    shortages = all.filter(shortage => shortage.stage == stage)
+    worst = shortages.max_by(shortage => shortage.kg) else continue
+    text.add("Shortage of {stage.name} space in {shortages.size.with_noun("month", "months")}: ")
+    text.add("first in {shortages[0].month}, and at worst ")
+    text.add("{worst.fish.with_commas()} fish ({whole(worst.kg)} kg) refused in {worst.month}.\n")
+  }
+
+  text
+}
