@@ -1,6 +1,9 @@
 import cli
+import cores
 import io
 import system
+import ./compare_report
+import ./comparison { Trial }
 import ./farm { Farm, Plan }
 import ./moves_report
 import ./simulation
@@ -8,10 +11,19 @@ import ./years_report
 
 // Grows a sturgeon farm's fish through the years, to show whether its stocking plans fit its tanks.
 type Command =
+  | compare(farm: cli.File, CompareOptions)  // compare the plans by feed, crowding and steadiness
   | years(farm: cli.File, plan: Text, YearsOptions)  // show a plan's fish and tanks, year by year
   | moves(farm: cli.File, plan: Text, MovesOptions)  // list the moves that a plan requires
 
-type Seed = Int where 0 <= it <= 1_000_000_000_000_000
+const max_seed = 1_000_000_000_000_000
+
+type Seed = Int where 0 <= it <= max_seed
+type RunCount = Int where 1 <= it <= 1_000_000
+
+data CompareOptions {
+  runs: RunCount = 20,  // how many times to try each plan
+  seed: Seed = 1,       // the first run's seed. The others count up from it
+} where seed + runs - 1 <= max_seed, "--seed is too large for that many runs"
 
 data YearsOptions {
   seed: Seed = 1,  // which run of luck to follow
@@ -49,6 +61,15 @@ fn find_plan(farm: Farm, name: Str) -> Plan {
   }
 }
 
+fn compare(farm: Farm, options: CompareOptions) -> Text {
+  seeds = List.filled_by(options.runs, number => options.seed + number)
+  trials = farm.plans.map(plan => {
+    Trial { plan: plan.name, runs: cores.map(seeds, seed => comparison.try_plan(farm, plan, seed)) }
+  })
+
+  compare_report.render(farm, trials)
+}
+
 fn list_moves(farm: Farm, plan: Plan, options: MovesOptions) -> Text {
   if options.year is some(year) and not farm.first_year <= year <= farm.last_year {
     message = "--year must be {farm.first_year} to {farm.last_year}"
@@ -62,6 +83,7 @@ fn list_moves(farm: Farm, plan: Plan, options: MovesOptions) -> Text {
 
 fn run(command: Command) -> Text {
   match command {
+    :compare(file, options) => compare(load(file), options)
     :years(file, name, options) => {
       farm = load(file)
       years = simulation.run(farm, find_plan(farm, name), options.seed)

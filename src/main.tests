@@ -1,6 +1,6 @@
 // These tests run the real main on a simulated machine.
 import server/scenarios { CommandResult, run_command, write_file }
-import ./samples { plain_file }
+import ./samples { example_file, plain_file }
 
 fn with_farms(scene: fn()) {
   scenarios.run(
@@ -97,4 +97,71 @@ test "years shows overcrowding and sales, and doesn't count fish that were turne
     expect lines[7] == "N nursery !500% 0%"
     expect lines.has("Overcrowded: first N in 2030-01, and at worst N at 500% in 2030-09.")
   })
+}
+
+test "compare sets the plans side by side" with scenarios {
+  expected = """
+    2030 to 2031, with 2 runs of each plan
+
+    Feed and output (all years, mean of the runs)
+    Plan    Feed kg  Sold kg  Caviar kg  Feed per kg of caviar
+    ten         180        0       10.0                   18.0
+    twenty      390        0       21.5                   18.1
+
+    Crowding (the fullest tank of any run, and the rest as means)
+    Plan    Fullest tank  Tank-months over limit  Fish moves refused
+    ten              67%                     0.0                 0.0
+    twenty          100%                     0.0                 5.0
+
+    Steadiness of yearly caviar (from 2030, in all runs)
+    Plan    Mean kg  Lowest kg  Highest kg  Variation
+    ten         5.0        0.0        10.0       100%
+    twenty     10.8        6.5        15.0        40%
+
+    Caviar kg by year (mean of the runs)
+    Year   ten  twenty
+    2030  10.0    15.0
+    2031   0.0     6.5
+
+    ten fits the farm.
+      First caviar in 2030-12 at the earliest.
+    twenty runs out of space.
+      Moves refused in 2 of 2 runs, from as early as 2030-10 (cooling tanks, seed 1).
+      First caviar in 2030-12 at the earliest.
+
+    """
+  with_farms(() => {
+    expect run_command("compare plain.json --runs 2") == CommandResult { stdout: expected }
+    expect run_command("compare plain.json --runs 0").exit_code == 2
+    expect run_command("compare plain.json --runs 2 --seed {max_seed}").exit_code == 2
+  })
+}
+
+test "a plan that buys nothing has no ratios" with scenarios {
+  with_farms(() => {
+    write_file("idle.json", plain_file.replace("2030-01", "2040-01"))
+    report = run_command("compare idle.json --runs 1").stdout
+    lines = report.lines().map(line => line.words().list().join(" "))
+    expect lines.has("ten 0 0 0.0 -") and lines.has("ten 0.0 0.0 0.0 -")
+    expect report.ends_with("twenty fits the farm.\n  No caviar in these years.\n")
+  })
+}
+
+test "the seed that compare names shows the same overcrowding in years" with scenarios {
+  small_farm = example_file
+    .replace(`"cubic_meters": 50`, `"cubic_meters": 0.5`)
+    .replace("000, \"kg_each", "5, \"kg_each")
+  with_farms(() => {
+    write_file("small.json", small_farm)
+    report = run_command("compare small.json --runs 4 --seed 30").stdout
+    words = words_after(report, "steady runs out of space.\n  Overcrowded in ")
+    [_, "of", "4", "runs,", "from", "as", "early", "as", month, "(tank", tank, "seed", seed, ..] =
+      words else panic("{report}")
+    years = run_command("years small.json steady --seed {seed.trim_suffix(").")}").stdout
+    expect years.contains("Overcrowded: first {tank.trim_suffix(",")} in {month},")
+  })
+}
+
+fn words_after(text: Str, start: Str) -> List<Str> {
+  (text.cut_text(start).1 else panic("{text}")).words().list()
 }

@@ -1,0 +1,101 @@
+// Sets the plans side by side.
+import ./comparison { Trial }
+import ./farm { Farm, Tank }
+import ./figures { format_rows, percent_full, tenths, whole }
+
+pub fn render(farm: Farm, trials: [Trial]) -> Text {
+  tanks = farm.list_tanks()
+  runs = trials[0].runs.size.with_noun("run", "runs")
+  sections: List<Text> = [
+    "{farm.first_year} to {farm.last_year}, with {runs} of each plan\n",
+    "Feed and output (all years, mean of the runs)\n{feed_table(trials)}",
+    "Crowding (the fullest tank of any run, and the rest as means)\n{crowding_table(trials)}",
+    "Steadiness of yearly caviar (from {farm.steady_from_year}, in all runs)\n"
+      + steadiness_table(farm, trials),
+    "Caviar kg by year (mean of the runs)\n{yearly_table(farm, trials)}",
+    trials.map(trial => verdict(tanks, trial)).join(""),
+  ]
+  sections.join("\n")
+}
+
+fn feed_table(trials: [Trial]) -> Text {
+  var rows = List<List<Text>>()
+  for trial in trials {
+    feed = trial.mean(run => run.feed_kg)
+    caviar = trial.mean(run => run.caviar_kg_by_year.sum())
+    sold = trial.mean(run => run.sold_kg)
+    ratio = if caviar > 0.0 { tenths(feed / caviar) } else { "-" }
+    rows.push([trial.plan, whole(feed), whole(sold), tenths(caviar), ratio])
+  }
+
+  format_rows(["Plan", "Feed kg", "Sold kg", "Caviar kg", "Feed per kg of caviar"], rows)
+}
+
+fn crowding_table(trials: [Trial]) -> Text {
+  var rows = List<List<Text>>()
+  for trial in trials {
+    fullest = trial.runs.max_by(run => run.peak_fullness) else panic("a trial has runs")
+    rows.push([
+      trial.plan,
+      percent_full(fullest.peak_fullness),
+      tenths(trial.mean(run => F64(run.overloaded_tank_months))),
+      tenths(trial.mean(run => F64(run.refused_moves))),
+    ])
+  }
+
+  format_rows(["Plan", "Fullest tank", "Tank-months over limit", "Fish moves refused"], rows)
+}
+
+fn steadiness_table(farm: Farm, trials: [Trial]) -> Text {
+  var rows = List<List<Text>>()
+  for trial in trials {
+    output = trial.steadiness(farm.steady_from_year - farm.first_year)
+    rows.push([
+      trial.plan,
+      tenths(output.mean_kg),
+      tenths(output.lowest_kg),
+      tenths(output.highest_kg),
+      if output.variation is some(variation) { "{whole(variation * 100.0)}%" } else { "-" },
+    ])
+  }
+
+  format_rows(["Plan", "Mean kg", "Lowest kg", "Highest kg", "Variation"], rows)
+}
+
+fn yearly_table(farm: Farm, trials: [Trial]) -> Text {
+  var heading: List<Text> = ["Year"], rows = List<List<Text>>()
+  for trial in trials { heading.push(trial.plan) }
+  for at in 0..=farm.last_year - farm.first_year {
+    var row: List<Text> = ["{farm.first_year + at}"]
+    for trial in trials {
+      row.push(tenths(trial.mean(run => run.caviar_kg_by_year[at])))
+    }
+
+    rows.push(row)
+  }
+
+  format_rows(heading, rows)
+}
+
+// Names the seed of each earliest trouble, so that the other commands can show that run.
+fn verdict(tanks: [Tank], trial: Trial) -> Text {
+  overloads = trial.runs.filter_map(run => (try run.first_overload, run.seed))
+  shortages = trial.runs.filter_map(run => (try run.first_shortage, run.seed))
+  runs = trial.runs.size.with_noun("run", "runs")
+  fits = overloads.is_empty() and shortages.is_empty()
+  var text = "{trial.plan} {if fits { "fits the farm" } else { "runs out of space" }}.\n"
+  if overloads.min_by(((overload, _)) => overload.month) is some((first, seed)) {
+    text.add("  Overcrowded in {overloads.size} of {runs}, ")
+    text.add("from as early as {first.month} (tank {tanks[first.tank].name}, seed {seed}).\n")
+  }
+
+  if shortages.min_by(((shortage, _)) => shortage.month) is some((first, seed)) {
+    text.add("  Moves refused in {shortages.size} of {runs}, ")
+    text.add("from as early as {first.month} ({first.stage.name} tanks, seed {seed}).\n")
+  }
+
+  text + match trial.runs.filter_map(run => run.first_caviar).min_by(month => month) {
+    some(month) => "  First caviar in {month} at the earliest.\n"
+    none => "  No caviar in these years.\n"
+  }
+}
