@@ -45,9 +45,8 @@ pub fn Body.live_month(edit self, species: Species, weight: Weight, celsius: F64
     :male => species.male_kg_by_month
   }
 
-  // Rounding can leave a reading a hair outside its curve's values, hence the two floors at zero.
-  pace = max(value_at(species.pace_by_celsius, celsius), 0.0)
-  usual_gain = max(value_at(curve, @development + pace) - value_at(curve, @development), 0.0)
+  pace = value_at(species.pace_by_celsius, celsius)
+  usual_gain = value_at(curve, @development + pace) - value_at(curve, @development)
   @development += pace
 
   gain = usual_gain * @vigor * vary(edit @luck, species.growth_spread_percent)

@@ -1,7 +1,8 @@
 // The farm gives what it knows about its fish as curves, such as weight by age.
 
 pub type Curve = List<(F64, F64)>
-  where is_curve(it), "needs at least one [x, y] point, with each x above the one before"
+  where is_curve(it), "needs at least one [x, y] point, with each x above the one before",
+    it.all(point => point.0.abs() <= 1e9), "needs each x to be within a billion of 0"
 
 fn is_curve(points: [(F64, F64)]) -> Bool {
   if points.is_empty() { return false }
@@ -19,12 +20,12 @@ pub fn value_at(curve: Curve, x: F64) -> F64 {
 
   (left, low) = curve[next - 1]
   (right, high) = curve[next]
-  low + (high - low) * ((x - left) / (right - left))
+  value = low + (high - low) * ((x - left) / (right - left))
+  value.clamp(min(low, high), max(low, high))  // Rounding could take it just past a point.
 }
 
-// Whether no x is far from zero, which keeps their differences finite, and every y is in range.
 pub fn stays_within(points: [(F64, F64)], low: F64, high: F64) -> Bool {
-  points.all(((x, y)) => x.abs() <= 1e9 and low <= y <= high)
+  points.all(((_, y)) => low <= y <= high)
 }
 
 pub fn never_falls(points: [(F64, F64)]) -> Bool {

@@ -41,6 +41,8 @@ test "a mistake in one value is named by its place in the file" {
     == `"tanks[3].water_celsius": needs one temperature, or one for each of the 12 months`
   expect complaint("[128, 128]", "[1, 5], [2, 4]")
     == `"species.female_kg_by_month": needs weights of 0 to 2000 that never fall`
+  expect complaint("[20, 1]]", "[1e300, 1]]")
+    == `"species.pace_by_celsius": needs each x to be within a billion of 0`
   expect complaint("[[10, 0], [20, 1]]", "[]")
     == `"species.pace_by_celsius": needs at least one [x, y] point, with each x above the one before`
   expect complaint(`"2030-01"`, `"2030-01", "last": "2031-01"`)

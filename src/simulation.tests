@@ -153,3 +153,14 @@ test "a batch keeps the range of its weights" {
   for weight in [5, 9, 2, 4] { log.record(batch, Kg.units(weight * 1_000_000)) }
   expect log.batches.get(batch) == Amount { fish: 4, kg: 20.0, lightest: 2, heaviest: 9 }
 }
+
+test "any species, checks and rules that a file can give are run to the end" (
+  species: farm.Species,
+  checks: farm.Checks,
+  rules: farm.Rules,
+  seed: Int,
+) {
+  for log in months_of(Farm { ..plain_farm(), species, checks, rules }, plan: 1, seed: seed) {
+    expect 0.0 <= log.feed_kg < F64.infinity() and 0.0 <= log.caviar_kg < F64.infinity()
+  }
+}
