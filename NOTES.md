@@ -19,3 +19,21 @@
 4. Sorting goes only by what the farm has measured, never by a fish's true sex or maturity.
 5. No fish is harvested before its cool holding period is over, and only a ripe female gives caviar.
 6. The same farm, plan and seed always give the same answer, in every command.
+
+## Other rules
+- Each month begins with the harvest, then the sorting if one is due, then the deliveries. The fish
+  then grow or die, and crowding is measured at the month's end.
+- A harvest takes place in any month, and kills the fish. Eggs aren't checked again in a cooling tank.
+- Deliveries always go to the nursery. Fish that are turned away aren't delivered later.
+- A fish's first clear sex reading is trusted for life. An egg check never finds eggs that aren't
+  there, and doesn't reveal a male, so a male that's read as female stays until he's too old.
+- At a sorting, sales come first, then the moves to cooling, maturing and growing tanks, and then
+  thinning. Heavier fish go first.
+- Moves and deliveries aim to leave a stage's tanks equally full, by today's weights. They don't look
+  ahead, so a tank of young, fast-growing fish can outgrow its limit while another has room.
+- A fish never goes to a tank of another stage for lack of room.
+- A refused move is decided afresh at the next sorting, and counts again if it's refused again.
+- Thinning reports a shortage only for the fish that put a tank over its limit.
+- A tank that's exactly at its limit isn't overcrowded. Fullness is printed rounded up.
+- A purchase before `first_year` is a mistake in the file. One after `last_year` just never comes.
+- A file is refused if one of its cooling tanks could never finish the cooling period.
