@@ -7,8 +7,25 @@ import ./stock { TankId }
 
 pub data Overload { month: time.YearMonth, tank: TankId, fullness: F64 }
 
+spec fn is_over_limit(tanks: [Tank], id: Int, log: MonthLog) -> Bool {
+  tanks.get(id) is some(tank) and log.loads.get(id) is some(load) and load > tank.limit
+}
+
 // Each tank that ended a month over its limit, in order of time.
 pub fn find_overloads(tanks: [Tank], months: [MonthLog]) -> List<Overload> {
+  // A tank is called overcrowded in just the months that it ended over its limit.
+  claim every log in months {
+    every id in 0..tanks.size {
+      if is_over_limit(tanks, id, log) {
+        result.any(found => found.month == log.month and found.tank == id)
+      }
+    }
+  }
+
+  claim every found in result {
+    months.any(log => log.month == found.month and is_over_limit(tanks, found.tank, log))
+  }
+
   var overloads = List<Overload>()
   for log in months {
     for id, tank in tanks {
@@ -33,8 +50,23 @@ pub fn peak_fullness(tanks: [Tank], id: TankId, months: [MonthLog]) -> F64 {
 // The fish that one stage had no room for in one month.
 pub data Shortage { month: time.YearMonth, stage: Stage, fish: Int, kg: F64 }
 
+spec fn describes(shortage: Shortage, log: MonthLog, stage: Stage) -> Bool {
+  shortage.month == log.month and shortage.stage == stage and shortage.fish == log.refused(stage)
+}
+
 // In order of time.
 pub fn find_shortages(months: [MonthLog]) -> List<Shortage> {
+  // Each refusal in the log is part of a shortage, and there are no other shortages.
+  claim every log in months {
+    every stage: Stage {
+      log.refused(stage) == 0 or result.any(found => describes(found, log, stage))
+    }
+  }
+
+  claim every found in result {
+    found.fish != 0 and months.any(log => describes(found, log, found.stage))
+  }
+
   var shortages = List<Shortage>()
   for log in months {
     for stage in Stage.all {

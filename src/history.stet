@@ -27,7 +27,30 @@ pub data YearLog {
   census: Census,  // At the end of the year, of all the fish since the start.
 }
 
+pub spec fn MonthLog.fish_in(self, batch: Batch) -> Int { @batches.get(batch)?.fish else 0 }
+
+// Whether `after` has this many more fish in one batch, and the same in all the others.
+pub spec fn adds(before: MonthLog, after: MonthLog, batch: Batch, fish: Int) -> Bool {
+  every each: Batch {
+    after.fish_in(each) == before.fish_in(each) + if each == batch { fish } else { 0 }
+  }
+}
+
+// The fish that a stage had no room for, whatever they were sent for and wherever they came from.
+pub spec fn MonthLog.refused(self, stage: Stage) -> Int {
+  @batches.entry_list()
+    .sum(entry => if entry.key.to == :no_room(stage) { entry.value.fish } else { 0 })
+}
+
 pub fn MonthLog.record(edit self, batch: Batch, weight: Kg, fish: Int = 1) {
+  claim adds(old self, self, batch, fish)
+  claim every stage: Stage {
+    @refused(stage)
+      == (old self).refused(stage) + if batch.to == :no_room(stage) { fish } else { 0 }
+  }
+
+  claim identical(self, MonthLog { ..old self, batches: @batches })
+
   edit amount = @batches.get_or_insert(batch, Amount { lightest: weight, heaviest: weight })
   amount.fish += fish
   amount.kg += F64(weight) * F64(fish)
@@ -38,6 +61,9 @@ pub fn MonthLog.record(edit self, batch: Batch, weight: Kg, fish: Int = 1) {
 pub data Total { fish: Int = 0, kg: F64 = 0.0 }
 
 pub fn MonthLog.total(self, is_counted: fn(Batch) -> Bool) -> Total {
+  claim result.fish
+    == @batches.entry_list().sum(entry => if is_counted(entry.key) { entry.value.fish } else { 0 })
+
   var total = Total {}
   for batch, amount in @batches {
     if not is_counted(batch) { continue }

@@ -165,3 +165,36 @@ test "the seed that compare names shows the same overcrowding in years" with sce
 fn words_after(text: Str, start: Str) -> List<Str> {
   (text.cut_text(start).1 else panic("{text}")).words().list()
 }
+
+// Fifteen females outgrow the one maturing tank before their eggs are first checked, so the only
+// moves that are refused are those that would thin it.
+test "a refused thinning is a shortage in every report" with scenarios {
+  with_farms(() => {
+    write_file(
+      "late.json",
+      plain_file
+        .replace(`"fish": 20`, `"fish": 15`)
+        .replace(`"check_eggs_from_months": 9`, `"check_eggs_from_months": 99`),
+    )
+    expect rows_of("moves late.json twenty --year 2031")[1..] == [
+      "2031-04 thin M REFUSED: shortage of maturing space 3 48.0 16.00 16.00",
+      "2031-07 thin M REFUSED: shortage of maturing space 5 95.0 19.00 19.00",
+      "2031-10 sell too old M - 15 330.0 22.00 22.00",
+    ]
+
+    expect rows_of("years late.json twenty").last()
+      == "Shortage of maturing space in 2 months: first in 2031-04, "
+        + "and at worst 5 fish (95 kg) refused in 2031-07."
+
+    compared = rows_of("compare late.json --runs 2")
+    expect compared.has("twenty 165% 9.0 8.0")
+    expect compared.has(
+      "Moves refused in 2 of 2 runs, from as early as 2031-04 (maturing tanks, seed 1)."
+    )
+  })
+}
+
+// What a command prints, with single spaces between the columns.
+fn rows_of(command: Str) -> List<Text> {
+  run_command(command).stdout.lines().map(line => line.words().list().join(" "))
+}

@@ -115,6 +115,20 @@ fn ship(edit stock: Stock, tag: Tag, action: Action, fate: Fate, edit log: Month
 
 // The Stock has the last word on whether a fish fits, whatever was planned.
 fn carry_out(edit stock: Stock, move: Move, edit log: MonthLog) {
+  // The fish either moves, or stays where it was and is logged as a shortage, whatever the reason
+  // for the move.
+  spec batch = Batch {
+    action: :move(move.reason),
+    from: (old stock).tank_of(move.tag),
+    to: :no_room(move.stage),
+  }
+
+  claim if move.to is some(tank) and stock.fish[move.tag].place == :tank(tank) {
+    history.adds(old log, log, Batch { ..batch, to: :tank(tank) }, 1)
+  } else {
+    stock.fish == old stock.fish and history.adds(old log, log, batch, 1)
+  }
+
   from = stock.tank_of(move.tag)
   var to = Destination.no_room(move.stage)
   if move.to is some(tank) and stock.move(move.tag, tank) { to = :tank(tank) }
