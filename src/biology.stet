@@ -2,7 +2,7 @@
 // imperfect checks here, and from the caviar at harvest.
 import random { Rng }
 import ./curve { value_at }
-import ./farm { Age, Checks, Species }
+import ./farm { Age, Checks, Eggs, Species }
 import ./stock { Kg, Weight }
 
 pub type Sex = female | male
@@ -57,6 +57,15 @@ pub fn Body.live_month(edit self, species: Species, weight: Weight, celsius: F64
   }
 }
 
+// What the claims mean by ripe: a female who is in the ripe months that begin each of her cycles.
+pub spec fn Body.has_ripe_eggs(self, eggs: Eggs) -> Bool {
+  months_since = @development - @first_ripe_at
+  months_into_cycle = months_since % F64(eggs.stay_ripe_months + eggs.ripe_again_after_months)
+  @sex == :female
+    and not (@development < @first_ripe_at)
+    and months_into_cycle < F64(eggs.stay_ripe_months)
+}
+
 // Eggs that aren't taken in time are absorbed, and the female starts on new ones.
 fn Body.is_ripe(self, species: Species) -> Bool {
   if @sex != :female or @development < @first_ripe_at { return false }
@@ -66,6 +75,8 @@ fn Body.is_ripe(self, species: Species) -> Bool {
 
 // Returns none if the check is unclear. An answer may be wrong.
 pub fn Body.check_sex(edit self, checks: Checks) -> Sex? {
+  claim identical(self, Body { ..old self, luck: @luck })
+
   if happens(edit @luck, checks.sex_unclear_percent) { return none }
   if not happens(edit @luck, checks.sex_wrong_percent) { return @sex }
   match @sex {
@@ -76,6 +87,10 @@ pub fn Body.check_sex(edit self, checks: Checks) -> Sex? {
 
 // Whether ripe eggs are found. They may be missed, and a male looks like a female who isn't ready.
 pub fn Body.check_eggs(edit self, species: Species, checks: Checks) -> Bool {
+  // A check never finds eggs that aren't there, and doesn't change the fish.
+  claim if result { @has_ripe_eggs(species.eggs) }
+  claim identical(self, Body { ..old self, luck: @luck })
+
   is_missed = happens(edit @luck, checks.ripe_missed_percent)
   @is_ripe(species) and not is_missed
 }
@@ -83,6 +98,12 @@ pub fn Body.check_eggs(edit self, species: Species, checks: Checks) -> Bool {
 // The kilograms of caviar that a harvest would give now, or none if there are no ripe eggs.
 pub fn Body.caviar_kg(self, species: Species, weight: Weight) -> F64? {
   claim if result is not none { @sex == :female and not (@development < @first_ripe_at) }
+
+  // Every ripe female gives her share of caviar, and no other fish gives any.
+  claim (result is not none) == @has_ripe_eggs(species.eggs)
+  claim if result is some(kg) {
+    identical(kg, F64(weight) * species.eggs.caviar_percent / 100.0)
+  }
 
   if not @is_ripe(species) { return none }
   F64(weight) * species.eggs.caviar_percent / 100.0

@@ -40,6 +40,31 @@ test "eggs ripen, are absorbed, and ripen again" {
   expect ripe_ages == [10, 11, 12, 13, 20, 21, 22, 23]
 }
 
+type FewMonths = Int where 1 <= it <= 12
+
+// The model takes half a month at a time, and counts down to each change.
+test "caviar and perfect checks follow a female through any cycle" (
+  ripe_at_months: FewMonths,
+  stay_ripe_months: FewMonths,
+  ripe_again_after_months: FewMonths,
+) {
+  plain = plain_farm()
+  eggs = Eggs { ..plain.species.eggs, ripe_at_months, stay_ripe_months, ripe_again_after_months }
+  species = Species { ..plain.species, eggs }
+  var body = Body(species, 0, random.new(1)), is_ripe = false, steps_left = 2 * ripe_at_months
+  for _ in 0..160 {
+    expect body.caviar_kg(species, 30) == if is_ripe { 3.0 } else { none }
+    expect body.check_eggs(species, plain.checks) == is_ripe
+
+    _ = body.live_month(species, 30, 15.0)
+    steps_left -= 1
+    if steps_left == 0 {
+      is_ripe = not is_ripe
+      steps_left = 2 * if is_ripe { stay_ripe_months } else { ripe_again_after_months }
+    }
+  }
+}
+
 test "growth is uneven by the given spread, and averages out to the curve" {
   species = Species { ..plain_farm().species, growth_spread_percent: 20.0 }
   var bodies = newborns(species), total = 0.0, squares = 0.0
