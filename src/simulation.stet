@@ -3,13 +3,12 @@
 import random
 import time
 import ./allocation { Move }
-import ./biology { Body, Sex }
+import ./biology { Body }
 import ./farm { Farm, Plan, Purchase, Tank }
+import ./fish { Fish }
 import ./history { Action, Batch, Destination, MonthLog, YearLog }
 import ./sorting { Card }
 import ./stock { Fate, Stock, Tag }
-
-type Fish { tag: Tag, body: Body, age_months: Int, sex_reading: Sex? = none, cool_months: Size = 0 }
 
 type Simulation {
   farm: read Farm,
@@ -56,7 +55,7 @@ fn Simulation.run_month(edit self, month: time.YearMonth) -> MonthLog {
 fn Simulation.harvest(edit self, edit log: MonthLog) {
   for fish in @living {
     if fish.cool_months < @farm.rules.cooling_months { continue }
-    match fish.body.caviar_kg(@farm.species, @stock.fish[fish.tag].weight) {
+    match fish.harvest(@stock.fish[fish.tag].weight, @farm) {
       some(kg) => log.caviar_kg += kg
       none => log.empty_harvests += 1
     }
@@ -68,6 +67,16 @@ fn Simulation.harvest(edit self, edit log: MonthLog) {
 }
 
 fn Simulation.sort(edit self, edit log: MonthLog) {
+  // The decisions are made from the day's cards, and nothing else here looks at a fish's body.
+  claim before allocation.plan_sorting_day(_, _, cards) {
+    last Simulation.examine returned examined and examined == cards
+  }
+
+  claim Simulation.examine.calls.size == 1
+  claim never uses Body.caviar_kg
+  claim never uses Body.live_month
+  claim never uses Fish.examine except [Simulation.examine]
+
   cards = @examine()
   orders = allocation.plan_sorting_day(@tanks, @farm.rules, cards)
   for sale in orders.sales {
@@ -80,19 +89,15 @@ fn Simulation.sort(edit self, edit log: MonthLog) {
 
 // Weighs every fish, and makes the checks that are due.
 fn Simulation.examine(edit self) -> List<Card> {
+  // Each fish is examined once, and no card is altered afterward.
+  claim result.size == @living.size and Fish.examine.calls.size == result.size
+  claim every at, card in result { Fish.examine.calls[at].result == card }
+  claim before Fish.examine(_, _, _, _, farm) { identical(farm, old @farm) }
+
   var cards = List<Card>()
   for edit fish in @living {
-    var card = weigh(fish, @stock)
-    if sorting.needs_sex_check(card, @farm.rules) {
-      fish.sex_reading = fish.body.check_sex(@farm.checks)
-      card.sex_reading = fish.sex_reading
-    }
-
-    if sorting.needs_egg_check(card, @tanks[card.tank].stage, @farm.rules) {
-      card.eggs_found = fish.body.check_eggs(@farm.species, @farm.checks)
-    }
-
-    cards.push(card)
+    tank = @stock.tank_of(fish.tag)
+    cards.push(fish.examine(tank, @tanks[tank].stage, @stock.fish[fish.tag].weight, @farm))
   }
 
   cards
@@ -140,8 +145,7 @@ fn Simulation.deliver(edit self, purchase: Purchase, edit log: MonthLog) {
   var turned_away: Int = purchase.fish
   for tank in allocation.place_delivery(@tanks, cards, purchase.fish, purchase.kg_each) {
     tag = @stock.receive(tank, purchase.kg_each) else continue
-    body = Body(@farm.species, purchase.age_months, random.stream(@seed, tag))
-    @living.push(Fish { tag, body, age_months: purchase.age_months })
+    @living.push(Fish(tag, @farm.species, purchase.age_months, random.stream(@seed, tag)))
     log.record(Batch { action: :delivery, from: none, to: :tank(tank) }, purchase.kg_each)
     turned_away -= 1
   }
@@ -155,16 +159,13 @@ fn Simulation.deliver(edit self, purchase: Purchase, edit log: MonthLog) {
 fn Simulation.grow(edit self, edit log: MonthLog) {
   for edit fish in @living {
     tank = @tanks[@stock.tank_of(fish.tag)]
-    celsius = tank.celsius(log.month.month)
-    growth = fish.body.live_month(@farm.species, @stock.fish[fish.tag].weight, celsius) else {
+    growth = fish.live_month(tank, log.month.month, @stock.fish[fish.tag].weight, @farm) else {
       @stock.remove(fish.tag, :dead)
       continue
     }
 
     @stock.grow(fish.tag, growth.gain)
     log.feed_kg += growth.feed_kg
-    fish.age_months += 1
-    fish.cool_months = sorting.count_cool_months(fish.cool_months, tank.stage, celsius, @farm.rules)
   }
 
   @forget_departed()

@@ -75,6 +75,29 @@ test "males who are read as female are kept, like females whose eggs are never f
     == Census { in_tanks: 0, sold: 10, harvested: 0, dead: 0 }
 }
 
+// Both sexes grow alike here, so only a look at the truth could tell these farms apart.
+test "with checks that never show anything, sex and ripeness make no difference" (
+  rules: farm.Rules,
+  eggs: farm.Eggs,
+  female_percent: farm.Percent,
+) {
+  var males = Farm { ..plain_farm(), rules }
+  males.checks.sex_unclear_percent = 100.0
+  males.checks.ripe_missed_percent = 100.0
+  males.species.female_percent = 0.0
+  others = Farm { ..males, species: farm.Species { ..males.species, eggs, female_percent } }
+  expect months_of(others) == months_of(males)
+}
+
+// Half of the readings are wrong, so a second check would soon call a kept female a male.
+test "a fish that's read as female is never sold as a male" (seed: Int) {
+  var farm = plain_farm()
+  farm.checks.sex_wrong_percent = 50.0
+  for log in months_of(farm, seed: seed) {
+    expect log.total(batch => batch.action == :sale(:male) and batch.from == 3).fish == 0
+  }
+}
+
 test "a seed repeats its run, and another seed doesn't" {
   var farm = example_farm()
   farm.plans[0].purchases[0].fish = 20

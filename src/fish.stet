@@ -1,0 +1,92 @@
+// A living fish: its body, and what the farm has learned about it. Only this module touches a Body,
+// so all that the rest can learn of one is its Card, its growth and its caviar at harvest.
+import random { Rng }
+import ./biology { Body, Growth, Sex }
+import ./farm { Age, CalendarMonth, Farm, Species, Stage, Tank }
+import ./sorting { Card }
+import ./stock { Tag, TankId, Weight }
+
+pub type Fish {
+  pub readonly tag: Tag,
+  pub readonly age_months: Int,
+  pub readonly sex_reading: Sex? = none,
+  pub readonly cool_months: Size = 0,
+  body: Body,
+}
+  // A fish keeps its tag, and its first clear sex reading, for life.
+  claim every method {
+    @tag == old @tag and (old @sex_reading is none or @sex_reading == old @sex_reading)
+  }
+
+pub fn Fish.new(tag: Tag, species: Species, age_months: Age, take luck: Rng) -> Fish {
+  // Nothing is known about a new fish but its age.
+  claim result.tag == tag and result.age_months == age_months
+  claim result.sex_reading is none and result.cool_months == 0
+
+  Fish { tag, age_months, body: Body(species, age_months, luck) }
+}
+
+// Makes the checks that are due, on a fish of this weight in this tank.
+pub fn Fish.examine(edit self, tank: TankId, stage: Stage, weight: Weight, farm: Farm) -> Card {
+  // The card holds the measurements, and the reading on it is kept.
+  claim result.tag == @tag and result.tank == tank and result.weight == weight
+  claim result.age_months == @age_months and result.sex_reading == @sex_reading
+  claim @age_months == old @age_months and @cool_months == old @cool_months
+
+  // A check that's due is made, and its answer goes on the card. Otherwise nothing is learned.
+  claim if old @sex_reading is none and weight >= farm.rules.check_sex_from_kg {
+    any Body.check_sex(_, _) returned reading { reading == result.sex_reading }
+  } else {
+    Body.check_sex never called and result.sex_reading == old @sex_reading
+  }
+
+  claim if stage != :cooling
+      and result.sex_reading != :male
+      and @age_months >= farm.rules.check_eggs_from_months {
+    any Body.check_eggs(_, _, _) returned found { found == result.eggs_found }
+  } else {
+    Body.check_eggs never called and not result.eggs_found
+  }
+
+  // The checks are no better than the farm's own, and aren't repeated to get a better answer.
+  claim before Body.check_sex(_, checks) { identical(checks, farm.checks) }
+  claim before Body.check_eggs(_, _, checks) { identical(checks, farm.checks) }
+  claim Body.check_sex.calls.size <= 1 and Body.check_eggs.calls.size <= 1
+
+  var card = Card { tag: @tag, tank, weight, age_months: @age_months, sex_reading: @sex_reading }
+  if sorting.needs_sex_check(card, farm.rules) {
+    @sex_reading = @body.check_sex(farm.checks)
+    card.sex_reading = @sex_reading
+  }
+
+  if sorting.needs_egg_check(card, stage, farm.rules) {
+    card.eggs_found = @body.check_eggs(farm.species, farm.checks)
+  }
+
+  card
+}
+
+// Lives through one month in this tank, or returns none if the fish dies in it.
+pub fn Fish.live_month(
+  edit self,
+  tank: Tank,
+  month: CalendarMonth,
+  weight: Weight,
+  farm: Farm,
+) -> Growth? {
+  // Only a check gives a reading.
+  claim @sex_reading == old @sex_reading
+
+  celsius = tank.celsius(month)
+  growth = try @body.live_month(farm.species, weight, celsius)
+  @age_months += 1
+  @cool_months = sorting.count_cool_months(@cool_months, tank.stage, celsius, farm.rules)
+  growth
+}
+
+// The kilograms of caviar that the fish gives, or none if it has no ripe eggs.
+pub fn Fish.harvest(self, weight: Weight, farm: Farm) -> F64? {
+  claim (result is not none) == @body.has_ripe_eggs(farm.species.eggs)
+
+  @body.caviar_kg(farm.species, weight)
+}
