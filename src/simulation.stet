@@ -8,7 +8,7 @@ import ./farm { Farm, Plan, Purchase, Tank }
 import ./fish { Fish }
 import ./history { Action, Batch, Destination, MonthLog, YearLog }
 import ./sorting { Card }
-import ./stock { Fate, Stock, Tag }
+import ./stock { Entry, Fate, Stock, Tag }
 
 type Simulation {
   farm: read Farm,
@@ -17,6 +17,25 @@ type Simulation {
   tanks: List<Tank>,
   stock: Stock,
   living: List<Fish> = [],
+}
+  // The fish that are fed, sorted and harvested are exactly those that the record has in tanks,
+  // each once.
+  claim every fish in @living { @stock.holds(fish.tag) }
+  claim lists_all(@living, @stock)
+  claim is_in_tag_order(@living)
+  // The record keeps to the farm's own limits.
+  claim @stock.limits == @tanks.map(tank => tank.limit)
+
+spec fn lists_all(living: [Fish], stock: Stock) -> Bool {
+  every tag in 0..stock.fish.size {
+    if stock.holds(tag) { living.any(fish => fish.tag == tag) }
+  }
+}
+
+spec fn is_in_tag_order(living: [Fish]) -> Bool {
+  every later in 0..living.size {
+    every earlier in 0..later { living[earlier].tag < living[later].tag }
+  }
 }
 
 pub fn run(farm: Farm, plan: Plan, seed: Int) -> List<YearLog> uses nothing {
@@ -63,7 +82,7 @@ fn Simulation.harvest(edit self, edit log: MonthLog) {
     ship(edit @stock, fish.tag, :harvest, :harvested, edit log)
   }
 
-  @forget_departed()
+  forget_departed(edit @living, @stock)
 }
 
 fn Simulation.sort(edit self, edit log: MonthLog) {
@@ -84,7 +103,11 @@ fn Simulation.sort(edit self, edit log: MonthLog) {
   }
 
   for move in orders.moves { carry_out(edit @stock, move, edit log) }
-  @forget_departed()
+  forget_departed(edit @living, @stock)
+}
+
+spec fn is_current(card: Card, stock: Stock) -> Bool {
+  stock.fish.get(card.tag) == Entry { place: :tank(card.tank), weight: card.weight }
 }
 
 // Weighs every fish, and makes the checks that are due.
@@ -92,6 +115,11 @@ fn Simulation.examine(edit self) -> List<Card> {
   // Each fish is examined once, and no card is altered afterward.
   claim result.size == @living.size and Fish.examine.calls.size == result.size
   claim every at, card in result { Fish.examine.calls[at].result == card }
+
+  // Each card says where its fish is, and what it weighs.
+  claim every at, card in result { card.tag == @living[at].tag and is_current(card, @stock) }
+  claim identical(self, Simulation { ..old self, living: @living })
+
   claim before Fish.examine(_, _, _, _, farm) { identical(farm, old @farm) }
 
   var cards = List<Card>()
@@ -157,6 +185,9 @@ fn Simulation.deliver(edit self, purchase: Purchase, edit log: MonthLog) {
 }
 
 fn Simulation.grow(edit self, edit log: MonthLog) {
+  // Each fish lives through the month once.
+  claim Fish.live_month.calls.size == (old @living).size
+
   for edit fish in @living {
     tank = @tanks[@stock.tank_of(fish.tag)]
     growth = fish.live_month(tank, log.month.month, @stock.fish[fish.tag].weight, @farm) else {
@@ -168,9 +199,13 @@ fn Simulation.grow(edit self, edit log: MonthLog) {
     log.feed_kg += growth.feed_kg
   }
 
-  @forget_departed()
+  forget_departed(edit @living, @stock)
 }
 
-fn Simulation.forget_departed(edit self) {
-  @living.retain(fish => @stock.fish[fish.tag].place is :tank(_))
+fn forget_departed(edit living: List<Fish>, stock: Stock) {
+  proved require lists_all(living, stock) and is_in_tag_order(living)
+  claim lists_all(living, stock) and is_in_tag_order(living)
+  claim every fish in living { stock.holds(fish.tag) }
+
+  living.retain(fish => stock.fish[fish.tag].place is :tank(_))
 }

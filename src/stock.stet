@@ -46,6 +46,9 @@ pub fn Stock.new(limits: [Kg]) -> Stock {
   Stock { fish: [], limits: copy limits, loads: List.filled(limits.size, Kg.units(0)) }
 }
 
+// Whether the fish has arrived, and is still in a tank.
+pub spec fn Stock.holds(self, tag: Int) -> Bool { @fish.get(tag)?.place is some(:tank(_)) }
+
 pub fn Stock.tank_of(self, tag: Tag) -> TankId {
   :tank(tank) = @fish[tag].place else panic("a fish that has left the farm is never handled")
   tank
