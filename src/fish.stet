@@ -2,7 +2,7 @@
 // so all that the rest can learn of one is its Card, its growth and its caviar at harvest.
 import random { Rng }
 import ./biology { Body, Growth, Sex }
-import ./farm { Age, CalendarMonth, Farm, Species, Stage, Tank }
+import ./farm { Age, CalendarMonth, Farm, Rules, Species, Stage, Tank }
 import ./sorting { Card }
 import ./stock { Tag, TankId, Weight }
 
@@ -66,6 +66,12 @@ pub fn Fish.examine(edit self, tank: TankId, stage: Stage, weight: Weight, farm:
   card
 }
 
+// Whether a month in this tank counts toward the cooling period.
+pub spec fn is_cooling(tank: Tank, month: Int, rules: Rules) -> Bool {
+  water = tank.water_celsius.get(month - 1) else tank.water_celsius[0]
+  tank.stage == :cooling and water <= rules.cooling_max_celsius
+}
+
 // Lives through one month in this tank, or returns none if the fish dies in it.
 pub fn Fish.live_month(
   edit self,
@@ -76,6 +82,10 @@ pub fn Fish.live_month(
 ) -> Growth? {
   // Only a check gives a reading.
   claim @sex_reading == old @sex_reading
+  claim if result is not none {
+    @age_months == old @age_months + 1
+      and @cool_months == if is_cooling(tank, month, farm.rules) { old @cool_months + 1 } else { 0 }
+  }
 
   celsius = tank.celsius(month)
   growth = try @body.live_month(farm.species, weight, celsius)
@@ -86,7 +96,9 @@ pub fn Fish.live_month(
 
 // The kilograms of caviar that the fish gives, or none if it has no ripe eggs.
 pub fn Fish.harvest(self, weight: Weight, farm: Farm) -> F64? {
+  proved require @cool_months >= farm.rules.cooling_months
   claim (result is not none) == @body.has_ripe_eggs(farm.species.eggs)
+  claim identical(result, @body.caviar_kg(farm.species, weight))
 
   @body.caviar_kg(farm.species, weight)
 }

@@ -4,8 +4,8 @@ import random
 import time
 import ./allocation { Move }
 import ./biology { Body }
-import ./farm { Farm, Plan, Purchase, Tank }
-import ./fish { Fish }
+import ./farm { CalendarMonth, Farm, Plan, Purchase, Rules, Tank }
+import ./fish { Fish, is_cooling }
 import ./history { Action, Batch, Destination, MonthLog, YearLog }
 import ./sorting { Card }
 import ./stock { Entry, Fate, Stock, Tag }
@@ -57,21 +57,70 @@ fn Simulation.new(farm: Farm, plan: Plan, seed: Int) -> Simulation {
   Simulation { farm, plan, seed, stock: Stock(tanks.map(tank => tank.limit)), tanks }
 }
 
+spec fn is_harvested(stock: Stock, tag: Int) -> Bool {
+  stock.fish.get(tag)?.place == :gone(:harvested)
+}
+
+spec fn harvests_none(before: Stock, after: Stock) -> Bool {
+  after.fish.size >= before.fish.size
+    and every tag in 0..after.fish.size { is_harvested(after, tag) == is_harvested(before, tag) }
+}
+
+// Whether each fish has cooled for as long as before, or not at all if it's new.
+spec fn cools_none(before: Simulation, after: Simulation) -> Bool {
+  every fish in after.living {
+    if fish.tag < before.stock.fish.size {
+      before.living.any(was => was.tag == fish.tag and was.cool_months == fish.cool_months)
+    } else {
+      fish.cool_months == 0
+    }
+  }
+}
+
 // The work is done as the month begins, in an order that frees space before it's needed.
 fn Simulation.run_month(edit self, month: time.YearMonth) -> MonthLog {
+  // A fish is harvested this month exactly if its cooling period was over when the month began.
+  claim every was in old @living {
+    is_harvested(@stock, was.tag) == (was.cool_months >= @farm.rules.cooling_months)
+  }
+
+  claim every tag in (old @stock).fish.size..@stock.fish.size { not is_harvested(@stock, tag) }
+
+  // The period goes on by one month in a cooling tank that's cool, and otherwise starts again.
+  claim every fish in @living {
+    is_cool = is_cooling(@tanks[@stock.tank_of(fish.tag)], month.month, @farm.rules)
+    (fish.tag < (old @stock).fish.size or fish.cool_months == if is_cool { 1 } else { 0 })
+      and every was in old @living {
+        if was.tag == fish.tag {
+          fish.cool_months == if is_cool { was.cool_months + 1 } else { 0 }
+        }
+      }
+  }
+
   var log = MonthLog { month }
   @harvest(edit log)
   if @farm.rules.sorting_months.has(month.month) { @sort(edit log) }
   for purchase in @plan.purchases {
+    invariant cools_none(old self, self)
+
     if purchase.is_due(month) { @deliver(purchase, edit log) }
   }
 
-  @grow(edit log)
+  @grow(month.month, edit log)
   log.loads = @stock.loads
   log
 }
 
 fn Simulation.harvest(edit self, edit log: MonthLog) {
+  claim cools_none(old self, self) and @stock.fish.size == (old @stock).fish.size
+  claim every was in old @living {
+    if was.cool_months >= @farm.rules.cooling_months {
+      is_harvested(@stock, was.tag)
+    } else {
+      @stock.fish[was.tag] == (old @stock).fish[was.tag]
+    }
+  }
+
   for fish in @living {
     if fish.cool_months < @farm.rules.cooling_months { continue }
     match fish.harvest(@stock.fish[fish.tag].weight, @farm) {
@@ -96,6 +145,8 @@ fn Simulation.sort(edit self, edit log: MonthLog) {
   claim never uses Body.live_month
   claim never uses Fish.examine except [Simulation.examine]
 
+  claim harvests_none(old @stock, @stock) and cools_none(old self, self)
+
   cards = @examine()
   orders = allocation.plan_sorting_day(@tanks, @farm.rules, cards)
   for sale in orders.sales {
@@ -119,6 +170,7 @@ fn Simulation.examine(edit self) -> List<Card> {
   // Each card says where its fish is, and what it weighs.
   claim every at, card in result { card.tag == @living[at].tag and is_current(card, @stock) }
   claim identical(self, Simulation { ..old self, living: @living })
+  claim cools_none(old self, self)
 
   claim before Fish.examine(_, _, _, _, farm) { identical(farm, old @farm) }
 
@@ -169,6 +221,8 @@ fn carry_out(edit stock: Stock, move: Move, edit log: MonthLog) {
 }
 
 fn Simulation.deliver(edit self, purchase: Purchase, edit log: MonthLog) {
+  claim harvests_none(old @stock, @stock) and cools_none(old self, self)
+
   cards = @living.map(fish => weigh(fish, @stock))
   var turned_away: Int = purchase.fish
   for tank in allocation.place_delivery(@tanks, cards, purchase.fish, purchase.kg_each) {
@@ -184,13 +238,34 @@ fn Simulation.deliver(edit self, purchase: Purchase, edit log: MonthLog) {
   }
 }
 
-fn Simulation.grow(edit self, edit log: MonthLog) {
+spec fn has_lived(was: Fish, fish: Fish, tank: Tank, month: Int, rules: Rules) -> Bool {
+  fish.tag == was.tag
+    and fish.age_months == was.age_months + 1
+    and fish.cool_months == if is_cooling(tank, month, rules) { was.cool_months + 1 } else { 0 }
+}
+
+fn Simulation.grow(edit self, month: CalendarMonth, edit log: MonthLog) {
   // Each fish lives through the month once.
   claim Fish.live_month.calls.size == (old @living).size
+  claim every fish in @living {
+    (old @living).any(
+      was => has_lived(was, fish, @tanks[@stock.tank_of(fish.tag)], month, @farm.rules)
+    )
+  }
 
-  for edit fish in @living {
+  claim harvests_none(old @stock, @stock)
+
+  spec before = @living
+  for at, edit fish in @living {
+    invariant every next in at..before.size { identical(@living[next], before[next]) }
+    invariant every done in 0..at {
+      if @stock.fish[before[done].tag].place is :tank(id) {
+        has_lived(before[done], @living[done], @tanks[id], month, @farm.rules)
+      }
+    }
+
     tank = @tanks[@stock.tank_of(fish.tag)]
-    growth = fish.live_month(tank, log.month.month, @stock.fish[fish.tag].weight, @farm) else {
+    growth = fish.live_month(tank, month, @stock.fish[fish.tag].weight, @farm) else {
       @stock.remove(fish.tag, :dead)
       continue
     }
