@@ -1,4 +1,4 @@
-// Finds tanks for the fish that have to move. Like the sorting rules, it sees only Cards.
+// Finds tanks for the fish that have to move. It sees only Cards, and what each tank's fish weigh.
 //
 // Tanks of one stage are kept about equally full, which leaves each the most room for growth. Fish
 // are handled heaviest first and fill one tank at a time, so that similar sizes stay together.
@@ -19,11 +19,7 @@ pub data Orders { sales: List<Sale>, moves: List<Move> }
 // What the tanks will hold once the orders so far have been carried out.
 type Layout { tanks: [Tank], loads: List<Kg> }
 
-fn Layout.new(tanks: [Tank], cards: [Card]) -> Layout {
-  var loads = List.filled(tanks.size, Kg.units(0))
-  for card in cards { loads[card.tank] += card.weight }
-  Layout { tanks, loads }
-}
+fn Layout.new(tanks: [Tank], loads: [Kg]) -> Layout { Layout { tanks, loads: copy loads } }
 
 fn Layout.fullness(self, tank: TankId) -> F64 { @tanks[tank].fullness(@loads[tank]) }
 
@@ -39,17 +35,18 @@ fn Layout.even_fullness(self, stage: Stage, incoming_kg: F64) -> F64 {
   load / limit
 }
 
-spec fn has_room(tank: Tank, load: Kg, stage: Stage, weight: Weight) -> Bool {
-  tank.stage == stage and load.units + weight.units <= tank.limit.units
+// The load is in the units of a Kg.
+pub spec fn has_room(tank: Tank, load: Int, stage: Stage, weight: Weight) -> Bool {
+  tank.stage == stage and load + weight.units <= tank.limit.units
 }
 
 // Of the tanks with room, chooses the first that's less full than `level`, or else the emptiest.
 fn Layout.choose_tank(self, stage: Stage, weight: Weight, level: F64) -> TankId? {
   require @loads.size == @tanks.size
   claim if result is some(id) {
-    id < @tanks.size and has_room(@tanks[id], @loads[id], stage, weight)
+    id < @tanks.size and has_room(@tanks[id], @loads[id].units, stage, weight)
   } else {
-    every id in 0..@tanks.size { not has_room(@tanks[id], @loads[id], stage, weight) }
+    every id in 0..@tanks.size { not has_room(@tanks[id], @loads[id].units, stage, weight) }
   }
 
   var emptiest: TankId? = none
@@ -68,11 +65,34 @@ fn Layout.shift(edit self, card: Card, to: TankId?) {
   @loads[tank] += card.weight
 }
 
+// A tank's load, once a fish of this weight has been put in each of these places.
+pub spec fn load_with(loads: [Kg], places: [TankId], weight: Weight, tank: Int) -> Int {
+  (loads.get(tank)?.units else 0) + places.sum(id => if id == tank { weight.units } else { 0 })
+}
+
 // Returns a tank for each fish of a delivery, as far as they fit.
-pub fn place_delivery(tanks: [Tank], cards: [Card], fish: Size, weight: Weight) -> List<TankId> {
-  var layout = Layout(tanks, cards), places = List<TankId>()
+pub fn place_delivery(tanks: [Tank], loads: [Kg], fish: Size, weight: Weight) -> List<TankId> {
+  require loads.size == tanks.size
+  claim result.size <= fish
+
+  // Each fish fits, after those before it.
+  claim every at, id in result {
+    id < tanks.size
+      and has_room(tanks[id], load_with(loads, result[..at], weight, id), :nursery, weight)
+  }
+
+  // A fish is left over only when the whole nursery is full.
+  claim result.size == fish or every id, tank in tanks {
+    not has_room(tank, load_with(loads, result, weight, id), :nursery, weight)
+  }
+
+  var layout = Layout(tanks, loads), places = List<TankId>()
   level = layout.even_fullness(:nursery, F64(fish) * F64(weight))
   while places.size < fish {
+    invariant every id in 0..tanks.size {
+      layout.loads[id].units == load_with(loads, places, weight, id)
+    }
+
     tank = layout.choose_tank(:nursery, weight, level) else break
     layout.loads[tank] += weight
     places.push(tank)
@@ -81,8 +101,8 @@ pub fn place_delivery(tanks: [Tank], cards: [Card], fish: Size, weight: Weight) 
   places
 }
 
-pub fn plan_sorting_day(tanks: [Tank], rules: Rules, cards: [Card]) -> Orders {
-  var layout = Layout(tanks, cards), orders = Orders { sales: [], moves: [] }
+pub fn plan_sorting_day(tanks: [Tank], loads: [Kg], rules: Rules, cards: [Card]) -> Orders {
+  var layout = Layout(tanks, loads), orders = Orders { sales: [], moves: [] }
   var bound_for = List.filled(Stage.all.size, List<Card>())
   var staying = List.filled(tanks.size, List<Card>())
   for card in cards {

@@ -14,7 +14,8 @@ fn young(tank: TankId, weight: Weight, sex_reading: Sex? = none) -> Card {
 // Tags the fish by their positions, and plans their sorting day.
 fn orders_for(fish: [Card]) -> Orders {
   cards = List.filled_by(fish.size, tag => Card { ..fish[tag], tag })
-  plan_sorting_day(plain_farm().list_tanks(), plain_farm().rules, cards)
+  loads = List.filled_by(5, id => cards.filter(card => card.tank == id).sum(card => card.weight))
+  plan_sorting_day(plain_farm().list_tanks(), loads, plain_farm().rules, cards)
 }
 
 fn moves_for(fish: [Card]) -> List<(Tag, TankId?)> {
@@ -63,8 +64,8 @@ test "with nowhere to go, just an overloaded tank's excess is asked for" {
 
 test "a delivery fills the nursery to its limit, and no further" {
   tanks = plain_farm().list_tanks()
-  expect place_delivery(tanks, [young(nursery, 97)], 2, 1) == [nursery, nursery]
-  expect place_delivery(tanks, [young(nursery, 97)], 1_000_000_000, 1).size == 3
+  expect place_delivery(tanks, [97, 0, 0, 0, 0], 2, 1) == [nursery, nursery]
+  expect place_delivery(tanks, [97, 0, 0, 0, 0], 1_000_000_000, 1).size == 3
 }
 
 type SomeTank = Int where 0 <= it <= 4

@@ -4,11 +4,11 @@ import random
 import time
 import ./allocation { Move }
 import ./biology { Body }
-import ./farm { CalendarMonth, Farm, Plan, Purchase, Rules, Tank }
+import ./farm { CalendarMonth, Farm, Plan, Purchase, Rules, Stage, Tank }
 import ./fish { Fish, is_cooling }
 import ./history { Action, Batch, Destination, MonthLog, YearLog }
 import ./sorting { Card }
-import ./stock { Entry, Fate, Stock, Tag }
+import ./stock { Entry, Fate, Stock, Tag, Weight }
 
 type Simulation {
   farm: read Farm,
@@ -136,7 +136,7 @@ fn Simulation.harvest(edit self, edit log: MonthLog) {
 
 fn Simulation.sort(edit self, edit log: MonthLog) {
   // The decisions are made from the day's cards, and nothing else here looks at a fish's body.
-  claim before allocation.plan_sorting_day(_, _, cards) {
+  claim before allocation.plan_sorting_day(_, _, _, cards) {
     last Simulation.examine returned examined and examined == cards
   }
 
@@ -148,7 +148,7 @@ fn Simulation.sort(edit self, edit log: MonthLog) {
   claim harvests_none(old @stock, @stock) and cools_none(old self, self)
 
   cards = @examine()
-  orders = allocation.plan_sorting_day(@tanks, @farm.rules, cards)
+  orders = allocation.plan_sorting_day(@tanks, @stock.loads, @farm.rules, cards)
   for sale in orders.sales {
     ship(edit @stock, sale.tag, :sale(sale.reason), :sold, edit log)
   }
@@ -183,16 +183,6 @@ fn Simulation.examine(edit self) -> List<Card> {
   cards
 }
 
-fn weigh(fish: Fish, stock: Stock) -> Card {
-  Card {
-    tag: fish.tag,
-    tank: stock.tank_of(fish.tag),
-    weight: stock.fish[fish.tag].weight,
-    age_months: fish.age_months,
-    sex_reading: fish.sex_reading,
-  }
-}
-
 fn ship(edit stock: Stock, tag: Tag, action: Action, fate: Fate, edit log: MonthLog) {
   log.record(Batch { action, from: stock.tank_of(tag), to: :off_farm }, stock.fish[tag].weight)
   stock.remove(tag, fate)
@@ -220,12 +210,38 @@ fn carry_out(edit stock: Stock, move: Move, edit log: MonthLog) {
   log.record(Batch { action: :move(move.reason), from, to }, stock.fish[move.tag].weight)
 }
 
+// Whether no tank of the stage has room for a fish of this weight, going by the record.
+spec fn is_full(tanks: [Tank], stock: Stock, stage: Stage, weight: Weight) -> Bool {
+  every id, tank in tanks {
+    tank.stage != stage
+      or (stock.loads.get(id) is some(load) and load.units + weight.units > tank.limit.units)
+  }
+}
+
 fn Simulation.deliver(edit self, purchase: Purchase, edit log: MonthLog) {
+  // Each fish either goes into a nursery tank, or is logged as a shortage.
+  spec first_tag = (old @stock).fish.size
+  spec end_tag = first_tag + purchase.fish
+  claim @stock.fish.size <= end_tag
+  claim log.refused(:nursery) == (old log).refused(:nursery) + end_tag - @stock.fish.size
+  claim every entry in @stock.fish[first_tag..] {
+    entry.weight == purchase.kg_each and entry.place is :tank(id) and @tanks[id].stage == :nursery
+  }
+
+  // The shortage is real.
+  claim if @stock.fish.size < end_tag { is_full(@tanks, @stock, :nursery, purchase.kg_each) }
+
   claim harvests_none(old @stock, @stock) and cools_none(old self, self)
 
-  cards = @living.map(fish => weigh(fish, @stock))
+  spec loads = @stock.loads
+  places = allocation.place_delivery(@tanks, @stock.loads, purchase.fish, purchase.kg_each)
   var turned_away: Int = purchase.fish
-  for tank in allocation.place_delivery(@tanks, cards, purchase.fish, purchase.kg_each) {
+  for at, tank in places {
+    invariant turned_away == purchase.fish - at
+    invariant every id in 0..@tanks.size {
+      @stock.loads[id].units == allocation.load_with(loads, places[..at], purchase.kg_each, id)
+    }
+
     tag = @stock.receive(tank, purchase.kg_each) else continue
     @living.push(Fish(tag, @farm.species, purchase.age_months, random.stream(@seed, tag)))
     log.record(Batch { action: :delivery, from: none, to: :tank(tank) }, purchase.kg_each)

@@ -49,6 +49,26 @@ test "young fish that don't fit are turned away, and never count as bought" {
   expect census.in_tanks + census.sold + census.harvested + census.dead == 100
 }
 
+// The first fish has grown to 91 kg by the second delivery.
+test "a delivery goes to the nursery tank that has room" {
+  var farm = plain_farm()
+  farm.tanks[0].count = 2
+  first = Purchase { ..farm.plans[0].purchases[0], fish: 1, kg_each: 90 }
+  second = Purchase {
+    ..first,
+    first: time.YearMonth { year: 2030, month: 2 },
+    fish: 120,
+    kg_each: 1,
+  }
+
+  farm.plans[0].purchases = [first, second]
+  expect batches_of(farm)[1..4] == [
+    ("2030-02", :delivery, :tank(0), 9),
+    ("2030-02", :delivery, :tank(1), 100),
+    ("2030-02", :delivery, :no_room(:nursery), 11),
+  ]
+}
+
 test "eggs that are lost during a long cooling give an empty harvest" {
   var farm = plain_farm()
   farm.species.pace_by_celsius = [(0.0, 1.0)]
