@@ -4,14 +4,14 @@
 // are handled heaviest first and fill one tank at a time, so that similar sizes stay together.
 import ./farm { Rules, Stage, Tank }
 import ./sorting { Card, SaleReason }
-import ./stock { Kg, Tag, TankId, Weight }
+import ./stock { Kg, TankId, Weight }
 
 pub type MoveReason = next_stage | thinning
 
-pub data Sale { tag: Tag, reason: SaleReason }
+pub data Sale { card: Card, reason: SaleReason }
 
 // `to` is none if no tank of the stage has room.
-pub data Move { tag: Tag, reason: MoveReason, stage: Stage, to: TankId? }
+pub data Move { card: Card, reason: MoveReason, stage: Stage, to: TankId? }
 
 // To be carried out in order, sales first, since each may need the space that an earlier one frees.
 pub data Orders { sales: List<Sale>, moves: List<Move> }
@@ -40,14 +40,20 @@ pub spec fn has_room(tank: Tank, load: Int, stage: Stage, weight: Weight) -> Boo
   tank.stage == stage and load + weight.units <= tank.limit.units
 }
 
+// Whether the choice is a tank with room, or else there is none.
+spec fn Layout.allows(self, stage: Stage, weight: Weight, choice: TankId?) -> Bool {
+  @loads.size == @tanks.size
+    and if choice is some(id) {
+      id < @tanks.size and has_room(@tanks[id], @loads[id].units, stage, weight)
+    } else {
+      every id in 0..@tanks.size { not has_room(@tanks[id], @loads[id].units, stage, weight) }
+    }
+}
+
 // Of the tanks with room, chooses the first that's less full than `level`, or else the emptiest.
 fn Layout.choose_tank(self, stage: Stage, weight: Weight, level: F64) -> TankId? {
   require @loads.size == @tanks.size
-  claim if result is some(id) {
-    id < @tanks.size and has_room(@tanks[id], @loads[id].units, stage, weight)
-  } else {
-    every id in 0..@tanks.size { not has_room(@tanks[id], @loads[id].units, stage, weight) }
-  }
+  claim @allows(stage, weight, result)
 
   var emptiest: TankId? = none
   for id, tank in @tanks {
@@ -57,12 +63,6 @@ fn Layout.choose_tank(self, stage: Stage, weight: Weight, level: F64) -> TankId?
   }
 
   emptiest
-}
-
-fn Layout.shift(edit self, card: Card, to: TankId?) {
-  tank = to else return
-  @loads[card.tank] -= card.weight
-  @loads[tank] += card.weight
 }
 
 // A tank's load, once a fish of this weight has been put in each of these places.
@@ -101,63 +101,121 @@ pub fn place_delivery(tanks: [Tank], loads: [Kg], fish: Size, weight: Weight) ->
   places
 }
 
+// A tank's load, once these sales and moves have been made.
+pub spec fn load_after(loads: [Kg], sales: [Sale], moves: [Move], tank: Int) -> Int {
+  (loads.get(tank)?.units else 0)
+    - sales.sum(sale => if sale.card.tank == tank { sale.card.weight.units } else { 0 })
+    + moves.sum(move => weight_brought(move, tank))
+}
+
+spec fn weight_brought(move: Move, tank: Int) -> Int {
+  to = move.to else return 0
+  weight = move.card.weight.units
+  (if to == tank { weight } else { 0 }) - (if move.card.tank == tank { weight } else { 0 })
+}
+
+// Whether each move, when its turn comes, names a tank with room, or else there is none.
+pub spec fn goes_by_room(tanks: [Tank], loads: [Kg], orders: Orders) -> Bool {
+  every at, move in orders.moves {
+    every id, tank in tanks {
+      fits = has_room(
+        tank,
+        load_after(loads, orders.sales, orders.moves[..at], id),
+        move.stage,
+        move.card.weight,
+      )
+      if move.to is some(to) { to != id or fits } else { not fits }
+    }
+  }
+}
+
+// The day's orders so far, and where they lead from the morning's loads.
+type Draft { morning: [Kg], orders: Orders, layout: Layout }
+  claim @layout.loads.size == @layout.tanks.size
+  claim every id, load in @layout.loads {
+    load.units == load_after(@morning, @orders.sales, @orders.moves, id)
+  }
+  claim goes_by_room(@layout.tanks, @morning, @orders)
+
 pub fn plan_sorting_day(tanks: [Tank], loads: [Kg], rules: Rules, cards: [Card]) -> Orders {
-  var layout = Layout(tanks, loads), orders = Orders { sales: [], moves: [] }
+  require loads.size == tanks.size
+  claim goes_by_room(tanks, loads, result)
+
+  var draft = Draft {
+    morning: loads,
+    orders: Orders { sales: [], moves: [] },
+    layout: Layout(tanks, loads),
+  }
+
   var bound_for = List.filled(Stage.all.size, List<Card>())
   var staying = List.filled(tanks.size, List<Card>())
   for card in cards {
     match sorting.next_step(card, tanks[card.tank].stage, rules) {
       :stay => staying[card.tank].push(card)
       :move_to(stage) => bound_for[Int(stage)].push(card)
-      :sell(reason) => {
-        layout.loads[card.tank] -= card.weight
-        orders.sales.push(Sale { tag: card.tag, reason })
-      }
+      :sell(reason) => draft.add_sale(Sale { card, reason })
     }
   }
 
   // The last stage goes first, so that the fish who move on make room for those behind them.
   for stage in Stage.all.reversed() {
-    incoming = heaviest_first(bound_for[Int(stage)])
-    level = layout.even_fullness(stage, incoming.sum(card => F64(card.weight)))
-    for card in incoming {
-      to = layout.choose_tank(stage, card.weight, level)
-      layout.shift(card, to)
-      orders.moves.push(Move { tag: card.tag, reason: :next_stage, stage, to })
-      if to is none { staying[card.tank].push(card) }
-    }
+    draft.move_on(stage, heaviest_first(bound_for[Int(stage)]), edit staying)
   }
 
   for id, tank in tanks {
-    if tank.fullness(layout.loads[id]) * 100.0 > rules.thin_above_percent {
-      orders.moves.append(layout.thin(id, heaviest_first(staying[id])))
+    if tank.fullness(draft.layout.loads[id]) * 100.0 > rules.thin_above_percent {
+      draft.thin(id, heaviest_first(staying[id]))
     }
   }
 
-  orders
+  draft.orders
 }
 
 fn heaviest_first(cards: [Card]) -> List<Card> { cards.sorted_by(card => -card.weight.units) }
 
+fn Draft.add_sale(edit self, sale: Sale) {
+  proved require @orders.moves.is_empty()
+
+  @layout.loads[sale.card.tank] -= sale.card.weight
+  @orders.sales.push(sale)
+}
+
+fn Draft.add_move(edit self, move: Move) {
+  proved require @layout.allows(move.stage, move.card.weight, move.to)
+
+  @orders.moves.push(move)
+  to = move.to else return
+  @layout.loads[move.card.tank] -= move.card.weight
+  @layout.loads[to] += move.card.weight
+}
+
+// Sends fish on to a stage. Those that it has no room for join the others that stay in their tanks.
+fn Draft.move_on(edit self, stage: Stage, cards: [Card], edit staying: List<List<Card>>) {
+  level = @layout.even_fullness(stage, cards.sum(card => F64(card.weight)))
+  for card in cards {
+    to = @layout.choose_tank(stage, card.weight, level)
+    @add_move(Move { card, reason: :next_stage, stage, to })
+    if to is none { staying[card.tank].push(card) }
+  }
+}
+
 // Takes fish out of a tank until it's no fuller than the rest of its stage. Those that put it over
 // its limit have to leave, so they're asked for even if there's no room. The others only move if
 // that evens the tanks out.
-fn Layout.thin(edit self, from: TankId, cards: [Card]) -> List<Move> {
-  Tank { stage, limit, .. } = @tanks[from]
-  level = @even_fullness(stage, 0.0)
-  var moves = List<Move>(), excess = @loads[from] - limit
+fn Draft.thin(edit self, from: TankId, cards: [Card]) {
+  Tank { stage, limit, .. } = @layout.tanks[from]
+  level = @layout.even_fullness(stage, 0.0)
+  var excess = @layout.loads[from] - limit
   for card in cards {
     must_leave = excess > 0
-    if not must_leave and @fullness(from) <= level { break }
+    if not must_leave and @layout.fullness(from) <= level { break }
 
-    to = @choose_tank(stage, card.weight, level)
-    evens_out = to is some(id) and @tanks[id].fullness(@loads[id] + card.weight) < @fullness(from)
+    to = @layout.choose_tank(stage, card.weight, level)
+    evens_out = to is some(id)
+      and @layout.tanks[id].fullness(@layout.loads[id] + card.weight) < @layout.fullness(from)
     if must_leave or evens_out {
-      @shift(card, to)
+      @add_move(Move { card, reason: :thinning, stage, to })
       excess -= card.weight
-      moves.push(Move { tag: card.tag, reason: :thinning, stage, to })
     }
   }
-
-  moves
 }

@@ -1,5 +1,6 @@
 import ./biology { Sex }
 import ./samples { plain_farm }
+import ./stock { Tag }
 
 // The plain farm's tanks. They hold 100 kg each, but for 200 kg in maturing and 150 kg in cooling.
 const nursery = 0
@@ -19,7 +20,7 @@ fn orders_for(fish: [Card]) -> Orders {
 }
 
 fn moves_for(fish: [Card]) -> List<(Tag, TankId?)> {
-  orders_for(fish).moves.map(move => (move.tag, move.to))
+  orders_for(fish).moves.map(move => (move.card.tag, move.to))
 }
 
 test "fish are graded by size into equally full tanks" {
@@ -42,7 +43,7 @@ test "sales and onward moves free space on the same day" {
     young(nursery, 50),
     young(nursery, 50),
   ])
-  expect orders.sales == [Sale { tag: 0, reason: :male }]
+  expect orders.sales == [Sale { card: young(growing_1, 100, :male), reason: :male }]
   expect orders.moves.map(move => move.to) == [maturing, growing_1, growing_2]
 }
 
@@ -82,21 +83,21 @@ test "orders fit, name each fish once, and lack a tank only if none has room" (
   orders = orders_for(cards)
   var handled = Set<Tag>()
   for sale in orders.sales {
-    cards[sale.tag].weight = 0
-    handled.add(sale.tag)
+    cards[sale.card.tag].weight = 0
+    handled.add(sale.card.tag)
   }
 
   for move in orders.moves {
     with_room = List.filled_by(tanks.size, id => id).filter(id => {
       load = cards.filter(card => card.tank == id).sum(card => card.weight)
-      tanks[id].stage == move.stage and load + cards[move.tag].weight <= tanks[id].limit
+      tanks[id].stage == move.stage and load + cards[move.card.tag].weight <= tanks[id].limit
     })
 
-    expect not handled.has(move.tag)
+    expect not handled.has(move.card.tag)
     if move.to is some(to) {
-      expect with_room.has(to) and to != cards[move.tag].tank
-      cards[move.tag].tank = to
-      handled.add(move.tag)
+      expect with_room.has(to) and to != cards[move.card.tag].tank
+      cards[move.card.tag].tank = to
+      handled.add(move.card.tag)
     } else {
       expect with_room.is_empty()
     }

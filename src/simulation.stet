@@ -150,7 +150,7 @@ fn Simulation.sort(edit self, edit log: MonthLog) {
   cards = @examine()
   orders = allocation.plan_sorting_day(@tanks, @stock.loads, @farm.rules, cards)
   for sale in orders.sales {
-    ship(edit @stock, sale.tag, :sale(sale.reason), :sold, edit log)
+    ship(edit @stock, sale.card.tag, :sale(sale.reason), :sold, edit log)
   }
 
   for move in orders.moves { carry_out(edit @stock, move, edit log) }
@@ -194,20 +194,20 @@ fn carry_out(edit stock: Stock, move: Move, edit log: MonthLog) {
   // for the move.
   spec batch = Batch {
     action: :move(move.reason),
-    from: (old stock).tank_of(move.tag),
+    from: (old stock).tank_of(move.card.tag),
     to: :no_room(move.stage),
   }
 
-  claim if move.to is some(tank) and stock.fish[move.tag].place == :tank(tank) {
+  claim if move.to is some(tank) and stock.fish[move.card.tag].place == :tank(tank) {
     history.adds(old log, log, Batch { ..batch, to: :tank(tank) }, 1)
   } else {
     stock.fish == old stock.fish and history.adds(old log, log, batch, 1)
   }
 
-  from = stock.tank_of(move.tag)
+  from = stock.tank_of(move.card.tag)
   var to = Destination.no_room(move.stage)
-  if move.to is some(tank) and stock.move(move.tag, tank) { to = :tank(tank) }
-  log.record(Batch { action: :move(move.reason), from, to }, stock.fish[move.tag].weight)
+  if move.to is some(tank) and stock.move(move.card.tag, tank) { to = :tank(tank) }
+  log.record(Batch { action: :move(move.reason), from, to }, stock.fish[move.card.tag].weight)
 }
 
 // Whether no tank of the stage has room for a fish of this weight, going by the record.
