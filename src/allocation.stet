@@ -3,7 +3,7 @@
 // Tanks of one stage are kept about equally full, which leaves each the most room for growth. Fish
 // are handled heaviest first and fill one tank at a time, so that similar sizes stay together.
 import ./farm { Rules, Stage, Tank }
-import ./sorting { Card, SaleReason }
+import ./sorting { Card, SaleReason, Step }
 import ./stock { Kg, TankId, Weight }
 
 pub type MoveReason = next_stage | thinning
@@ -129,59 +129,178 @@ pub spec fn goes_by_room(tanks: [Tank], loads: [Kg], orders: Orders) -> Bool {
   }
 }
 
+// What the sorting rule says of a fish.
+pub spec fn step_for(card: Card, tanks: [Tank], rules: Rules) -> Step {
+  tank = tanks.get(card.tank) else return :stay
+  sorting.next_step(card, tank.stage, rules)
+}
+
+// Whether the rule calls for a move. Thinning keeps a fish in its stage.
+pub spec fn is_called_for(move: Move, tanks: [Tank], rules: Rules) -> Bool {
+  step = step_for(move.card, tanks, rules)
+  match move.reason {
+    :next_stage => step == :move_to(move.stage)
+    :thinning => step is not :sell(_) and tanks.get(move.card.tank)?.stage == move.stage
+  }
+}
+
+pub spec fn sends_on(moves: [Move], card: Card, stage: Stage) -> Bool {
+  moves.any(move => move.card == card and move.reason == :next_stage and move.stage == stage)
+}
+
+// Whether a fish that has been given a tank is left there for the rest of the day.
+pub spec fn moves_each_once(moves: [Move]) -> Bool {
+  every later in 0..moves.size {
+    every earlier in 0..later {
+      moves[earlier].card != moves[later].card or moves[earlier].to is none
+    }
+  }
+}
+
+pub spec fn has_no_repeats(cards: [Card]) -> Bool {
+  every later in 0..cards.size {
+    every earlier in 0..later { cards[earlier] != cards[later] }
+  }
+}
+
+spec fn has_moved(moves: [Move], card: Card) -> Bool {
+  moves.any(move => move.card == card and move.to is not none)
+}
+
 // The day's orders so far, and where they lead from the morning's loads.
-type Draft { morning: [Kg], orders: Orders, layout: Layout }
-  claim @layout.loads.size == @layout.tanks.size
+type Draft {
+  rules: read Rules,
+  cards: [Card],
+  morning: [Kg],
+  layout: Layout,
+  orders: Orders,
+  staying: List<List<Card>>,  // By tank, the fish that are left for thinning to choose from.
+}
+  claim @layout.loads.size == @layout.tanks.size and @staying.size == @layout.tanks.size
   claim every id, load in @layout.loads {
     load.units == load_after(@morning, @orders.sales, @orders.moves, id)
   }
-  claim goes_by_room(@layout.tanks, @morning, @orders)
+  claim goes_by_room(@layout.tanks, @morning, @orders) and moves_each_once(@orders.moves)
+  claim every move in @orders.moves {
+    @cards.has(move.card) and is_called_for(move, @layout.tanks, @rules)
+  }
+  claim every id, group in @staying {
+    has_no_repeats(group) and every card in group {
+      card.tank == id
+        and @cards.has(card)
+        and step_for(card, @layout.tanks, @rules) is not :sell(_)
+        and not has_moved(@orders.moves, card)
+    }
+  }
+
+// Whether a fish is neither moved nor among those that stay.
+spec fn Draft.is_undecided(self, card: Card) -> Bool {
+  @cards.has(card)
+    and not has_moved(@orders.moves, card)
+    and not (@staying.get(card.tank) is some(group) and group.has(card))
+}
 
 pub fn plan_sorting_day(tanks: [Tank], loads: [Kg], rules: Rules, cards: [Card]) -> Orders {
   require loads.size == tanks.size
-  claim goes_by_room(tanks, loads, result)
+  proved require has_no_repeats(cards)
+  claim goes_by_room(tanks, loads, result) and moves_each_once(result.moves)
 
-  var draft = Draft {
-    morning: loads,
-    orders: Orders { sales: [], moves: [] },
-    layout: Layout(tanks, loads),
+  // The orders are those that the sorting rule calls for, and none is left out.
+  claim every sale in result.sales {
+    cards.has(sale.card) and step_for(sale.card, tanks, rules) == :sell(sale.reason)
   }
 
-  var bound_for = List.filled(Stage.all.size, List<Card>())
-  var staying = List.filled(tanks.size, List<Card>())
-  for card in cards {
-    match sorting.next_step(card, tanks[card.tank].stage, rules) {
-      :stay => staying[card.tank].push(card)
-      :move_to(stage) => bound_for[Int(stage)].push(card)
-      :sell(reason) => draft.add_sale(Sale { card, reason })
+  claim every move in result.moves { cards.has(move.card) and is_called_for(move, tanks, rules) }
+  claim every card in cards {
+    match step_for(card, tanks, rules) {
+      :stay => true
+      :sell(reason) => result.sales.has(Sale { card, reason })
+      :move_to(stage) => sends_on(result.moves, card, stage)
     }
   }
+
+  var draft = Draft(tanks, loads, rules, cards)
 
   // The last stage goes first, so that the fish who move on make room for those behind them.
-  for stage in Stage.all.reversed() {
-    draft.move_on(stage, heaviest_first(bound_for[Int(stage)]), edit staying)
+  for index, stage in reverse Stage.all {
+    invariant every card in cards {
+      if step_for(card, tanks, rules) is :move_to(next) {
+        if Int(next) < index {
+          draft.is_undecided(card)
+        } else {
+          sends_on(draft.orders.moves, card, next)
+        }
+      }
+    }
+
+    draft.move_on(stage)
   }
 
+  spec sent_on = draft.orders.moves
   for id, tank in tanks {
-    if tank.fullness(draft.layout.loads[id]) * 100.0 > rules.thin_above_percent {
-      draft.thin(id, heaviest_first(staying[id]))
-    }
+    invariant sent_on.is_prefix_of(draft.orders.moves)
+
+    if tank.fullness(draft.layout.loads[id]) * 100.0 > rules.thin_above_percent { draft.thin(id) }
   }
 
   draft.orders
 }
 
-fn heaviest_first(cards: [Card]) -> List<Card> { cards.sorted_by(card => -card.weight.units) }
+// Begins the day with its sales.
+fn Draft.new(tanks: [Tank], loads: [Kg], rules: Rules, cards: [Card]) -> Draft {
+  proved require loads.size == tanks.size and has_no_repeats(cards)
+  claim identical(result.layout.tanks, tanks) and identical(result.rules, rules)
+  claim result.cards == cards and result.morning == loads
+  claim every sale in result.orders.sales {
+    cards.has(sale.card) and step_for(sale.card, tanks, rules) == :sell(sale.reason)
+  }
 
-fn Draft.add_sale(edit self, sale: Sale) {
-  proved require @orders.moves.is_empty()
+  claim every card in cards {
+    match step_for(card, tanks, rules) {
+      :stay => true
+      :sell(reason) => result.orders.sales.has(Sale { card, reason })
+      :move_to(_) => result.is_undecided(card)
+    }
+  }
 
-  @layout.loads[sale.card.tank] -= sale.card.weight
-  @orders.sales.push(sale)
+  var layout = Layout(tanks, loads), sales = List<Sale>()
+  var staying = List.filled(tanks.size, List<Card>())
+  for at, card in cards {
+    invariant every id, load in layout.loads { load.units == load_after(loads, sales, [], id) }
+    invariant every id, group in staying {
+      has_no_repeats(group) and every each in group {
+        each.tank == id and cards[..at].has(each) and step_for(each, tanks, rules) == :stay
+      }
+    }
+
+    invariant every each in cards[..at] {
+      if step_for(each, tanks, rules) is :sell(reason) { sales.has(Sale { card: each, reason }) }
+    }
+
+    match sorting.next_step(card, tanks[card.tank].stage, rules) {
+      :stay => staying[card.tank].push(card)
+      :move_to(_) => {}
+      :sell(reason) => {
+        layout.loads[card.tank] -= card.weight
+        sales.push(Sale { card, reason })
+      }
+    }
+  }
+
+  Draft { rules, cards, morning: loads, layout, orders: Orders { sales, moves: [] }, staying }
+}
+
+fn heaviest_first(cards: [Card]) -> List<Card> {
+  claim if has_no_repeats(cards) { has_no_repeats(result) }
+  claim every card: Card { result.has(card) == cards.has(card) }
+
+  cards.sorted_by(card => -card.weight.units)
 }
 
 fn Draft.add_move(edit self, move: Move) {
   proved require @layout.allows(move.stage, move.card.weight, move.to)
+  proved require @is_undecided(move.card) and is_called_for(move, @layout.tanks, @rules)
+  claim @orders.moves == old @orders.moves + [move]
 
   @orders.moves.push(move)
   to = move.to else return
@@ -189,24 +308,53 @@ fn Draft.add_move(edit self, move: Move) {
   @layout.loads[to] += move.card.weight
 }
 
-// Sends fish on to a stage. Those that it has no room for join the others that stay in their tanks.
-fn Draft.move_on(edit self, stage: Stage, cards: [Card], edit staying: List<List<Card>>) {
-  level = @layout.even_fullness(stage, cards.sum(card => F64(card.weight)))
-  for card in cards {
+// Finds tanks for the fish that are bound for a stage. Those that it has no room for stay.
+fn Draft.move_on(edit self, stage: Stage) {
+  proved require has_no_repeats(@cards)
+  proved require every card in @cards {
+    if step_for(card, @layout.tanks, @rules) == :move_to(stage) { @is_undecided(card) }
+  }
+
+  claim (old @orders.moves).is_prefix_of(@orders.moves)
+  claim every card in @cards {
+    if step_for(card, @layout.tanks, @rules) == :move_to(stage) {
+      sends_on(@orders.moves, card, stage)
+    } else {
+      @is_undecided(card) == (old self).is_undecided(card)
+    }
+  }
+
+  incoming = heaviest_first(@cards.filter(card => {
+    sorting.next_step(card, @layout.tanks[card.tank].stage, @rules) == :move_to(stage)
+  }))
+
+  level = @layout.even_fullness(stage, incoming.sum(card => F64(card.weight)))
+  for at, card in incoming {
+    invariant every each in incoming[..at] { sends_on(@orders.moves, each, stage) }
+    invariant every each in @cards {
+      incoming[..at].has(each) or @is_undecided(each) == (old self).is_undecided(each)
+    }
+
     to = @layout.choose_tank(stage, card.weight, level)
     @add_move(Move { card, reason: :next_stage, stage, to })
-    if to is none { staying[card.tank].push(card) }
+    if to is none { @staying[card.tank].push(card) }
   }
 }
 
 // Takes fish out of a tank until it's no fuller than the rest of its stage. Those that put it over
 // its limit have to leave, so they're asked for even if there's no room. The others only move if
 // that evens the tanks out.
-fn Draft.thin(edit self, from: TankId, cards: [Card]) {
+fn Draft.thin(edit self, from: TankId) {
+  claim (old @orders.moves).is_prefix_of(@orders.moves)
+
+  cards = heaviest_first(@staying[from])
+  @staying[from].clear()
   Tank { stage, limit, .. } = @layout.tanks[from]
   level = @layout.even_fullness(stage, 0.0)
   var excess = @layout.loads[from] - limit
-  for card in cards {
+  for at, card in cards {
+    invariant every each in cards[at..] { @is_undecided(each) }
+
     must_leave = excess > 0
     if not must_leave and @layout.fullness(from) <= level { break }
 
