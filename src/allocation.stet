@@ -117,7 +117,7 @@ spec fn weight_brought(move: Move, tank: Int) -> Int {
 // Whether each move, when its turn comes, names a tank with room, or else there is none.
 pub spec fn goes_by_room(tanks: [Tank], loads: [Kg], orders: Orders) -> Bool {
   every at, move in orders.moves {
-    every id, tank in tanks {
+    (move.to is none or (move.to else 0) < tanks.size) and every id, tank in tanks {
       fits = has_room(
         tank,
         load_after(loads, orders.sales, orders.moves[..at], id),

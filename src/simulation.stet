@@ -2,7 +2,7 @@
 // farm's decisions, and all that it passes from one to the other is a Card.
 import random
 import time
-import ./allocation { Move }
+import ./allocation { Move, Sale }
 import ./biology { Body }
 import ./farm { CalendarMonth, Farm, Plan, Purchase, Rules, Stage, Tank }
 import ./fish { Fish, is_cooling }
@@ -147,13 +147,103 @@ fn Simulation.sort(edit self, edit log: MonthLog) {
 
   claim harvests_none(old @stock, @stock) and cools_none(old self, self)
 
+  // Each move that was planned without a tank is logged as a shortage, and nothing else is.
+  claim any allocation.plan_sorting_day(_, _, _, _) returned orders {
+    logs_shortages(old log, log, orders.moves)
+  }
+
+  // What the rule decides is done, or else there's a shortage.
+  claim any Simulation.examine(_) returned cards {
+    every card in cards {
+      match allocation.step_for(card, @tanks, @farm.rules) {
+        :sell(_) => @stock.fish.get(card.tag)?.place == :gone(:sold)
+        :stay => @stage_of(card.tag) == (old self).stage_of(card.tag)
+        :move_to(stage) => @stage_of(card.tag) == stage
+          or (@stage_of(card.tag) == (old self).stage_of(card.tag)
+            and log.refused(stage) > (old log).refused(stage))
+      }
+    }
+  }
+
+  claim overloads_none(old @stock, @stock)
+
   cards = @examine()
   orders = allocation.plan_sorting_day(@tanks, @stock.loads, @farm.rules, cards)
-  for sale in orders.sales {
+  spec morning = @stock
+  @sell(orders.sales, edit log)
+  spec after_sales = @stock
+  for at, move in orders.moves {
+    invariant every id, load in @stock.loads {
+      load.units == allocation.load_after(morning.loads, orders.sales, orders.moves[..at], id)
+    }
+
+    invariant every card in cards {
+      orders.moves[..at].any(made => made.card == card and made.to is not none)
+        or @stock.fish[card.tag] == after_sales.fish[card.tag]
+    }
+
+    invariant every made in orders.moves[..at] {
+      if made.to is some(id) { @stock.fish[made.card.tag].place == :tank(id) }
+    }
+
+    invariant logs_shortages(old log, log, orders.moves[..at])
+
+    @carry_out(move, edit log)
+  }
+}
+
+spec fn logs_shortages(before: MonthLog, after: MonthLog, moves: [Move]) -> Bool {
+  every stage: Stage {
+    after.refused(stage)
+      == before.refused(stage) + moves.count(move => move.to is none and move.stage == stage)
+  }
+}
+
+// The stage of the tank that a fish is in.
+spec fn Simulation.stage_of(self, tag: Int) -> Stage? {
+  some(:tank(id)) = @stock.fish.get(tag)?.place else return none
+  @tanks.get(id)?.stage
+}
+
+// Whether no tank has become both heavier and over its limit.
+spec fn overloads_none(before: Stock, after: Stock) -> Bool {
+  before.loads.size == after.loads.size
+    and every id, load in after.loads { load <= before.loads[id] or load <= after.limits[id] }
+}
+
+fn Simulation.sell(edit self, sales: [Sale], edit log: MonthLog) {
+  proved require every sale in sales { is_current(sale.card, @stock) }
+  claim every tag, entry in (old @stock).fish {
+    if sales.any(sale => sale.card.tag == tag) {
+      @stock.fish[tag].place == :gone(:sold)
+    } else {
+      @stock.fish[tag] == entry
+    }
+  }
+
+  claim every id, load in @stock.loads {
+    load.units == allocation.load_after((old @stock).loads, sales, [], id)
+  }
+
+  claim logs_shortages(old log, log, []) and overloads_none(old @stock, @stock)
+  claim harvests_none(old @stock, @stock) and cools_none(old self, self)
+
+  for at, sale in sales {
+    invariant every tag, entry in (old @stock).fish {
+      if sales[..at].any(made => made.card.tag == tag) {
+        @stock.fish[tag].place == :gone(:sold)
+      } else {
+        @stock.fish[tag] == entry
+      }
+    }
+
+    invariant every id, load in @stock.loads {
+      load.units == allocation.load_after((old @stock).loads, sales[..at], [], id)
+    }
+
     ship(edit @stock, sale.card.tag, :sale(sale.reason), :sold, edit log)
   }
 
-  for move in orders.moves { carry_out(edit @stock, move, edit log) }
   forget_departed(edit @living, @stock)
 }
 
@@ -189,25 +279,42 @@ fn ship(edit stock: Stock, tag: Tag, action: Action, fate: Fate, edit log: Month
 }
 
 // The Stock has the last word on whether a fish fits, whatever was planned.
-fn carry_out(edit stock: Stock, move: Move, edit log: MonthLog) {
+fn Simulation.carry_out(edit self, move: Move, edit log: MonthLog) {
+  proved require is_current(move.card, @stock)
+  proved require if move.to is some(id) {
+    @tanks.get(id) is some(tank)
+      and allocation.has_room(tank, @stock.loads[id].units, move.stage, move.card.weight)
+  } else {
+    is_full(@tanks, @stock, move.stage, move.card.weight)
+  }
+
   // The fish either moves, or stays where it was and is logged as a shortage, whatever the reason
   // for the move.
-  spec batch = Batch {
-    action: :move(move.reason),
-    from: (old stock).tank_of(move.card.tag),
-    to: :no_room(move.stage),
-  }
-
-  claim if move.to is some(tank) and stock.fish[move.card.tag].place == :tank(tank) {
-    history.adds(old log, log, Batch { ..batch, to: :tank(tank) }, 1)
+  spec batch = Batch { action: :move(move.reason), from: move.card.tank, to: :no_room(move.stage) }
+  claim if move.to is some(tank) {
+    @stock.fish == (old @stock).fish.with_item_at(move.card.tag, Entry {
+      place: :tank(tank),
+      weight: move.card.weight,
+    }) and history.adds(old log, log, Batch { ..batch, to: :tank(tank) }, 1)
   } else {
-    stock.fish == old stock.fish and history.adds(old log, log, batch, 1)
+    @stock.fish == (old @stock).fish and history.adds(old log, log, batch, 1)
   }
 
-  from = stock.tank_of(move.card.tag)
+  // The shortage is real.
+  claim if log.fish_in(batch) != (old log).fish_in(batch) {
+    is_full(@tanks, @stock, move.stage, move.card.weight)
+  }
+
+  claim logs_shortages(old log, log, [move]) and overloads_none(old @stock, @stock)
+  claim every id, load in @stock.loads {
+    load.units == allocation.load_after((old @stock).loads, [], [move], id)
+  }
+
+  tag = move.card.tag
+  from = @stock.tank_of(tag)
   var to = Destination.no_room(move.stage)
-  if move.to is some(tank) and stock.move(move.card.tag, tank) { to = :tank(tank) }
-  log.record(Batch { action: :move(move.reason), from, to }, stock.fish[move.card.tag].weight)
+  if move.to is some(tank) and @stock.move(tag, tank) { to = :tank(tank) }
+  log.record(Batch { action: :move(move.reason), from, to }, @stock.fish[tag].weight)
 }
 
 // Whether no tank of the stage has room for a fish of this weight, going by the record.
