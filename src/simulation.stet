@@ -1,5 +1,5 @@
 // Runs a plan a month at a time. This is the one module that handles both the real fish and the
-// farm's decisions, and all that it passes from one to the other is a Card.
+// farm's decisions, and all that it passes from one to the other is Cards and the tanks' loads.
 import random
 import time
 import ./allocation { Move, Sale }
@@ -39,6 +39,16 @@ spec fn is_in_tag_order(living: [Fish]) -> Bool {
 }
 
 pub fn run(farm: Farm, plan: Plan, seed: Int) -> List<YearLog> uses nothing {
+  // Fish are handled only in the parts of a month whose claims cover that.
+  claim never uses Body.caviar_kg except [Simulation.harvest]
+  claim never uses Fish.examine except [Simulation.sort]
+  claim never uses Fish.live_month except [Simulation.grow]
+  claim never uses Stock.grow except [Simulation.grow]
+  claim never uses Stock.move except [Simulation.sort]
+  claim never uses Stock.receive except [Simulation.deliver]
+  claim never uses Stock.remove except [Simulation.harvest, Simulation.sort, Simulation.grow]
+  claim never uses MonthLog.record except [Simulation.harvest, Simulation.sort, Simulation.deliver]
+
   var simulation = Simulation(farm, plan, seed), years = List<YearLog>()
   for year in farm.first_year..=farm.last_year {
     var months = List<MonthLog>()
@@ -97,6 +107,11 @@ fn Simulation.run_month(edit self, month: time.YearMonth) -> MonthLog {
       }
   }
 
+  // There's a sorting in just the months that the farm names.
+  claim Simulation.sort.calls.size
+    == if @farm.rules.sorting_months.has(month.month) { 1 } else { 0 }
+  claim result.loads == @stock.loads
+
   var log = MonthLog { month }
   @harvest(edit log)
   if @farm.rules.sorting_months.has(month.month) { @sort(edit log) }
@@ -113,6 +128,7 @@ fn Simulation.run_month(edit self, month: time.YearMonth) -> MonthLog {
 
 fn Simulation.harvest(edit self, edit log: MonthLog) {
   claim cools_none(old self, self) and @stock.fish.size == (old @stock).fish.size
+  claim logs_shortages(old log, log, []) and overloads_none(old @stock, @stock)
   claim every was in old @living {
     if was.cool_months >= @farm.rules.cooling_months {
       is_harvested(@stock, was.tag)
@@ -120,6 +136,10 @@ fn Simulation.harvest(edit self, edit log: MonthLog) {
       @stock.fish[was.tag] == (old @stock).fish[was.tag]
     }
   }
+
+  // There's no caviar unless a fish that's harvested gives some.
+  claim identical(log.caviar_kg, (old log).caviar_kg)
+    or any Fish.harvest(_, _, _) returned some(_) { true }
 
   for fish in @living {
     if fish.cool_months < @farm.rules.cooling_months { continue }
@@ -262,7 +282,9 @@ fn Simulation.examine(edit self) -> List<Card> {
   claim identical(self, Simulation { ..old self, living: @living })
   claim cools_none(old self, self)
 
-  claim before Fish.examine(_, _, _, _, farm) { identical(farm, old @farm) }
+  claim before Fish.examine(_, tank, stage, _, farm) {
+    (old @tanks).get(tank)?.stage == stage and identical(farm, old @farm)
+  }
 
   var cards = List<Card>()
   for edit fish in @living {
@@ -330,7 +352,11 @@ fn Simulation.deliver(edit self, purchase: Purchase, edit log: MonthLog) {
   spec first_tag = (old @stock).fish.size
   spec end_tag = first_tag + purchase.fish
   claim @stock.fish.size <= end_tag
-  claim log.refused(:nursery) == (old log).refused(:nursery) + end_tag - @stock.fish.size
+  claim every stage: Stage {
+    log.refused(stage)
+      == (old log).refused(stage) + if stage == :nursery { end_tag - @stock.fish.size } else { 0 }
+  }
+
   claim every entry in @stock.fish[first_tag..] {
     entry.weight == purchase.kg_each and entry.place is :tank(id) and @tanks[id].stage == :nursery
   }
@@ -339,6 +365,7 @@ fn Simulation.deliver(edit self, purchase: Purchase, edit log: MonthLog) {
   claim if @stock.fish.size < end_tag { is_full(@tanks, @stock, :nursery, purchase.kg_each) }
 
   claim harvests_none(old @stock, @stock) and cools_none(old self, self)
+  claim overloads_none(old @stock, @stock)
 
   spec loads = @stock.loads
   places = allocation.place_delivery(@tanks, @stock.loads, purchase.fish, purchase.kg_each)
@@ -354,6 +381,14 @@ fn Simulation.deliver(edit self, purchase: Purchase, edit log: MonthLog) {
     log.record(Batch { action: :delivery, from: none, to: :tank(tank) }, purchase.kg_each)
     turned_away -= 1
   }
+
+  // The record took every fish that was planned, so the loads are those that the planner foresaw.
+  prove every id, load in @stock.loads {
+    load.units == allocation.load_with(loads, places, purchase.kg_each, id)
+  }
+
+  prove @stock.fish.size == first_tag + places.size
+  prove if turned_away > 0 { is_full(@tanks, @stock, :nursery, purchase.kg_each) }
 
   if turned_away > 0 {
     refused = Batch { action: :delivery, from: none, to: :no_room(:nursery) }
@@ -376,7 +411,12 @@ fn Simulation.grow(edit self, month: CalendarMonth, edit log: MonthLog) {
     )
   }
 
-  claim harvests_none(old @stock, @stock)
+  claim harvests_none(old @stock, @stock) and identical(log.batches, (old log).batches)
+
+  // A fish stays in its tank, unless it dies.
+  claim @stock.fish.size == (old @stock).fish.size and every tag, entry in @stock.fish {
+    entry.place == (old @stock).fish[tag].place or entry.place == :gone(:dead)
+  }
 
   spec before = @living
   for at, edit fish in @living {
