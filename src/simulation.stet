@@ -87,6 +87,10 @@ spec fn cools_none(before: Simulation, after: Simulation) -> Bool {
   }
 }
 
+spec fn count_due(purchases: [Purchase], month: time.YearMonth) -> Int {
+  purchases.sum(purchase => if purchase.is_due(month) { purchase.fish } else { 0 })
+}
+
 // The work is done as the month begins, in an order that frees space before it's needed.
 fn Simulation.run_month(edit self, month: time.YearMonth) -> MonthLog {
   // A fish is harvested this month exactly if its cooling period was over when the month began.
@@ -107,6 +111,15 @@ fn Simulation.run_month(edit self, month: time.YearMonth) -> MonthLog {
       }
   }
 
+  // The month's log has every shortage: the moves that found no tank, and the fish that were due
+  // and didn't arrive.
+  spec due = count_due((old @plan).purchases, month)
+  claim every stage: Stage {
+    arrived = @stock.fish.size - (old @stock).fish.size
+    result.refused(stage)
+      == unplaced_so_far(stage) + if stage == :nursery { due - arrived } else { 0 }
+  }
+
   // There's a sorting in just the months that the farm names.
   claim Simulation.sort.calls.size
     == if @farm.rules.sorting_months.has(month.month) { 1 } else { 0 }
@@ -115,8 +128,15 @@ fn Simulation.run_month(edit self, month: time.YearMonth) -> MonthLog {
   var log = MonthLog { month }
   @harvest(edit log)
   if @farm.rules.sorting_months.has(month.month) { @sort(edit log) }
-  for purchase in @plan.purchases {
+  spec sorted = log
+  prove every stage: Stage { sorted.refused(stage) == unplaced_so_far(stage) }
+  for at, purchase in @plan.purchases {
     invariant cools_none(old self, self)
+    invariant every stage: Stage {
+      turned_away =
+        count_due(@plan.purchases[..at], month) - (@stock.fish.size - (old @stock).fish.size)
+      log.refused(stage) == sorted.refused(stage) + if stage == :nursery { turned_away } else { 0 }
+    }
 
     if purchase.is_due(month) { @deliver(purchase, edit log) }
   }
@@ -160,16 +180,17 @@ fn Simulation.sort(edit self, edit log: MonthLog) {
     last Simulation.examine returned examined and examined == cards
   }
 
-  claim Simulation.examine.calls.size == 1
+  claim Simulation.examine.calls.size == 1 and allocation.plan_sorting_day.calls.size == 1
   claim never uses Body.caviar_kg
   claim never uses Body.live_month
   claim never uses Fish.examine except [Simulation.examine]
 
   claim harvests_none(old @stock, @stock) and cools_none(old self, self)
+  claim @stock.fish.size == (old @stock).fish.size
 
   // Each move that was planned without a tank is logged as a shortage, and nothing else is.
-  claim any allocation.plan_sorting_day(_, _, _, _) returned orders {
-    logs_shortages(old log, log, orders.moves)
+  claim every stage: Stage {
+    log.refused(stage) == (old log).refused(stage) + unplaced_so_far(stage)
   }
 
   // What the rule decides is done, or else there's a shortage.
@@ -214,9 +235,19 @@ fn Simulation.sort(edit self, edit log: MonthLog) {
 
 spec fn logs_shortages(before: MonthLog, after: MonthLog, moves: [Move]) -> Bool {
   every stage: Stage {
-    after.refused(stage)
-      == before.refused(stage) + moves.count(move => move.to is none and move.stage == stage)
+    after.refused(stage) == before.refused(stage) + count_unplaced(moves, stage)
   }
+}
+
+spec fn count_unplaced(moves: [Move], stage: Stage) -> Int {
+  moves.count(move => move.to is none and move.stage == stage)
+}
+
+// The moves to a stage for which the planner has found no tank, during the current call.
+spec fn unplaced_so_far(stage: Stage) -> Int {
+  allocation.plan_sorting_day.calls.sum(call => {
+    if call.result is some(orders) { count_unplaced(orders.moves, stage) } else { 0 }
+  })
 }
 
 // The stage of the tank that a fish is in.
