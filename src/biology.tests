@@ -76,6 +76,40 @@ test "growth is uneven by the given spread, and averages out to the curve" {
   expect is_near(total / 4000.0, 1.0, 0.015) and is_near((squares / 4000.0).sqrt(), 0.2, 0.01)
 }
 
+test "a fish's growth varies for life, and again from month to month" {
+  species = Species { ..plain_farm().species, growth_spread_percent: 20.0 }
+  var bodies = newborns(species), squares = 0.0, products = 0.0
+  for edit body in bodies {
+    first = F64(body.live_month(species, 1, 20.0)?.gain else panic("none die")) - 1.0
+    second = F64(body.live_month(species, 1, 20.0)?.gain else panic("none die")) - 1.0
+    squares += first * first
+    products += first * second
+  }
+
+  // Two spreads of 20% give a variance of 1.04² - 1, of which two months share the lifelong 0.04.
+  expect is_near(squares / 4000.0, 0.0816, 0.01) and is_near(products / 4000.0, 0.04, 0.01)
+}
+
+test "feed and deaths go by what a fish weighs" {
+  species = Species {
+    ..plain_farm().species,
+    feed_per_kg_gained_by_kg: [(0.0, 1.0), (8.0, 3.0)],
+    yearly_death_percent_by_kg: [(6.0, 0.0), (7.0, 100.0)],
+  }
+
+  var body = Body(species, each(0, 50), random.new(1))
+  expect body.live_month(species, 6, 20.0) == Growth { gain: 1, feed_kg: 2.5 }
+  expect body.live_month(species, 7, 20.0) is none
+}
+
+test "a sex check that's always wrong is wrong at any age" (age: Age, sex: Sex, seed: Int) {
+  plain = plain_farm()
+  var body = Body { ..Body(plain.species, age, random.new(seed)), sex }
+  expect body.check_sex(plain.checks) == sex
+  expect body.check_sex(Checks { ..plain.checks, sex_wrong_percent: 100.0 }) is some(reading)
+    and reading != sex
+}
+
 test "females ripen at different ages" {
   plain = plain_farm().species
   bodies =

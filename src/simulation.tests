@@ -190,6 +190,99 @@ test "the log accounts for every fish, and none is harvested before it has coole
   }
 }
 
+type Small = Int where 1 <= it <= 3
+type Warmth = Int where 0 <= it <= 2
+type Tens = Int where 1 <= it <= 10
+
+data Order { month: Interval, fish: Few, kg_each: Small, every_months: Interval? }
+
+// The plain farm with tanks of many sizes, water that changes each month, deaths, imperfect checks
+// and several orders. Each fish's growth can still be worked out exactly: it gains a month's
+// development in kilograms, at a pace of 0.5, 0.75 or 1.
+fn busy_farm(tanks: [(Small, Tens, Warmth); 4], orders: [Order; 3]) -> Farm {
+  var farm = plain_farm()
+  farm.species.pace_by_celsius = [(8.0, 0.5), (12.0, 1.0)]
+  farm.species.monthly_upkeep_feed_percent = 25.0
+  farm.species.yearly_death_percent_by_kg = [(0.0, 20.0)]
+  farm.checks = example_farm().checks
+  temperatures: [farm.Celsius; 3] = [8.0, 10.0, 12.0]
+  for at, (count, tens, warmth) in tanks {
+    water = List.filled_by(12, month => temperatures[(month + warmth) % 3])
+    group = farm.TankGroup {
+      ..farm.tanks[at],
+      count,
+      cubic_meters: F64(tens),
+      water_celsius: water,
+    }
+
+    farm.tanks[at] = group
+    farm.tanks.push(farm.TankGroup { ..group, name: "spare {at}", count: 1, cubic_meters: 1.5 })
+  }
+
+  farm.plans[0].purchases = orders.map(order => Purchase {
+    first: time.YearMonth { year: 2030, month: order.month },
+    every_months: order.every_months,
+    fish: order.fish,
+    kg_each: Kg.units(order.kg_each * 1_000_000),
+    age_months: 1,
+  })
+
+  farm
+}
+
+fn is_near(value: F64, wanted: F64) -> Bool { (value - wanted).abs() < 1e-6 }
+
+// Keeps its own account of each fish, from where the Stock has it at the end of each month.
+test "a busy farm's weights, feed, caviar and deliveries agree with a plain account" (
+  tanks: [(Small, Tens, Warmth); 4],
+  orders: [Order; 3],
+  seed: Int,
+) {
+  farm = busy_farm(tanks, orders)
+  var simulation = Simulation(farm, farm.plans[0], seed), development = Map<Int, F64>()
+  for reported in months_of(farm, seed: seed) {
+    before = simulation.stock
+    log = simulation.run_month(reported.month)
+    expect log == reported
+
+    var feed_kg = 0.0, caviar_kg = 0.0, empty_harvests = 0, bought_kg = 0.0
+    for tag, entry in simulation.stock.fish {
+      was = before.fish.get(tag)
+      age = development.get(tag) else 1.0
+      match entry.place {
+        :tank(id) => {
+          pace = simulation.tanks[id].water_celsius[log.month.month - 1] / 8.0 - 0.5
+          kg = F64(entry.weight) - pace
+          if was is some(earlier) { expect F64(earlier.weight) == kg } else { bought_kg += kg }
+          feed_kg += 2.0 * pace + 0.25 * kg * pace
+          development[tag] = age + pace
+        }
+        :gone(:harvested) if was?.place != entry.place => {
+          is_ripe = 10.0 <= age < 14.0 or 20.0 <= age < 24.0
+          if is_ripe { caviar_kg += F64(entry.weight) / 10.0 } else { empty_harvests += 1 }
+        }
+        :gone(_) => if was is none { bought_kg += F64(entry.weight) }
+      }
+    }
+
+    expect is_near(log.feed_kg, feed_kg) and is_near(log.caviar_kg, caviar_kg)
+    expect log.empty_harvests == empty_harvests
+
+    due = farm.plans[0].purchases.filter(purchase => purchase.is_due(log.month))
+    expect log.total(batch => batch.action == :delivery and batch.to is :tank(_)).kg == bought_kg
+    expect log.total(batch => batch.action == :delivery).kg
+      == due.sum(purchase => F64(purchase.fish) * F64(purchase.kg_each))
+  }
+}
+
+test "no two fish have the same luck" {
+  var farm = plain_farm()
+  farm.species.growth_spread_percent = 20.0
+  var simulation = Simulation(farm, farm.plans[0], 1)
+  _ = simulation.run_month(time.YearMonth { year: 2030, month: 1 })
+  expect Set.of(simulation.stock.fish.map(entry => entry.weight.units)).size == 10
+}
+
 test "a batch keeps the range of its weights" {
   var log = MonthLog { month: time.YearMonth { year: 2030, month: 1 } }
   batch = Batch { action: :harvest, from: 4, to: :off_farm }
