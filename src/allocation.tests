@@ -69,6 +69,35 @@ test "a delivery fills the nursery to its limit, and no further" {
   expect place_delivery(tanks, [97, 0, 0, 0, 0], 1_000_000_000, 1).size == 3
 }
 
+test "a fish that can't move on may still be thinned" {
+  expect moves_for([
+    young(maturing, 200, :female),
+    young(growing_1, 60, :female),
+    young(growing_1, 50, :female),
+  ]) == [(1, none), (2, none), (1, growing_2)]
+}
+
+// The plain farm, but with three tanks of 100 kg for one stage, and no others.
+fn three_tanks(stage: Stage) -> List<Tank> {
+  List.filled(3, Tank { ..plain_farm().list_tanks()[nursery], stage })
+}
+
+test "the tanks of every stage are thinned" {
+  cards = List.filled_by(60, tag => Card { ..young(0, 2), tag })
+  orders = plan_sorting_day(three_tanks(each(Stage.all)), [120, 0, 0], plain_farm().rules, cards)
+  expect [1, 2].map(id => orders.moves.count(move => move.to == id)) == [20, 20]
+}
+
+test "a delivery leaves the nursery's tanks equally full" {
+  places = place_delivery(three_tanks(:nursery), [10, 40, 0], 70, 1)
+  expect [0, 1, 2].map(id => places.count(place => place == id)) == [30, 0, 40]
+}
+
+test "where no tank is below the level, a fish goes to the emptiest that has room" {
+  tanks = three_tanks(:growing)
+  expect Layout(tanks, [70, 50, 60]).choose_tank(:growing, 5, 0.4) == 1
+}
+
 type SomeTank = Int where 0 <= it <= 4
 type SomeKg = Int where 1 <= it <= 70
 
@@ -102,4 +131,31 @@ test "orders fit, name each fish once, and lack a tank only if none has room" (
       expect with_room.is_empty()
     }
   }
+}
+
+test "an overloaded tank's excess leaves or is reported, and no other thinning is a shortage" (
+  fish: List<(SomeTank, SomeKg, Sex?, Bool)>,
+) {
+  cards = fish.map(((tank, kg, sex, eggs_found)) => {
+    Card { ..young(tank, Kg.units(kg * 1_000_000), sex), eggs_found }
+  })
+
+  // What each tank would hold if even the refused thinnings were made.
+  var loads =
+    List.filled_by(5, id => cards.filter(card => card.tank == id).sum(card => card.weight))
+  tanks = plain_farm().list_tanks()
+  orders = orders_for(cards)
+  for sale in orders.sales { loads[sale.card.tank] -= sale.card.weight }
+  for move in orders.moves {
+    Card { tank: from, weight, .. } = move.card
+    if move.to is some(to) {
+      loads[from] -= weight
+      loads[to] += weight
+    } else if move.reason == :thinning {
+      expect loads[from] > tanks[from].limit
+      loads[from] -= weight
+    }
+  }
+
+  for id, tank in tanks { expect loads[id] <= tank.limit }
 }
