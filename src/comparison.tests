@@ -26,6 +26,22 @@ test "a run is reduced to its totals and its first troubles" {
   }
 }
 
+// The nursery takes 100 males, who are 2 kg by the end of January. Half of them never find room to
+// grow, and all are sold in October, at 10 kg. The same happens in the second year.
+test "a run's sales and overloads cover all its years and tanks" {
+  var males = plain_farm()
+  males.species.female_percent = 0.0
+  males.plans[0].purchases[0].fish = 100
+  males.plans[0].purchases[0].every_months = 12
+  run = try_plan(males, males.plans[0], 1)
+  expect run.sold_kg == 2000.0 and run.peak_fullness == 5.0
+  expect run.first_overload
+    == Overload { month: time.YearMonth { year: 2030, month: 1 }, tank: 0, fullness: 2.0 }
+
+  // The nursery is over its limit for nine months a year, and each growing tank for six.
+  expect run.overloaded_tank_months == 2 * (9 + 6 + 6)
+}
+
 test "steadiness is judged on the later years of every run" {
   expect trial_of([[0.0, 2.0, 4.0, 4.0, 4.0], [99.0, 5.0, 5.0, 7.0, 9.0]]).steadiness(1)
     == Steadiness { mean_kg: 5.0, lowest_kg: 2.0, highest_kg: 9.0, variation: 0.4 }

@@ -1,6 +1,6 @@
 // These tests run the real main on a simulated machine.
 import server/scenarios { CommandResult, run_command, write_file }
-import ./samples { example_file, plain_file }
+import ./samples { example_file, plain_file, squeezed }
 
 fn with_farms(scene: fn()) {
   scenarios.run(
@@ -194,7 +194,26 @@ test "a refused thinning is a shortage in every report" with scenarios {
   })
 }
 
-// What a command prints, with single spaces between the columns.
-fn rows_of(command: Str) -> List<Text> {
-  run_command(command).stdout.lines().map(line => line.words().list().join(" "))
+fn rows_of(command: Str) -> List<Text> { squeezed(run_command(command).stdout) }
+
+test "every command follows the seed that it's given" with scenarios {
+  file = plain_file.replace(`"growth_spread_percent": 0`, `"growth_spread_percent": 30`)
+  lucky = farm.parse(file)
+  plan = lucky.plans[0]
+  tanks = lucky.list_tanks()
+  with_farms(() => {
+    write_file("lucky.json", file)
+    years = simulation.run(lucky, plan, 7)
+    expect run_command("moves lucky.json ten --seed 7").stdout == moves_report.render(tanks, years)
+    expect run_command("years lucky.json ten --seed 7").stdout == years_report.render(tanks, years)
+    expect rows_of("moves lucky.json ten --seed 8") != rows_of("moves lucky.json ten --seed 7")
+
+    trials = lucky.plans.map(tried => Trial {
+      plan: tried.name,
+      runs: List.filled_by(3, at => comparison.try_plan(lucky, tried, [7, 8, 9][at])),
+    })
+
+    expect run_command("compare lucky.json --seed 7 --runs 3").stdout
+      == compare_report.render(lucky, trials)
+  })
 }

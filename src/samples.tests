@@ -1,4 +1,4 @@
-// Farms for the tests.
+// Farms and helpers for the tests.
 import ./farm { Farm }
 
 pub const example_file: Str = embed "../examples/farm.json"
@@ -45,4 +45,9 @@ pub fn plain_farm() -> Farm {
 
 pub fn example_farm() -> Farm {
   farm.parse(example_file) catch e { panic("{e.message}") }
+}
+
+// A report's lines, with single spaces between the columns.
+pub fn squeezed(report: Str) -> List<Text> {
+  report.lines().map(line => line.words().list().join(" "))
 }

@@ -1,0 +1,68 @@
+import time
+import ./comparison { Run }
+import ./crowding { Overload, Shortage }
+import ./samples { plain_farm, squeezed }
+
+fn in_2031(month: farm.CalendarMonth) -> time.YearMonth { time.YearMonth { year: 2031, month } }
+
+fn quiet_run(seed: Int) -> Run {
+  Run {
+    seed,
+    feed_kg: 100.0,
+    sold_kg: 10.0,
+    caviar_kg_by_year: [0.0, 0.0],
+    first_caviar: none,
+    first_overload: none,
+    overloaded_tank_months: 0,
+    peak_fullness: 0.5,
+    first_shortage: none,
+    refused_moves: 0,
+  }
+}
+
+// A run in which everything first happens in this month of 2031.
+fn troubled_run(seed: Int, month: farm.CalendarMonth, peak_fullness: F64) -> Run {
+  Run {
+    seed,
+    feed_kg: 200.0,
+    sold_kg: 30.0,
+    caviar_kg_by_year: [2.0, 4.0],
+    first_caviar: in_2031(month),
+    first_overload: Overload { month: in_2031(month), tank: month % 5, fullness: 1.01 },
+    overloaded_tank_months: 2,
+    peak_fullness,
+    first_shortage: Shortage { month: in_2031(month), stage: :growing, fish: 1, kg: 1.0 },
+    refused_moves: 6,
+  }
+}
+
+test "runs that differ are averaged, and the earliest and worst troubles are named" {
+  runs: comparison.Runs = [
+    quiet_run(1),
+    troubled_run(2, 5, 1.5),
+    troubled_run(3, 2, 1.1),
+    troubled_run(4, 9, 1.2),
+  ]
+  farm = Farm { ..plain_farm(), steady_from_year: 2031 }
+  rows = squeezed(render(farm, [Trial { plan: "mixed", runs }]))
+  expect rows.filter(row => row.starts_with("mixed")) == [
+    "mixed 175 25 4.5 38.9",
+    "mixed 150% 1.5 4.5",
+    "mixed 3.0 0.0 4.0 58%",
+    "mixed runs out of space.",
+  ]
+
+  expect rows.has("2030 1.5") and rows.has("2031 3.0")
+  expect rows.last_items(3) == [
+    "Overcrowded in 3 of 4 runs, from as early as 2031-02 (tank G2, seed 3).",
+    "Moves refused in 3 of 4 runs, from as early as 2031-02 (growing tanks, seed 3).",
+    "First caviar in 2031-02 at the earliest.",
+  ]
+}
+
+test "one run's overload or shortage is enough to say that a plan doesn't fit" {
+  troubled = troubled_run(2, 5, 1.5)
+  run = each(Run { ..troubled, first_overload: none }, Run { ..troubled, first_shortage: none })
+  expect verdict(plain_farm().list_tanks(), Trial { plan: "close", runs: [quiet_run(1), run] })
+    .starts_with("close runs out of space.")
+}

@@ -1,0 +1,49 @@
+import time
+import ./history { Batch }
+import ./samples { plain_farm, squeezed }
+
+// A year of one month, in which the 100 kg nursery holds this much.
+fn year_with(year: time.Year, load: stock.Kg = 0) -> YearLog {
+  YearLog {
+    year,
+    months: [MonthLog { month: time.YearMonth { year, month: 1 }, loads: [load, 0, 0, 0, 0] }],
+    census: Census { in_tanks: 0, sold: 0, harvested: 0, dead: 0 },
+  }
+}
+
+fn rows_for(years: [YearLog]) -> List<Text> { squeezed(render(plain_farm().list_tanks(), years)) }
+
+test "each year shows its own departures, of any kind, and its empty harvests" {
+  var years = [year_with(2030), year_with(2031)]
+  years[0].census = Census { in_tanks: 50, sold: 1, harvested: 2, dead: 3 }
+  years[1].census = Census { in_tanks: 35, sold: 5, harvested: 7, dead: 9 }
+  edit log = years[1].months[0]
+  log.empty_harvests = 2
+  log.record(Batch { action: :sale(:male), from: 1, to: :off_farm }, 5, 3)
+  log.record(Batch { action: :sale(:too_old), from: 3, to: :off_farm }, 20)
+  expect rows_for(years)[3] == "2031 0 4 5 6 35 0 35 0.0 2"
+}
+
+test "a milligram over the limit is marked, even in the eleventh year" {
+  var years = List.filled_by(10, at => year_with(2030 + at, 100))
+  years.push(year_with(2040, 100.000001))
+  rows = rows_for(years)
+  expect rows.filter(row => row.starts_with("N "))
+    == ["N nursery" + " 100%".repeat(10), "N nursery !101%"]
+  expect rows.has("Overcrowded: first N in 2040-01, and at worst N at 101% in 2040-01.")
+}
+
+test "each stage's shortages are shown, with the month that refused the most weight" {
+  var years = List.filled_by(3, at => year_with(2030 + at))
+  refused = Batch { action: :move(:next_stage), from: 0, to: :no_room(:growing) }
+  years[0].months[0].record(refused, 1, 9)
+  years[1].months[0].record(refused, 10, 2)
+  years[2].months[0].record(refused, 5)
+  years[2].months[0].record(Batch { ..refused, to: :no_room(:cooling) }, 7)
+  expect rows_for(years).last_items(2) == [
+    "Shortage of growing space in 3 months: first in 2030-01, "
+      + "and at worst 2 fish (20 kg) refused in 2031-01.",
+    "Shortage of cooling space in 1 month: first in 2032-01, "
+      + "and at worst 1 fish (7 kg) refused in 2032-01.",
+  ]
+}
