@@ -236,10 +236,7 @@ pub fn plan_sorting_day(tanks: [Tank], loads: [Kg], rules: Rules, cards: [Card])
     draft.move_on(stage)
   }
 
-  spec sent_on = draft.orders.moves
   for id, tank in tanks {
-    invariant sent_on.is_prefix_of(draft.orders.moves)
-
     if tank.fullness(draft.layout.loads[id]) * 100.0 > rules.thin_above_percent { draft.thin(id) }
   }
 
@@ -266,15 +263,10 @@ fn Draft.new(tanks: [Tank], loads: [Kg], rules: Rules, cards: [Card]) -> Draft {
   var layout = Layout(tanks, loads), sales = List<Sale>()
   var staying = List.filled(tanks.size, List<Card>())
   for at, card in cards {
-    invariant every id, load in layout.loads { load.units == load_after(loads, sales, [], id) }
     invariant every id, group in staying {
       has_no_repeats(group) and every each in group {
         each.tank == id and cards[..at].has(each) and step_for(each, tanks, rules) == :stay
       }
-    }
-
-    invariant every each in cards[..at] {
-      if step_for(each, tanks, rules) is :sell(reason) { sales.has(Sale { card: each, reason }) }
     }
 
     match sorting.next_step(card, tanks[card.tank].stage, rules) {

@@ -161,7 +161,16 @@ fn Simulation.harvest(edit self, edit log: MonthLog) {
   claim identical(log.caviar_kg, (old log).caviar_kg)
     or any Fish.harvest(_, _, _) returned some(_) { true }
 
-  for fish in @living {
+  for at, fish in @living {
+    // So far, the record has changed only for the fish that were ready.
+    invariant every index, each in @living {
+      if index < at and each.cool_months >= @farm.rules.cooling_months {
+        is_harvested(@stock, each.tag)
+      } else {
+        @stock.fish[each.tag] == (old @stock).fish[each.tag]
+      }
+    }
+
     if fish.cool_months < @farm.rules.cooling_months { continue }
     match fish.harvest(@stock.fish[fish.tag].weight, @farm) {
       some(kg) => log.caviar_kg += kg
@@ -230,6 +239,21 @@ fn Simulation.sort(edit self, edit log: MonthLog) {
     invariant logs_shortages(old log, log, orders.moves[..at])
 
     @carry_out(move, edit log)
+  }
+
+  // A fish changes stage only by the move that the rule calls for.
+  prove every card in cards {
+    step = allocation.step_for(card, @tanks, @farm.rules)
+    step is :sell(_)
+      or @stage_of(card.tag) == @tanks[card.tank].stage
+      or (step is :move_to(stage) and @stage_of(card.tag) == stage)
+  }
+
+  // If that move wasn't made, it's among those that had no tank.
+  prove every card in cards {
+    if allocation.step_for(card, @tanks, @farm.rules) is :move_to(stage) {
+      @stage_of(card.tag) == stage or count_unplaced(orders.moves, stage) > 0
+    }
   }
 }
 
@@ -451,7 +475,6 @@ fn Simulation.grow(edit self, month: CalendarMonth, edit log: MonthLog) {
 
   spec before = @living
   for at, edit fish in @living {
-    invariant every next in at..before.size { identical(@living[next], before[next]) }
     invariant every done in 0..at {
       if @stock.fish[before[done].tag].place is :tank(id) {
         has_lived(before[done], @living[done], @tanks[id], month, @farm.rules)
