@@ -3,18 +3,12 @@
 // Tanks of one stage are kept about equally full, which leaves each the most room for growth. Fish
 // are handled heaviest first and fill one tank at a time, so that similar sizes stay together.
 import ./farm { Rules, Stage, Tank }
-import ./sorting { Card, SaleReason, Step }
+import ./sorting { Card }
+import ./sorting_orders {
+  Move, Orders, Sale, goes_by_room, has_room, is_called_for, load_after, moves_each_once, sends_on,
+  step_for,
+}
 import ./stock { Kg, TankId, Weight }
-
-pub type MoveReason = next_stage | thinning
-
-pub data Sale { card: Card, reason: SaleReason }
-
-// `to` is none if no tank of the stage has room.
-pub data Move { card: Card, reason: MoveReason, stage: Stage, to: TankId? }
-
-// To be carried out in order, sales first, since each may need the space that an earlier one frees.
-pub data Orders { sales: List<Sale>, moves: List<Move> }
 
 // What the tanks will hold once the orders so far have been carried out.
 type Layout { tanks: [Tank], loads: List<Kg> }
@@ -33,11 +27,6 @@ fn Layout.even_fullness(self, stage: Stage, incoming_kg: F64) -> F64 {
   }
 
   load / limit
-}
-
-// The load is in the units of a Kg.
-pub spec fn has_room(tank: Tank, load: Int, stage: Stage, weight: Weight) -> Bool {
-  tank.stage == stage and load + weight.units <= tank.limit.units
 }
 
 // Whether the choice is a tank with room, or else there is none.
@@ -101,62 +90,6 @@ pub fn place_delivery(tanks: [Tank], loads: [Kg], fish: Size, weight: Weight) ->
   places
 }
 
-// A tank's load, once these sales and moves have been made.
-pub spec fn load_after(loads: [Kg], sales: [Sale], moves: [Move], tank: Int) -> Int {
-  (loads.get(tank)?.units else 0)
-    - sales.sum(sale => if sale.card.tank == tank { sale.card.weight.units } else { 0 })
-    + moves.sum(move => weight_brought(move, tank))
-}
-
-spec fn weight_brought(move: Move, tank: Int) -> Int {
-  to = move.to else return 0
-  weight = move.card.weight.units
-  (if to == tank { weight } else { 0 }) - (if move.card.tank == tank { weight } else { 0 })
-}
-
-// Whether each move, when its turn comes, names a tank with room, or else there is none.
-pub spec fn goes_by_room(tanks: [Tank], loads: [Kg], orders: Orders) -> Bool {
-  every at, move in orders.moves {
-    (move.to is none or (move.to else 0) < tanks.size) and every id, tank in tanks {
-      fits = has_room(
-        tank,
-        load_after(loads, orders.sales, orders.moves[..at], id),
-        move.stage,
-        move.card.weight,
-      )
-      if move.to is some(to) { to != id or fits } else { not fits }
-    }
-  }
-}
-
-// What the sorting rule says of a fish.
-pub spec fn step_for(card: Card, tanks: [Tank], rules: Rules) -> Step {
-  tank = tanks.get(card.tank) else return :stay
-  sorting.next_step(card, tank.stage, rules)
-}
-
-// Whether the rule calls for a move. Thinning keeps a fish in its stage.
-pub spec fn is_called_for(move: Move, tanks: [Tank], rules: Rules) -> Bool {
-  step = step_for(move.card, tanks, rules)
-  match move.reason {
-    :next_stage => step == :move_to(move.stage)
-    :thinning => step is not :sell(_) and tanks.get(move.card.tank)?.stage == move.stage
-  }
-}
-
-pub spec fn sends_on(moves: [Move], card: Card, stage: Stage) -> Bool {
-  moves.any(move => move.card == card and move.reason == :next_stage and move.stage == stage)
-}
-
-// Whether a fish that has been given a tank is left there for the rest of the day.
-pub spec fn moves_each_once(moves: [Move]) -> Bool {
-  every later in 0..moves.size {
-    every earlier in 0..later {
-      moves[earlier].card != moves[later].card or moves[earlier].to is none
-    }
-  }
-}
-
 pub spec fn has_no_repeats(cards: [Card]) -> Bool {
   every later in 0..cards.size {
     every earlier in 0..later { cards[earlier] != cards[later] }
@@ -211,6 +144,7 @@ pub fn plan_sorting_day(tanks: [Tank], loads: [Kg], rules: Rules, cards: [Card])
   }
 
   claim every move in result.moves { cards.has(move.card) and is_called_for(move, tanks, rules) }
+
   claim every card in cards {
     match step_for(card, tanks, rules) {
       :stay => true

@@ -1,8 +1,8 @@
 // What happened in one run of one plan.
 import time
-import ./allocation { MoveReason }
 import ./farm { Stage }
 import ./sorting { SaleReason }
+import ./sorting_orders { MoveReason }
 import ./stock { Census, Kg, TankId }
 
 pub type Action = delivery | move(MoveReason) | sale(SaleReason) | harvest

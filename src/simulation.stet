@@ -2,12 +2,13 @@
 // farm's decisions, and all that it passes from one to the other is Cards and the tanks' loads.
 import random
 import time
-import ./allocation { Move, Sale }
+import ./allocation
 import ./biology { Body }
 import ./farm { CalendarMonth, Farm, Plan, Purchase, Rules, Stage, Tank }
 import ./fish { Fish, is_cooling }
 import ./history { Action, Batch, Destination, MonthLog, YearLog }
 import ./sorting { Card }
+import ./sorting_orders { Move, Sale, has_room, load_after, step_for }
 import ./stock { Entry, Fate, Stock, Tag, Weight }
 
 type Simulation {
@@ -205,7 +206,7 @@ fn Simulation.sort(edit self, edit log: MonthLog) {
   // What the rule decides is done, or else there's a shortage.
   claim any Simulation.examine(_) returned cards {
     every card in cards {
-      match allocation.step_for(card, @tanks, @farm.rules) {
+      match step_for(card, @tanks, @farm.rules) {
         :sell(_) => @stock.fish.get(card.tag)?.place == :gone(:sold)
         :stay => @stage_of(card.tag) == (old self).stage_of(card.tag)
         :move_to(stage) => @stage_of(card.tag) == stage
@@ -224,7 +225,7 @@ fn Simulation.sort(edit self, edit log: MonthLog) {
   spec after_sales = @stock
   for at, move in orders.moves {
     invariant every id, load in @stock.loads {
-      load.units == allocation.load_after(morning.loads, orders.sales, orders.moves[..at], id)
+      load.units == load_after(morning.loads, orders.sales, orders.moves[..at], id)
     }
 
     invariant every card in cards {
@@ -243,7 +244,7 @@ fn Simulation.sort(edit self, edit log: MonthLog) {
 
   // A fish changes stage only by the move that the rule calls for.
   prove every card in cards {
-    step = allocation.step_for(card, @tanks, @farm.rules)
+    step = step_for(card, @tanks, @farm.rules)
     step is :sell(_)
       or @stage_of(card.tag) == @tanks[card.tank].stage
       or (step is :move_to(stage) and @stage_of(card.tag) == stage)
@@ -251,7 +252,7 @@ fn Simulation.sort(edit self, edit log: MonthLog) {
 
   // If that move wasn't made, it's among those that had no tank.
   prove every card in cards {
-    if allocation.step_for(card, @tanks, @farm.rules) is :move_to(stage) {
+    if step_for(card, @tanks, @farm.rules) is :move_to(stage) {
       @stage_of(card.tag) == stage or count_unplaced(orders.moves, stage) > 0
     }
   }
@@ -297,7 +298,7 @@ fn Simulation.sell(edit self, sales: [Sale], edit log: MonthLog) {
   }
 
   claim every id, load in @stock.loads {
-    load.units == allocation.load_after((old @stock).loads, sales, [], id)
+    load.units == load_after((old @stock).loads, sales, [], id)
   }
 
   claim logs_shortages(old log, log, []) and overloads_none(old @stock, @stock)
@@ -313,7 +314,7 @@ fn Simulation.sell(edit self, sales: [Sale], edit log: MonthLog) {
     }
 
     invariant every id, load in @stock.loads {
-      load.units == allocation.load_after((old @stock).loads, sales[..at], [], id)
+      load.units == load_after((old @stock).loads, sales[..at], [], id)
     }
 
     ship(edit @stock, sale.card.tag, :sale(sale.reason), :sold, edit log)
@@ -360,7 +361,7 @@ fn Simulation.carry_out(edit self, move: Move, edit log: MonthLog) {
   proved require is_current(move.card, @stock)
   proved require if move.to is some(id) {
     @tanks.get(id) is some(tank)
-      and allocation.has_room(tank, @stock.loads[id].units, move.stage, move.card.weight)
+      and has_room(tank, @stock.loads[id].units, move.stage, move.card.weight)
   } else {
     is_full(@tanks, @stock, move.stage, move.card.weight)
   }
@@ -384,7 +385,7 @@ fn Simulation.carry_out(edit self, move: Move, edit log: MonthLog) {
 
   claim logs_shortages(old log, log, [move]) and overloads_none(old @stock, @stock)
   claim every id, load in @stock.loads {
-    load.units == allocation.load_after((old @stock).loads, [], [move], id)
+    load.units == load_after((old @stock).loads, [], [move], id)
   }
 
   tag = move.card.tag
