@@ -9,6 +9,8 @@
   kills them. The reports show the load that a plan asks of the tanks.
 - **Are there fish on the farm already?** The spec lists only purchases, so the farm starts empty.
   A working farm can start from an earlier year, and list its past purchases.
+- **Is it a shortage if room opens up later on the same day?** Yes. Room is judged when a fish's turn
+  comes. Thinning comes last, and may happen to make room, but the fish waits for the next sorting.
 
 ## Rules that must always hold
 1. Every fish is in exactly one tank, or is recorded as sold, harvested or dead. One that has left
@@ -33,7 +35,9 @@
   ahead, so a tank of young, fast-growing fish can outgrow its limit while another has room.
 - A fish never goes to a tank of another stage for lack of room.
 - A refused move is decided afresh at the next sorting, and counts again if it's refused again.
-- Thinning reports a shortage only for the fish that put a tank over its limit.
+- A fish that can't move on may still be thinned that day. If that's refused too, it counts twice.
+- Thinning reports a shortage only for the fish that put a tank over its limit, taking the heaviest
+  first. That stands even if lighter fish then leave, and bring the tank within its limit.
 - A tank that's exactly at its limit isn't overcrowded. Fullness is printed rounded up.
 - A purchase before `first_year` is a mistake in the file. One after `last_year` just never comes.
 - A file is refused if one of its cooling tanks could never finish the cooling period.

@@ -77,6 +77,21 @@ test "a fish that can't move on may still be thinned" {
   ]) == [(1, none), (2, none), (1, growing_2)]
 }
 
+test "a heavy fish that's refused is a shortage, even if lighter ones then relieve its tank" {
+  expect moves_for([young(growing_1, 85), young(growing_1, 20), young(growing_2, 30)])
+    == [(0, none), (1, growing_2)]
+}
+
+// Thinning the large tank into the small one leaves it 10 kg of room, after the young fish's turn.
+test "room is judged when a fish's turn comes" {
+  var tanks = plain_farm().list_tanks()
+  tanks[growing_1].limit = 1000
+  fish = [young(nursery, 10), young(growing_1, 990), young(growing_1, 5), young(growing_2, 91)]
+  cards = List.filled_by(fish.size, tag => Card { ..fish[tag], tag })
+  orders = plan_sorting_day(tanks, [10, 995, 91, 0, 0], plain_farm().rules, cards)
+  expect orders.moves.map(move => (move.card.tag, move.to)) == [(0, none), (2, growing_2)]
+}
+
 // The plain farm, but with three tanks of 100 kg for one stage, and no others.
 fn three_tanks(stage: Stage) -> List<Tank> {
   List.filled(3, Tank { ..plain_farm().list_tanks()[nursery], stage })
