@@ -60,24 +60,45 @@ No move may overload a tank, but fish keep growing, so a tank can still outgrow 
 what the reports call overcrowding. [NOTES.md](NOTES.md) has the finer rules.
 
 ## What's proved and what's tested
-**Proved,** of the record of fish that every run keeps:
-- Each fish is in exactly one tank, or is sold, harvested or dead, and is counted once. No move,
-  growth or removal drops a fish from the record, or changes one that has left.
-- A tank's load is the weight of exactly the fish in it.
-- The record refuses a move or a delivery exactly when it would take the tank over its limit, and a
-  refusal changes nothing.
+The proofs cover every farm, plan and seed, from the record of fish up to one whole month of a run.
+They're about runs that finish: that a run never crashes is only tested.
 
-**Proved,** of single decisions:
-- The search for a tank finds one of the right stage with room whenever there is one, going by the
-  loads that it's given. Working out those loads is only tested.
-- The sorting rule sends a fish to cool exactly when it's found ripe and isn't cooling already. It
-  never sells such a fish, never sends one back a stage, and sells only those read as male or too old.
-- A month counts toward the cooling period only if it's spent in a cooling tank that's cool enough.
-- A male, or a female who has never ripened, gives no caviar.
+**Proved**
+- **Every fish is accounted for.** Each is in exactly one tank, or is sold, harvested or dead, and is
+  counted once. One that has left never changes. The fish that a run grows, examines and harvests from
+  are exactly those that the record has in tanks, each once.
+- **Only growth overloads a tank.** A tank's load is the weight of exactly the fish in it, and the
+  record refuses a move or a delivery exactly when it would take the tank over its limit. Working out
+  the limits from the farm file is only tested.
+- **Every shortage is real.** A move or a delivery is refused only if no tank of that stage has room
+  for the fish when its turn comes. The record never refuses a tank that was planned.
+- **Every shortage is logged.** A refused fish stays where it was. For each stage, a month's log counts
+  exactly the fish that were refused or turned away, and the reports are given that count. They're also
+  given each tank that ended a month over its limit, and no other. The kilograms refused, the months in
+  which a purchase is due, and what the reports then print are only tested.
+- **Sorting goes by what was measured.** It's handed only the tanks' loads, and each fish's tank, weight,
+  age and check results. Each check that's due is made once, with the farm's own error rates, and no
+  other is made. A first clear sex reading is kept for life, and an egg check never finds eggs that
+  aren't there. How often the checks err is only tested.
+- **Sorting does what its rule says.** In each sorting month, a fish is sold, stays in its stage or
+  moves on as the rule decides, or else that stage has a shortage. The rule sends a fish to cool exactly
+  when it's found ripe and isn't cooling already. It never sells such a fish, never sends one back a
+  stage, and sells only those read as male or too old. The weights at which it moves and sells fish are
+  only tested, and so is which fish are thinned, and which of the tanks with room they go to.
+- **A harvest waits for the cooling period.** A month harvests exactly the fish that have finished it.
+  A fish's period goes on by one for a month in a cooling tank that's cool enough, and otherwise starts
+  again.
+- **Exactly the ripe females give caviar,** each her share of her weight. So a male gives none, and nor
+  does a female who hasn't ripened or whose eggs were absorbed. The proof takes the formula for her cycle
+  as given, and that's tested against a plain countdown. Adding up the caviar is only tested.
 
-**Kept by types, and tested:** sorting is handed only a fish's tank, weight, age and check results.
-Its true sex and maturity are private to the biology module.
+**Checked by the compiler:** only src/fish.stet can call the code that knows a fish's true sex and
+maturity, and a run asks for its caviar only at harvest. A run can't use the clock, files or any luck
+but its seed's.
 
-**Only tested:** growth, feed, deaths, ripening and the checks' error rates; that a run carries out
-the decisions, waits for the cooling period and reports each refusal; thinning; that a seed repeats;
-reading the farm file; and the reports' figures. The model hasn't been compared with a real farm.
+**Checked as the program runs:** a fish that has left is never moved, grown or removed again, and no
+fish is moved to the tank that it's in. Either would stop the program.
+
+**Only tested,** besides the above: growth, feed, deaths and ripening; that a run takes its months in
+order; that every command follows its seed; the log's sales, harvests and weights; reading the farm
+file; and the reports' figures. The model hasn't been compared with a real farm.
