@@ -108,6 +108,18 @@ test "a delivery leaves the nursery's tanks equally full" {
   expect [0, 1, 2].map(id => places.count(place => place == id)) == [30, 0, 40]
 }
 
+test "a delivery is shared by the emptier tanks, when another is much fuller" {
+  places = place_delivery(three_tanks(:nursery), [90, 0, 0], 40, 1)
+  expect [0, 1, 2].map(id => places.count(place => place == id)) == [0, 20, 20]
+}
+
+test "thinned fish are shared by the emptier tanks, when another is too full to take any" {
+  tanks = List.filled(4, three_tanks(:nursery)[0])
+  cards = List.filled_by(160, tag => Card { ..young(if tag < 90 { 0 } else { 1 }, 1), tag })
+  orders = plan_sorting_day(tanks, [90, 70, 0, 0], plain_farm().rules, cards)
+  expect [1, 2, 3].map(id => orders.moves.count(move => move.to == id)) == [0, 30, 30]
+}
+
 test "where no tank is below the level, a fish goes to the emptiest that has room" {
   tanks = three_tanks(:growing)
   expect Layout(tanks, [70, 50, 60]).choose_tank(:growing, 5, 0.4) == 1
