@@ -186,3 +186,96 @@ test "an overloaded tank's excess leaves or is reported, and no other thinning i
 
   for id, tank in tanks { expect loads[id] <= tank.limit }
 }
+
+type Tens = Int where 1 <= it <= 20
+type Tenths = Int where 0 <= it <= 13
+type Few = Int where 1 <= it <= 150
+type Light = Int where 1 <= it <= 5
+
+// A tank's limit in tens of kilograms, and how many tenths of that it holds.
+data Sketch { tens: Tens, tenths: Tenths }
+
+fn kilograms(count: Size) -> Weight { Kg.units(count * 1_000_000) }
+
+fn sketched_tanks(sketches: [Sketch], stage: Stage) -> List<Tank> {
+  sketches.map(sketch => Tank { ..three_tanks(stage)[0], limit: kilograms(10 * sketch.tens) })
+}
+
+fn sketched_loads(sketches: [Sketch]) -> List<Kg> {
+  sketches.map(sketch => kilograms(sketch.tens * sketch.tenths))
+}
+
+// How many kilograms the tanks could take, and each still be a fish short of this fullness.
+fn room_below(fullness: F64, tanks: [Tank], loads: [Kg], fish: Weight) -> F64 {
+  var room = 0.0
+  for id, load in loads {
+    room += max(0.0, fullness * F64(tanks[id].limit) - F64(load + fish))
+  }
+
+  room
+}
+
+test "a delivered fish never goes to a tank so full that the whole delivery would fit lower down" (
+  sketches: [Sketch; 5],
+  fish: Few,
+  kg_each: Light,
+) {
+  tanks = sketched_tanks(sketches, :nursery)
+  morning = sketched_loads(sketches)
+  weight = kilograms(kg_each)
+  var loads = copy morning
+  for id in place_delivery(tanks, morning, fish, weight) {
+    expect room_below(tanks[id].fullness(loads[id]), tanks, morning, weight) < F64(fish * kg_each)
+    loads[id] += weight
+  }
+}
+
+// The fish come from a sixth tank, the nursery.
+test "a fish never moves on to a tank so full that all who move would fit lower down" (
+  sketches: [Sketch; 5],
+  fish: Few,
+  heaviest: Light,
+) {
+  tanks = sketched_tanks(sketches, :growing) + three_tanks(:nursery)[..1]
+  morning = sketched_loads(sketches)
+  cards = List.filled_by(fish, tag => Card { ..young(5, kilograms(3 + tag % heaviest)), tag })
+  moving = cards.sum(card => card.weight)
+  var loads = morning + [moving]
+  for move in plan_sorting_day(tanks, loads, plain_farm().rules, cards).moves {
+    id = move.to else continue
+    expect room_below(tanks[id].fullness(loads[id]), tanks, morning, move.card.weight) < F64(moving)
+    loads[id] += move.card.weight
+  }
+}
+
+// Makes up each load from fish of 1 kg to `heaviest`.
+fn cards_for(loads: [Kg], heaviest: Light) -> List<Card> {
+  var cards = List<Card>()
+  for id, load in loads {
+    var left = load
+    while left > 0 {
+      weight = min(left, kilograms(heaviest - cards.size % heaviest))
+      cards.push(Card { ..young(id, weight), tag: cards.size })
+      left -= weight
+    }
+  }
+
+  cards
+}
+
+// The plain farm thins the tanks that are over eight tenths full. Any of their fish may move.
+test "a thinned fish never goes to a tank so full that all who may move would fit lower down" (
+  sketches: [Sketch; 5],
+  heaviest: Light,
+) {
+  tanks = sketched_tanks(sketches, :growing)
+  var loads = sketched_loads(sketches)
+  fixed = List.filled_by(5, id => if sketches[id].tenths > 8 { Kg.units(0) } else { loads[id] })
+  movable = F64(loads.sum() - fixed.sum())
+  for move in plan_sorting_day(tanks, loads, plain_farm().rules, cards_for(loads, heaviest)).moves {
+    id = move.to else continue
+    expect room_below(tanks[id].fullness(loads[id]), tanks, fixed, move.card.weight) < movable
+    loads[move.card.tank] -= move.card.weight
+    loads[id] += move.card.weight
+  }
+}
