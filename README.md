@@ -14,7 +14,7 @@ Build it with `stet build`, which writes tmp/main. Then:
   mean, so lower is steadier. It ends with a verdict on each plan:
 
       ambitious runs out of space.
-        Overcrowded in 20 of 20 runs, from as early as 2031-03 (tank G3, seed 13).
+        Overcrowded in 20 of 20 runs, from as early as 2031-06 (tank G3, seed 13).
         Moves refused in 20 of 20 runs, from as early as 2033-10 (maturing tanks, seed 1).
         First caviar in 2032-03 at the earliest.
 

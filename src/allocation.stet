@@ -17,16 +17,30 @@ fn Layout.new(tanks: [Tank], loads: [Kg]) -> Layout { Layout { tanks, loads: cop
 
 fn Layout.fullness(self, tank: TankId) -> F64 { @tanks[tank].fullness(@loads[tank]) }
 
-// How full a stage's tanks would be if they shared its fish, and the incoming ones, evenly.
-fn Layout.even_fullness(self, stage: Stage, incoming_kg: F64) -> F64 {
-  var load = incoming_kg, limit = 0.0
-  for id, tank in @tanks {
-    if tank.stage != stage { continue }
-    load += F64(@loads[id])
-    limit += F64(tank.limit)
-  }
+// How full the incoming fish would make a stage's tanks, if they filled the emptiest as water does.
+// A tank that's already above that level takes no share, and its fish don't count toward it.
+fn Layout.fill_level(self, stage: Stage, incoming_kg: F64) -> F64 {
+  var level = F64.infinity()
 
-  load / limit
+  // Leaving out the tanks above the level lowers it, which may leave more of them above it.
+  loop {
+    var load = incoming_kg, limit = 0.0
+    for id, tank in @tanks {
+      if tank.stage != stage or @fullness(id) > level { continue }
+      load += F64(@loads[id])
+      limit += F64(tank.limit)
+    }
+
+    if limit == 0.0 or load / limit >= level { return level }
+    level = load / limit
+  }
+}
+
+// The fill level if these tanks of a stage were emptied, and their fish were shared out again.
+fn Layout.level_after_thinning(self, stage: Stage, crowded: [TankId]) -> F64 {
+  var emptied = Layout(@tanks, @loads)
+  for id in crowded { emptied.loads[id] = 0 }
+  emptied.fill_level(stage, crowded.sum(id => F64(@loads[id])))
 }
 
 // Whether the choice is a tank with room, or else there is none.
@@ -76,7 +90,7 @@ pub fn place_delivery(tanks: [Tank], loads: [Kg], fish: Size, weight: Weight) ->
   }
 
   var layout = Layout(tanks, loads), places = List<TankId>()
-  level = layout.even_fullness(:nursery, F64(fish) * F64(weight))
+  level = layout.fill_level(:nursery, F64(fish) * F64(weight))
   while places.size < fish {
     invariant every id in 0..tanks.size {
       layout.loads[id].units == load_with(loads, places, weight, id)
@@ -170,9 +184,7 @@ pub fn plan_sorting_day(tanks: [Tank], loads: [Kg], rules: Rules, cards: [Card])
     draft.move_on(stage)
   }
 
-  for id, tank in tanks {
-    if tank.fullness(draft.layout.loads[id]) * 100.0 > rules.thin_above_percent { draft.thin(id) }
-  }
+  for stage in Stage.all { draft.thin_stage(stage) }
 
   draft.orders
 }
@@ -254,7 +266,7 @@ fn Draft.move_on(edit self, stage: Stage) {
     sorting.next_step(card, @layout.tanks[card.tank].stage, @rules) == :move_to(stage)
   }))
 
-  level = @layout.even_fullness(stage, incoming.sum(card => F64(card.weight)))
+  level = @layout.fill_level(stage, incoming.sum(card => F64(card.weight)))
   for at, card in incoming {
     invariant every each in incoming[..at] { sends_on(@orders.moves, each, stage) }
     invariant every each in @cards {
@@ -267,16 +279,29 @@ fn Draft.move_on(edit self, stage: Stage) {
   }
 }
 
-// Takes fish out of a tank until it's no fuller than the rest of its stage. Those that put it over
-// its limit have to leave, so they're asked for even if there's no room. The others only move if
-// that evens the tanks out.
-fn Draft.thin(edit self, from: TankId) {
+// Thins the stage's tanks that are fuller than the farm's threshold, all toward one level.
+fn Draft.thin_stage(edit self, stage: Stage) {
+  claim (old @orders.moves).is_prefix_of(@orders.moves)
+
+  var crowded = List<TankId>()
+  for id, tank in @layout.tanks {
+    if tank.stage != stage { continue }
+    if @layout.fullness(id) * 100.0 > @rules.thin_above_percent { crowded.push(id) }
+  }
+
+  level = @layout.level_after_thinning(stage, crowded)
+  for id in crowded { @thin(id, level) }
+}
+
+// Takes fish out of a tank until it's no fuller than `level`. Those that put it over its limit have
+// to leave, so they're asked for even if there's no room. The others only move if that evens the
+// tanks out.
+fn Draft.thin(edit self, from: TankId, level: F64) {
   claim (old @orders.moves).is_prefix_of(@orders.moves)
 
   cards = heaviest_first(@staying[from])
   @staying[from].clear()
   Tank { stage, limit, .. } = @layout.tanks[from]
-  level = @layout.even_fullness(stage, 0.0)
   var excess = @layout.loads[from] - limit
   for at, card in cards {
     invariant every each in cards[at..] { @is_undecided(each) }
