@@ -120,6 +120,16 @@ test "thinned fish are shared by the emptier tanks, when another is too full to 
   expect [1, 2, 3].map(id => orders.moves.count(move => move.to == id)) == [0, 30, 30]
 }
 
+// One fish would make the small tank as full as the one that's being thinned.
+test "a tank that's too small to help doesn't stop thinning into the others" {
+  var tanks = three_tanks(:nursery)
+  tanks[0].limit = 10
+  cards = List.filled_by(10, tag => Card { ..young(2, 9), tag })
+  rules = Rules { ..plain_farm().rules, leave_nursery_kg: 50 }
+  orders = plan_sorting_day(tanks, [0, 0, 90], rules, cards)
+  expect orders.moves.map(move => move.to) == [1, 1, 1, 1, 1]
+}
+
 test "where no tank is below the level, a fish goes to the emptiest that has room" {
   tanks = three_tanks(:growing)
   expect Layout(tanks, [70, 50, 60]).choose_tank(:growing, 5, 0.4) == 1
