@@ -259,7 +259,7 @@ test "a fish never moves on to a tank so full that all who move would fit lower 
 }
 
 // Makes up each load from fish of 1 kg to `heaviest`.
-fn cards_for(loads: [Kg], heaviest: Light) -> List<Card> {
+fn cards_for(loads: [Kg], heaviest: SomeKg) -> List<Card> {
   var cards = List<Card>()
   for id, load in loads {
     var left = load
@@ -287,5 +287,33 @@ test "a thinned fish never goes to a tank so full that all who may move would fi
     expect room_below(tanks[id].fullness(loads[id]), tanks, fixed, move.card.weight) < movable
     loads[move.card.tank] -= move.card.weight
     loads[id] += move.card.weight
+  }
+}
+
+// A crowded tank is judged at its lowest, since it may then take fish from another. It isn't
+// counted on to take them, since its own turn may come too late.
+test "a crowded tank is thinned to its stage's average, or until no move would even it out" (
+  sketches: [Sketch; 5],
+  heaviest: SomeKg,
+) {
+  tanks = sketched_tanks(sketches, :growing)
+  var loads = sketched_loads(sketches), cards = cards_for(loads, heaviest)
+  var lowest = sketched_loads(sketches)
+  average = F64(loads.sum()) / F64(tanks.sum(tank => tank.limit))
+  for move in plan_sorting_day(tanks, loads, plain_farm().rules, cards).moves {
+    id = move.to else continue
+    loads[move.card.tank] -= move.card.weight
+    loads[id] += move.card.weight
+    lowest[move.card.tank] = min(lowest[move.card.tank], loads[move.card.tank])
+    cards.retain(card => card != move.card)
+  }
+
+  for card in cards {
+    fullness = tanks[card.tank].fullness(lowest[card.tank])
+    if sketches[card.tank].tenths <= 8 or fullness <= average { continue }
+    for id, tank in tanks {
+      with_fish = tank.fullness(loads[id] + card.weight)
+      expect sketches[id].tenths > 8 or with_fish > 1.0 or with_fish >= fullness
+    }
   }
 }
