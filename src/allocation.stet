@@ -54,13 +54,21 @@ spec fn Layout.allows(self, stage: Stage, weight: Weight, choice: TankId?) -> Bo
 }
 
 // Of the tanks with room, chooses the first that's less full than `level`, or else the emptiest.
-fn Layout.choose_tank(self, stage: Stage, weight: Weight, level: F64) -> TankId? {
+// With a `ceiling`, it passes over any tank that the fish would make that full.
+fn Layout.choose_tank(
+  self,
+  stage: Stage,
+  weight: Weight,
+  level: F64,
+  ceiling: F64? = none,
+) -> TankId? {
   require @loads.size == @tanks.size
-  claim @allows(stage, weight, result)
+  claim if ceiling is none or result is not none { @allows(stage, weight, result) }
 
   var emptiest: TankId? = none
   for id, tank in @tanks {
     if tank.stage != stage or @loads[id] + weight > tank.limit { continue }
+    if ceiling is some(too_full) and tank.fullness(@loads[id] + weight) >= too_full { continue }
     if @fullness(id) < level { return id }
     if @fullness(id) < @fullness(emptiest else id) or emptiest is none { emptiest = id }
   }
@@ -309,10 +317,9 @@ fn Draft.thin(edit self, from: TankId, level: F64) {
     must_leave = excess > 0
     if not must_leave and @layout.fullness(from) <= level { break }
 
-    to = @layout.choose_tank(stage, card.weight, level)
-    evens_out = to is some(id)
-      and @layout.tanks[id].fullness(@layout.loads[id] + card.weight) < @layout.fullness(from)
-    if must_leave or evens_out {
+    ceiling = if must_leave { none } else { @layout.fullness(from) }
+    to = @layout.choose_tank(stage, card.weight, level, ceiling)
+    if must_leave or to is not none {
       @add_move(Move { card, reason: :thinning, stage, to })
       excess -= card.weight
     }
