@@ -53,6 +53,13 @@ test "a tank is thinned only above the farm's threshold, and then to an even sha
     == [(0, growing_2), (1, growing_2), (2, growing_2), (3, growing_2)]
 }
 
+// As floats, 0.55 * 100 is a little more than 55.
+test "a tank that's exactly 55% full isn't above a threshold of 55%" {
+  rules = Rules { ..plain_farm().rules, thin_above_percent: 55.0 }
+  cards = List.filled_by(11, tag => Card { ..young(0, 5), tag })
+  expect plan_sorting_day(three_tanks(:growing), [55, 0, 0], rules, cards).moves.is_empty()
+}
+
 test "a tank within its limit isn't thinned if that wouldn't help" {
   expect moves_for([young(growing_1, 90)]).is_empty()
   expect moves_for([young(maturing, 200, :female)]).is_empty()
