@@ -324,3 +324,18 @@ test "a crowded tank is thinned to its stage's average, or until no move would e
     }
   }
 }
+
+type PerMille = Int where 1 <= it <= 1000
+
+test "a tank is thinned from one milligram above the threshold, whatever that is" (
+  tens: Tens,
+  per_mille: PerMille,
+  is_above: Bool,
+) {
+  tanks = sketched_tanks(List.filled(2, Sketch { tens, tenths: 0 }), :growing)
+  rules = Rules { ..plain_farm().rules, thin_above_percent: F64(per_mille) / 10.0 }
+  half = Kg.units(tens * per_mille * 5_000)
+  other = half + Kg.units(if is_above { 1 } else { 0 })
+  cards = [young(0, half), Card { ..young(0, other), tag: 1 }]
+  expect plan_sorting_day(tanks, [half + other, 0], rules, cards).moves.is_empty() != is_above
+}
