@@ -293,8 +293,8 @@ fn Draft.thin_stage(edit self, stage: Stage) {
 
   var crowded = List<TankId>()
   for id, tank in @layout.tanks {
-    if tank.stage != stage { continue }
-    if @layout.fullness(id) * 100.0 > @rules.thin_above_percent { crowded.push(id) }
+    threshold = tank.load_at(@rules.thin_above_percent)
+    if tank.stage == stage and @layout.loads[id] > threshold { crowded.push(id) }
   }
 
   level = @layout.level_after_thinning(stage, crowded)

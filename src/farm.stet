@@ -141,6 +141,11 @@ pub fn Tank.celsius(self, month: CalendarMonth) -> F64 {
 // A tank that's at its limit has a fullness of 1.
 pub fn Tank.fullness(self, load: Kg) -> F64 { F64(load) / F64(@limit) }
 
+// The load that makes a tank this full. Loads compare exactly, where fullnesses may not.
+pub fn Tank.load_at(self, percent: Percent) -> Kg {
+  Kg.from_float(F64(@limit) * percent / 100.0, :half_even) else panic("a limit has a range")
+}
+
 pub fn Purchase.is_due(self, month: time.YearMonth) -> Bool {
   interval = @every_months else return month == @first
   @first <= month <= (@last else month) and @first.months_until(month) % interval == 0
