@@ -40,6 +40,14 @@ test "eggs ripen, are absorbed, and ripen again" {
   expect ripe_ages == [10, 11, 12, 13, 20, 21, 22, 23]
 }
 
+// As floats, 4 and ten times 0.6 add up to a little less than 10.
+test "a female is ripe in the month that her development adds up to the ripening age" {
+  species = Species { ..plain_farm().species, pace_by_celsius: [(0.0, 0.6)] }
+  var body = Body(species, 4, random.new(1))
+  for _ in 0..10 { _ = body.live_month(species, 20, 20.0) }
+  expect body.caviar_kg(species, 20) == 2.0
+}
+
 type FewMonths = Int where 1 <= it <= 12
 
 // The model takes half a month at a time, and counts down to each change.
