@@ -50,25 +50,28 @@ test "a female is ripe in the month that her development adds up to the ripening
 
 type FewMonths = Int where 1 <= it <= 12
 
-// The model takes half a month at a time, and counts down to each change.
-test "caviar and perfect checks follow a female through any cycle" (
+type Sixtieths = Int where 1 <= it <= 60
+
+// The model counts down to each change, in whole sixtieths of a month.
+test "caviar and perfect checks follow a female through any cycle, at any pace" (
   ripe_at_months: FewMonths,
   stay_ripe_months: FewMonths,
   ripe_again_after_months: FewMonths,
+  pace: Sixtieths,
 ) {
   plain = plain_farm()
   eggs = Eggs { ..plain.species.eggs, ripe_at_months, stay_ripe_months, ripe_again_after_months }
   species = Species { ..plain.species, eggs }
-  var body = Body(species, 0, random.new(1)), is_ripe = false, steps_left = 2 * ripe_at_months
+  var body = Body(species, 0, random.new(1)), is_ripe = false, steps_left = 60 * ripe_at_months
   for _ in 0..160 {
     expect body.caviar_kg(species, 30) == if is_ripe { 3.0 } else { none }
     expect body.check_eggs(species, plain.checks) == is_ripe
 
-    _ = body.live_month(species, 30, 15.0)
-    steps_left -= 1
-    if steps_left == 0 {
+    _ = body.live_month(species, 30, 10.0 + F64(pace) / 6.0)
+    steps_left -= pace
+    if steps_left <= 0 {
       is_ripe = not is_ripe
-      steps_left = 2 * if is_ripe { stay_ripe_months } else { ripe_again_after_months }
+      steps_left += 60 * if is_ripe { stay_ripe_months } else { ripe_again_after_months }
     }
   }
 }
