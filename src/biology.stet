@@ -15,11 +15,15 @@ pub type Body {
   luck: Rng,
 }
 
+// Adding up a fish's paces can fall a hair short of the true total. So her cycle is set this many
+// months early, which keeps each change in it from coming a whole month late.
+const rounding_margin = 1e-9
+
 pub fn Body.new(species: Species, age: Age, take luck: Rng) -> Body {
   sex: Sex = if happens(edit luck, species.female_percent) { :female } else { :male }
   vigor = vary(edit luck, species.growth_spread_percent)
   lateness = vary(edit luck, species.eggs.ripening_spread_percent)
-  first_ripe_at = F64(species.eggs.ripe_at_months) * lateness
+  first_ripe_at = F64(species.eggs.ripe_at_months) * lateness - rounding_margin
   Body { sex, vigor, development: F64(age), first_ripe_at, luck }
 }
 
