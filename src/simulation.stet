@@ -158,6 +158,17 @@ fn Simulation.harvest(edit self, edit log: MonthLog) {
     }
   }
 
+  // Each fish that's harvested is asked for her caviar, at the weight that the record has for her.
+  claim every was in old @living {
+    if was.cool_months >= @farm.rules.cooling_months {
+      any Fish.harvest(fish, _, _) returned _ { fish.tag == was.tag }
+    }
+  }
+
+  claim before Fish.harvest(fish, weight, farm) {
+    (old @stock).fish.get(fish.tag)?.weight == weight and identical(farm, old @farm)
+  }
+
   // There's no caviar unless a fish that's harvested gives some.
   claim identical(log.caviar_kg, (old log).caviar_kg)
     or any Fish.harvest(_, _, _) returned some(_) { true }
