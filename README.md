@@ -24,7 +24,8 @@ Build it with `stet build`, which writes tmp/main. Then:
 
 A seed stands for one run of luck, and gives the same run in every command. The exit code is 0
 whatever the verdict, 1 for a mistake in the farm file, and 2 for a wrong command line or a file that
-can't be read. Ten years of a farm that buys a million fish a year take a minute and 1 GB for each run.
+can't be read. Ten years of a farm that buys a million fish a year take a minute or two and 1 GB for
+each run. With over a thousand tanks, that time doubles.
 
 ## The farm file
 Start from [examples/farm.json](examples/farm.json). Its figures are made up, loosely after Siberian
@@ -61,7 +62,8 @@ what the reports call overcrowding. [NOTES.md](NOTES.md) has the finer rules.
 
 ## What's proved and what's tested
 The proofs cover every farm, plan and seed, from the record of fish up to one whole month of a run.
-They're about runs that finish: that a run never crashes is only tested.
+They're about runs that finish: that a run never crashes is only tested. So is gathering the months'
+logs for the reports, and what the reports then print.
 
 **Proved**
 - **Every fish is accounted for.** Each is in exactly one tank, or is sold, harvested or dead, and is
@@ -72,19 +74,20 @@ They're about runs that finish: that a run never crashes is only tested.
   the limits from the farm file is only tested.
 - **Every shortage is real.** A move or a delivery is refused only if no tank of that stage has room
   for the fish when its turn comes. The record never refuses a tank that was planned.
-- **Every shortage is logged.** A refused fish stays where it was. For each stage, a month's log counts
-  exactly the fish that were refused or turned away, and the reports are given that count. They're also
-  given each tank that ended a month over its limit, and no other. The kilograms refused, the months in
-  which a purchase is due, and what the reports then print are only tested.
+- **Every shortage is logged.** A refused move leaves the fish where it was. For each stage, a month's
+  log counts exactly the fish that were refused or turned away. Reading a log finds that count again,
+  and each tank that ended the month over its limit, and no other. The kilograms refused, and the months
+  in which a purchase is due, are only tested.
 - **Sorting goes by what was measured.** It's handed only the tanks' loads, and each fish's tank, weight,
   age and check results. Each check that's due is made once, with the farm's own error rates, and no
   other is made. A first clear sex reading is kept for life, and an egg check never finds eggs that
   aren't there. How often the checks err is only tested.
 - **Sorting does what its rule says.** In each sorting month, a fish is sold, stays in its stage or
   moves on as the rule decides, or else that stage has a shortage. The rule sends a fish to cool exactly
-  when it's found ripe and isn't cooling already. It never sells such a fish, never sends one back a
-  stage, and sells only those read as male or too old. The weights at which it moves and sells fish are
-  only tested, and so is which fish are thinned, and which of the tanks with room they go to.
+  when it's found ripe that day and isn't cooling already. It never sends a fish back a stage. It sells
+  only those read as male or too old, and none that's cooling or was found ripe that day. The weights at
+  which it moves and sells fish are only tested. So is which fish are thinned, and which of the tanks
+  with room any fish goes to.
 - **A harvest waits for the cooling period.** A month harvests exactly the fish that have finished it.
   A fish's period goes on by one for a month in a cooling tank that's cool enough, and otherwise starts
   again.
