@@ -1,16 +1,33 @@
 # Notes
 
 ## Open questions about the spec
+- **Should similar sizes stay together, even if that overcrowds a tank?** Yes. A stage's tanks are
+  filled one at a time, by today's weights, so the young, fast-growing fish can outgrow one tank while
+  others have room. On the example farm, 1,300 fish a year overcrowd in 5 of 20 runs, and 1,500 in 14.
+  Sending each fish to the emptiest tank would make that 0 and 1, but would mix the sizes.
+- **Should a ripe female go only to a cooling tank that's cool at the time?** No. Tanks are chosen by
+  room alone, in thinning too, so she may wait in a warm one and lose her eggs while a cold one has
+  room. On the example farm, one of two cooling tanks being warm from April to November costs 17% of
+  the caviar. The alternative is to prefer the tank where she'd finish soonest.
+- **Should the farm remember that it found eggs in a fish?** It doesn't. A ripe female who's refused a
+  cooling tank is judged afresh at the next sorting. She can be sold as too old if that check misses her
+  eggs, or even as a male if her sex was unclear until then. The alternative is to count eggs as a
+  female reading, and to spare her while they should last.
+- **Is a purchase after `last_year` a mistake?** No, it just never comes, so that a run can be
+  shortened. But a plan with 2207 typed for 2027 buys nothing, and "fits the farm". It could be refused.
 - **Does a tank's limit go by what its fish weigh, or by what the farm thinks they weigh?** By what
   they weigh. The farm weighs the fish, exactly, on each day that it moves any, so the two agree.
 - **Is a delivery a move?** Yes. Young fish that don't fit are turned away, are reported as a
   shortage of space, and are never counted as bought.
 - **Does crowding harm the fish?** The spec gives no figures for that, so here it neither slows nor
-  kills them. The reports show the load that a plan asks of the tanks.
+  kills them. The reports show the load that a plan asks of the tanks, and the output that it would
+  give if the fish bore that load.
 - **Are there fish on the farm already?** The spec lists only purchases, so the farm starts empty.
   A working farm can start from an earlier year, and list its past purchases.
 - **Is it a shortage if room opens up later on the same day?** Yes. Room is judged when a fish's turn
   comes. Thinning comes last, and may happen to make room, but the fish waits for the next sorting.
+- **Does "Fish moves refused" count fish or refusals?** Refusals. A fish counts again at each sorting,
+  and twice in a day if it can neither move on nor be thinned. Counting fish would change no verdict.
 
 ## Rules that must always hold
 1. Every fish is in exactly one tank, or is recorded as sold, harvested or dead. One that has left
@@ -31,13 +48,16 @@
   there, and doesn't reveal a male, so a male that's read as female stays until he's too old.
 - At a sorting, sales come first, then the moves to cooling, maturing and growing tanks, and then
   thinning. Heavier fish go first.
-- Moves and deliveries aim to leave a stage's tanks equally full, by today's weights. They don't look
-  ahead, so a tank of young, fast-growing fish can outgrow its limit while another has room.
+- Moves and deliveries aim to leave a stage's tanks equally full, by today's weights. A tank that's
+  already above the level that the others will reach takes none. Those are filled in the file's order,
+  so each may end one fish above its share, and the last may get less.
+- A stage's crowded tanks are all thinned toward the level that they and the emptier ones would share.
+  From a tank that's within its limit, a fish moves only if that evens the two tanks out.
 - A fish never goes to a tank of another stage for lack of room.
-- A refused move is decided afresh at the next sorting, and counts again if it's refused again.
-- A fish that can't move on may still be thinned that day. If that's refused too, it counts twice.
+- A refused move is decided afresh at the next sorting. The fish may still be thinned that day.
 - Thinning reports a shortage only for the fish that put a tank over its limit, taking the heaviest
   first. That stands even if lighter fish then leave, and bring the tank within its limit.
 - A tank that's exactly at its limit isn't overcrowded. Fullness is printed rounded up.
-- A purchase before `first_year` is a mistake in the file. One after `last_year` just never comes.
+- A fish's weight is printed to the nearest 10 g, so fry under 5 g are listed as 0.00 kg.
+- A purchase before `first_year` is a mistake in the file.
 - A file is refused if one of its cooling tanks could never finish the cooling period.
