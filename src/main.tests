@@ -1,6 +1,7 @@
 // These tests run the real main on a simulated machine.
+import json
 import server/scenarios { CommandResult, run_command, write_file }
-import ./samples { example_file, plain_file, squeezed }
+import ./samples { buy, example_file, one_tank, plain_file, squeezed, still_farm }
 
 fn with_farms(scene: fn()) {
   scenarios.run(
@@ -215,5 +216,73 @@ test "every command follows the seed that it's given" with scenarios {
 
     expect run_command("compare lucky.json --seed 7 --runs 3").stdout
       == compare_report.render(lucky, trials)
+  })
+}
+
+// Runs a command that names farm.json, with this farm in that file.
+fn run_on(farm: Farm, command: Str) -> CommandResult {
+  write_file("farm.json", json.encode(farm))
+  run_command(command)
+}
+
+fn moves_on(farm: Farm) -> List<Text> {
+  outcome = run_on(farm, "moves farm.json p")
+  expect outcome.exit_code == 0 and outcome.stderr == ""
+  copy squeezed(outcome.stdout)[1..]
+}
+
+// The young fish triple their weight after the sorting, so one tank couldn't hold them all.
+test "young and old fish share the tanks, and then both tanks fit" with scenarios {
+  var farm = still_farm(
+    [one_tank("G1", :growing, 30.0), one_tank("G2", :growing, 30.0)],
+    [buy(1, 2, 7, age_months: 6), buy(1, 14, 1, age_months: 0)],
+  )
+  farm.species.female_kg_by_month = [(3.0, 0.0), (5.0, 2.0)]
+  farm.rules.leave_nursery_kg = 1
+  with_farms(() => {
+    expect moves_on(farm) == [
+      "2030-01 deliver - N 16 28.0 1.00 7.00",
+      "2030-04 move grown N G1 8 14.0 1.00 7.00",
+      "2030-04 move grown N G2 8 14.0 1.00 7.00",
+    ]
+
+    expect rows_of("compare farm.json --runs 1").has("p fits the farm.")
+  })
+}
+
+test "a delivered fish goes to the tank that's least full with it, or the first on a tie"
+    with scenarios {
+  farm = still_farm(
+    [one_tank("Small", :nursery, 10.0), one_tank("Big", :nursery, 40.0)],
+    [buy(1, 1, 5, age_months: 0), buy(2, 4, 5, age_months: 0), buy(3, 6, 5, age_months: 0)],
+  )
+  with_farms(() => {
+    expect moves_on(farm) == [
+      "2030-01 deliver - Big 1 5.0 5.00 5.00",
+      "2030-02 deliver - Big 3 15.0 5.00 5.00",
+      "2030-02 deliver - Small 1 5.0 5.00 5.00",
+      "2030-03 deliver - Big 4 20.0 5.00 5.00",
+      "2030-03 deliver - Small 1 5.0 5.00 5.00",
+      "2030-03 deliver - REFUSED: shortage of nursery space 1 5.0 5.00 5.00",
+    ]
+  })
+}
+
+test "each thinned fish goes to the tank that's then least full" with scenarios {
+  var farm = still_farm(["A", "B", "D"].map(name => one_tank(name, :nursery, 100.0)), [
+    buy(1, 1, 30, age_months: 24),
+    buy(1, 1, 30, age_months: 24),
+    buy(1, 6, 2, age_months: 0),
+  ])
+  farm.species.female_kg_by_month = [(0.0, 0.0), (3.0, 12.0)]
+  farm.rules.thin_above_percent = 80.0
+  with_farms(() => {
+    expect moves_on(farm) == [
+      "2030-01 deliver - A 1 30.0 30.00 30.00",
+      "2030-01 deliver - B 1 30.0 30.00 30.00",
+      "2030-01 deliver - D 6 12.0 2.00 2.00",
+      "2030-04 thin D A 1 14.0 14.00 14.00",
+      "2030-04 thin D B 1 14.0 14.00 14.00",
+    ]
   })
 }

@@ -1,5 +1,8 @@
 // Farms and helpers for the tests.
-import ./farm { Farm }
+import time
+import ./farm {
+  Age, CalendarMonth, Farm, FishCount, FishWeight, Plan, Purchase, Stage, TankGroup, Water,
+}
 
 pub const example_file: Str = embed "../examples/farm.json"
 
@@ -45,6 +48,56 @@ pub fn plain_farm() -> Farm {
 
 pub fn example_farm() -> Farm {
   farm.parse(example_file) catch e { panic("{e.message}") }
+}
+
+pub fn one_tank(
+  name: Str,
+  stage: Stage,
+  limit_kg: F64,
+  water_celsius: Water = [20.0],
+) -> TankGroup {
+  TankGroup { name, stage, cubic_meters: 1.0, max_kg_per_cubic_meter: limit_kg, water_celsius }
+}
+
+pub fn buy(
+  month: CalendarMonth,
+  fish: FishCount,
+  kg_each: FishWeight,
+  age_months: Age,
+) -> Purchase {
+  Purchase { first: time.YearMonth { year: 2030, month }, fish, kg_each, age_months }
+}
+
+// A farm that runs for 2030 and sorts in April. Its females don't grow, and are ripe at 60 months
+// in any water. Nothing else moves them on. A stage that isn't given a tank gets one of 200 kg.
+pub fn still_farm(tanks: [TankGroup], purchases: [Purchase]) -> Farm {
+  var farm = Farm { ..plain_farm(), last_year: 2030, tanks, plans: [Plan { name: "p", purchases }] }
+  for spare in [
+    one_tank("N", :nursery, 200.0),
+    one_tank("G", :growing, 200.0),
+    one_tank("M", :maturing, 200.0),
+    one_tank("C", :cooling, 200.0, [8.0]),
+  ] {
+    if not tanks.any(tank => tank.stage == spare.stage) { farm.tanks.push(spare) }
+  }
+
+  farm.species.female_kg_by_month = [(0.0, 0.0)]
+  farm.species.pace_by_celsius = [(0.0, 1.0)]
+  farm.species.eggs.ripe_at_months = 60
+  farm.species.eggs.stay_ripe_months = 5
+  farm.species.eggs.ripe_again_after_months = 18
+  farm.rules = farm.Rules {
+    ..farm.rules,
+    sorting_months: [4],
+    leave_nursery_kg: 100,
+    check_sex_from_kg: 100,
+    sell_males_from_kg: 100,
+    check_eggs_from_months: 60,
+    give_up_at_months: 200,
+    thin_above_percent: 100.0,
+  }
+
+  farm
 }
 
 // A report's lines, with single spaces between the columns.
