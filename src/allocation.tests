@@ -339,3 +339,58 @@ test "a tank is thinned from one milligram above the threshold, whatever that is
   cards = [young(0, half), Card { ..young(0, other), tag: 1 }]
   expect plan_sorting_day(tanks, [half + other, 0], rules, cards).moves.is_empty() != is_above
 }
+
+fn tanks_with_room(tanks: [Tank], loads: [Kg], stage: Stage, weight: Weight) -> List<TankId> {
+  List
+    .filled_by(tanks.size, id => TankId(id))
+    .filter(id => tanks[id].stage == stage and loads[id] + weight <= tanks[id].limit)
+}
+
+// The first of these tanks that would be no fuller with the fish than any of the others would.
+fn least_full(ids: [TankId], tanks: [Tank], loads: [Kg], weight: Weight) -> TankId? {
+  ids.first_where(id => ids.all(other => {
+    (loads[id] + weight).units * tanks[other].limit.units
+      <= (loads[other] + weight).units * tanks[id].limit.units
+  }))
+}
+
+// As floats, 0.3 / 3 is a little less than 0.1 / 1.
+test "an exact tie goes to the first tank, however floats would round it" {
+  var tanks = three_tanks(:nursery)
+  tanks[0].limit = 1
+  tanks[1].limit = 3
+  expect place_delivery(tanks[..2], [0, 0.2], 1, 0.1) == [0]
+}
+
+test "each delivered fish goes to the tank that would be least full with it" (
+  sketches: [Sketch; 5],
+  fish: Few,
+  tenths_each: Few,
+) {
+  tanks = sketched_tanks(sketches, :nursery)
+  weight = Kg.units(tenths_each * 100_000)
+  var loads = sketched_loads(sketches)
+  places = place_delivery(tanks, loads, fish, weight)
+  for at in 0..fish {
+    expect places.get(at)
+      == least_full(tanks_with_room(tanks, loads, :nursery, weight), tanks, loads, weight)
+    if places.get(at) is some(id) { loads[id] += weight }
+  }
+}
+
+test "each fish that's moved or thinned goes to the tank that would be least full with it" (
+  nurseries: [Sketch; 2],
+  growers: [Sketch; 4],
+  heaviest: SomeKg,
+) {
+  tanks = sketched_tanks(nurseries, :nursery) + sketched_tanks(growers, :growing)
+  var loads = sketched_loads(nurseries) + sketched_loads(growers)
+  for move in plan_sorting_day(tanks, loads, plain_farm().rules, cards_for(loads, heaviest)).moves {
+    weight = move.card.weight
+    expect move.to
+      == least_full(tanks_with_room(tanks, loads, move.stage, weight), tanks, loads, weight)
+    id = move.to else continue
+    loads[move.card.tank] -= weight
+    loads[id] += weight
+  }
+}
