@@ -1,10 +1,6 @@
 # Notes
 
 ## Open questions about the spec
-- **Should similar sizes stay together, even if that overcrowds a tank?** Yes. A stage's tanks are
-  filled one at a time, by today's weights, so the young, fast-growing fish can outgrow one tank while
-  others have room. On the example farm, 1,300 fish a year overcrowd in 5 of 20 runs, and 1,500 in 14.
-  Sending each fish to the emptiest tank would make that 0 and 1, but would mix the sizes.
 - **Should a ripe female go only to a cooling tank that's cool at the time?** No. Tanks are chosen by
   room alone, in thinning too, so she may wait in a warm one and lose her eggs while a cold one has
   room. On the example farm, one of two cooling tanks being warm from April to November costs 17% of
@@ -43,14 +39,12 @@
 - Each month begins with the harvest, then the sorting if one is due, then the deliveries. The fish
   then grow or die, and crowding is measured at the month's end.
 - A harvest takes place in any month, and kills the fish. Eggs aren't checked again in a cooling tank.
-- Deliveries always go to the nursery. Fish that are turned away aren't delivered later.
+- Deliveries always go to the nursery. Fish that are turned away aren't delivered later. A month's
+  deliveries come in the file's order, whatever their fish weigh.
 - A fish's first clear sex reading is trusted for life. An egg check never finds eggs that aren't
   there, and doesn't reveal a male, so a male that's read as female stays until he's too old.
 - At a sorting, sales come first, then the moves to cooling, maturing and growing tanks, and then
   thinning. Heavier fish go first.
-- Moves and deliveries aim to leave a stage's tanks equally full, by today's weights. A tank that's
-  already above the level that the others will reach takes none. Those are filled in the file's order,
-  so each may end one fish above its share, and the last may get less.
 - A stage's crowded tanks are all thinned toward the level that they and the emptier ones would share.
   From a tank that's within its limit, a fish moves only if that evens the two tanks out.
 - A fish never goes to a tank of another stage for lack of room.

@@ -6,7 +6,7 @@ It shows whether a stocking plan will overcrowd the farm, years before the plan 
 Build it with `stet build`, which writes tmp/main. Then:
 
     tmp/main compare examples/farm.json
-    tmp/main years examples/farm.json ambitious --seed 13
+    tmp/main years examples/farm.json ambitious --seed 14
     tmp/main moves examples/farm.json ambitious --year 2034
 
 - **compare** tries each plan 20 times (`--runs`), and sets the plans side by side by feed, crowding
@@ -14,7 +14,7 @@ Build it with `stet build`, which writes tmp/main. Then:
   mean, so lower is steadier. It ends with a verdict on each plan:
 
       ambitious runs out of space.
-        Overcrowded in 20 of 20 runs, from as early as 2031-06 (tank G3, seed 13).
+        Overcrowded in 20 of 20 runs, from as early as 2032-03 (tank G3, seed 14).
         Moves refused in 20 of 20 runs, from as early as 2033-10 (maturing tanks, seed 1).
         First caviar in 2032-03 at the earliest.
 
@@ -57,8 +57,13 @@ level beyond its ends.
 | `thin_above_percent` | At a sorting, a tank that's fuller than this gives its heaviest fish to the emptier tanks of its stage. |
 | `cooling_months`, `cooling_max_celsius` | A fish is harvested after this many months in a row in a cooling tank that's no warmer than this. |
 
-No move may overload a tank, but fish keep growing, so a tank can still outgrow its limit. That's
-what the reports call overcrowding. [NOTES.md](NOTES.md) has the finer rules.
+## Which tank a fish goes to
+In deliveries, moves and thinning alike, a fish goes to the tank of its stage, among those with room,
+that would be least full with it. An exact tie goes to the first in the file. So sizes are mixed.
+
+The choice goes by today's weights, and doesn't foresee growth. No move may overload a tank, but fish
+keep growing, so a tank can still outgrow its limit, even while another has room. That's what the
+reports call overcrowding. [NOTES.md](NOTES.md) has the finer rules.
 
 ## What's proved and what's tested
 The proofs cover every farm, plan and seed, from the record of fish up to one whole month of a run.

@@ -1,7 +1,7 @@
 // Finds tanks for the fish that have to move. It sees only Cards, and what each tank's fish weigh.
 //
-// Tanks of one stage are kept about equally full, which leaves each the most room for growth. Fish
-// are handled heaviest first and fill one tank at a time, so that similar sizes stay together.
+// Fish are handled heaviest first, and each goes to the tank that would be least full with it. That
+// keeps a stage's tanks about equally full, and spreads the young, fast-growing fish among them.
 import ./farm { Rules, Stage, Tank }
 import ./sorting { Card }
 import ./sorting_orders {
@@ -10,12 +10,25 @@ import ./sorting_orders {
 }
 import ./stock { Kg, TankId, Weight }
 
+// How full a tank is. It's kept as a fraction, since floats would break a tie by their rounding.
+data Fill { load: Kg, limit: Kg }
+
+fn Fill.is_below(self, other: Fill) -> Bool {
+  i128(@load.units) * other.limit.units < i128(other.load.units) * @limit.units
+}
+
 // What the tanks will hold once the orders so far have been carried out.
 type Layout { tanks: [Tank], loads: List<Kg> }
 
 fn Layout.new(tanks: [Tank], loads: [Kg]) -> Layout { Layout { tanks, loads: copy loads } }
 
 fn Layout.fullness(self, tank: TankId) -> F64 { @tanks[tank].fullness(@loads[tank]) }
+
+// Whether a fish would leave the tank that it goes to less full than its own tank is now.
+fn Layout.evens_out(self, card: Card, to: TankId) -> Bool {
+  with_fish = Fill { load: @loads[to] + card.weight, limit: @tanks[to].limit }
+  with_fish.is_below(Fill { load: @loads[card.tank], limit: @tanks[card.tank].limit })
+}
 
 // How full the incoming fish would make a stage's tanks, if they filled the emptiest as water does.
 // A tank that's already above that level takes no share, and its fish don't count toward it.
@@ -53,27 +66,23 @@ spec fn Layout.allows(self, stage: Stage, weight: Weight, choice: TankId?) -> Bo
     }
 }
 
-// Of the tanks with room, chooses the first that's less full than `level`, or else the emptiest.
-// With a `ceiling`, it passes over any tank that the fish would make that full.
-fn Layout.choose_tank(
-  self,
-  stage: Stage,
-  weight: Weight,
-  level: F64,
-  ceiling: F64? = none,
-) -> TankId? {
-  require @loads.size == @tanks.size
-  claim if ceiling is none or result is not none { @allows(stage, weight, result) }
+// A tank with room for a fish, and how full that fish would make it.
+data Candidate { id: TankId, fill: Fill }
 
-  var emptiest: TankId? = none
+// Of the tanks with room, chooses the first that would be least full with the fish.
+fn Layout.choose_tank(self, stage: Stage, weight: Weight) -> TankId? {
+  require @loads.size == @tanks.size
+  claim @allows(stage, weight, result)
+
+  var best: Candidate? = none
   for id, tank in @tanks {
     if tank.stage != stage or @loads[id] + weight > tank.limit { continue }
-    if ceiling is some(too_full) and tank.fullness(@loads[id] + weight) >= too_full { continue }
-    if @fullness(id) < level { return id }
-    if @fullness(id) < @fullness(emptiest else id) or emptiest is none { emptiest = id }
+    candidate = Candidate { id, fill: Fill { load: @loads[id] + weight, limit: tank.limit } }
+    if best is some(rival) and not candidate.fill.is_below(rival.fill) { continue }
+    best = candidate
   }
 
-  emptiest
+  best?.id
 }
 
 // A tank's load, once a fish of this weight has been put in each of these places.
@@ -98,13 +107,12 @@ pub fn place_delivery(tanks: [Tank], loads: [Kg], fish: Size, weight: Weight) ->
   }
 
   var layout = Layout(tanks, loads), places = List<TankId>()
-  level = layout.fill_level(:nursery, F64(fish) * F64(weight))
   while places.size < fish {
     invariant every id in 0..tanks.size {
       layout.loads[id].units == load_with(loads, places, weight, id)
     }
 
-    tank = layout.choose_tank(:nursery, weight, level) else break
+    tank = layout.choose_tank(:nursery, weight) else break
     layout.loads[tank] += weight
     places.push(tank)
   }
@@ -274,14 +282,13 @@ fn Draft.move_on(edit self, stage: Stage) {
     sorting.next_step(card, @layout.tanks[card.tank].stage, @rules) == :move_to(stage)
   }))
 
-  level = @layout.fill_level(stage, incoming.sum(card => F64(card.weight)))
   for at, card in incoming {
     invariant every each in incoming[..at] { sends_on(@orders.moves, each, stage) }
     invariant every each in @cards {
       incoming[..at].has(each) or @is_undecided(each) == (old self).is_undecided(each)
     }
 
-    to = @layout.choose_tank(stage, card.weight, level)
+    to = @layout.choose_tank(stage, card.weight)
     @add_move(Move { card, reason: :next_stage, stage, to })
     if to is none { @staying[card.tank].push(card) }
   }
@@ -317,9 +324,8 @@ fn Draft.thin(edit self, from: TankId, level: F64) {
     must_leave = excess > 0
     if not must_leave and @layout.fullness(from) <= level { break }
 
-    ceiling = if must_leave { none } else { @layout.fullness(from) }
-    to = @layout.choose_tank(stage, card.weight, level, ceiling)
-    if must_leave or to is not none {
+    to = @layout.choose_tank(stage, card.weight)
+    if must_leave or (to is some(id) and @layout.evens_out(card, id)) {
       @add_move(Move { card, reason: :thinning, stage, to })
       excess -= card.weight
     }

@@ -23,9 +23,9 @@ fn moves_for(fish: [Card]) -> List<(Tag, TankId?)> {
   orders_for(fish).moves.map(move => (move.card.tag, move.to))
 }
 
-test "fish are graded by size into equally full tanks" {
+test "fish of each size are shared among the tanks, heaviest first" {
   expect moves_for([young(nursery, 4), young(nursery, 5), young(nursery, 4), young(nursery, 5)])
-    == [(1, growing_1), (3, growing_1), (0, growing_2), (2, growing_2)]
+    == [(1, growing_1), (3, growing_2), (0, growing_1), (2, growing_2)]
 }
 
 test "a fish that fits nowhere gets no tank, and a lighter one still may" {
@@ -137,9 +137,9 @@ test "a tank that's too small to help doesn't stop thinning into the others" {
   expect orders.moves.map(move => move.to) == [1, 1, 1, 1, 1]
 }
 
-test "where no tank is below the level, a fish goes to the emptiest that has room" {
+test "a fish goes to the emptiest of like tanks" {
   tanks = three_tanks(:growing)
-  expect Layout(tanks, [70, 50, 60]).choose_tank(:growing, 5, 0.4) == 1
+  expect Layout(tanks, [70, 50, 60]).choose_tank(:growing, 5) == 1
 }
 
 type SomeTank = Int where 0 <= it <= 4

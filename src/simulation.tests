@@ -63,8 +63,8 @@ test "a delivery goes to the nursery tank that has room" {
 
   farm.plans[0].purchases = [first, second]
   expect batches_of(farm)[1..4] == [
-    ("2030-02", :delivery, :tank(0), 9),
     ("2030-02", :delivery, :tank(1), 100),
+    ("2030-02", :delivery, :tank(0), 9),
     ("2030-02", :delivery, :no_room(:nursery), 11),
   ]
 }
