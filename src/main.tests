@@ -286,3 +286,56 @@ test "each thinned fish goes to the tank that's then least full" with scenarios 
     ]
   })
 }
+
+test "ripe females fill the cold tank first, and a warm one is no shortage" with scenarios {
+  seasonal: farm.Water = [8.0, 8.0, 8.0, 14.0, 14.0, 14.0, 14.0, 14.0, 14.0, 14.0, 14.0, 8.0]
+  farm = still_farm(
+    [one_tank("Warm", :cooling, 20.0, seasonal), one_tank("Cold", :cooling, 30.0, [8.0])],
+    [buy(3, 4, 10, age_months: 59), buy(3, 2, 5, age_months: 59)],
+  )
+  with_farms(() => {
+    expect moves_on(farm) == [
+      "2030-03 deliver - N 6 50.0 5.00 10.00",
+      "2030-04 cool ripe N Cold 3 30.0 10.00 10.00",
+      "2030-04 cool ripe N Warm 3 20.0 5.00 10.00",
+      "2030-06 harvest Cold - 3 30.0 10.00 10.00",
+    ]
+  })
+}
+
+test "a tank that's about to turn warm gets no ripe female, even by thinning" with scenarios {
+  warm_in_may: farm.Water = [8.0, 8.0, 8.0, 8.0, 14.0, 8.0, 8.0, 8.0, 8.0, 8.0, 8.0, 8.0]
+  var farm = still_farm(
+    [one_tank("Cold", :cooling, 40.0, [8.0]), one_tank("Late", :cooling, 40.0, warm_in_may)],
+    [buy(3, 4, 10, age_months: 59)],
+  )
+  farm.rules.sorting_months = [4, 5]
+  farm.rules.thin_above_percent = 50.0
+  with_farms(() => {
+    expect moves_on(farm) == [
+      "2030-03 deliver - N 4 40.0 10.00 10.00",
+      "2030-04 cool ripe N Cold 4 40.0 10.00 10.00",
+      "2030-06 harvest Cold - 4 40.0 10.00 10.00",
+    ]
+  })
+}
+
+// Brief is warm in April and June, so it only suits a fish who has had a cool month by May.
+test "thinning counts the cool months that a fish already has" with scenarios {
+  brief: farm.Water = [8.0, 8.0, 8.0, 14.0, 8.0, 14.0, 8.0, 8.0, 8.0, 8.0, 8.0, 8.0]
+  var farm = still_farm(
+    [one_tank("Cold", :cooling, 40.0, [8.0]), one_tank("Brief", :cooling, 40.0, brief)],
+    [buy(3, 4, 10, age_months: 59)],
+  )
+  farm.rules.sorting_months = [4, 5]
+  farm.rules.thin_above_percent = 50.0
+  with_farms(() => {
+    expect moves_on(farm) == [
+      "2030-03 deliver - N 4 40.0 10.00 10.00",
+      "2030-04 cool ripe N Cold 4 40.0 10.00 10.00",
+      "2030-05 thin Cold Brief 2 20.0 10.00 10.00",
+      "2030-06 harvest Brief - 2 20.0 10.00 10.00",
+      "2030-06 harvest Cold - 2 20.0 10.00 10.00",
+    ]
+  })
+}
