@@ -84,7 +84,7 @@ logs for the reports, and what the reports then print.
   and each tank that ended the month over its limit, and no other. The kilograms refused, and the months
   in which a purchase is due, are only tested.
 - **Sorting goes by what was measured.** It's handed only the tanks' loads, and each fish's tank, weight,
-  age and check results. Each check that's due is made once, with the farm's own error rates, and no
+  age, cool months and check results. Each check that's due is made once, with the farm's own error rates, and no
   other is made. A first clear sex reading is kept for life, and an egg check never finds eggs that
   aren't there. How often the checks err is only tested.
 - **Sorting does what its rule says.** In each sorting month, a fish is sold, stays in its stage or

@@ -31,6 +31,7 @@ pub fn Fish.examine(edit self, tank: TankId, stage: Stage, weight: Weight, farm:
   // The card holds the measurements, and the reading on it is kept.
   claim result.tag == @tag and result.tank == tank and result.weight == weight
   claim result.age_months == @age_months and result.sex_reading == @sex_reading
+  claim result.cool_months == @cool_months
   claim @age_months == old @age_months and @cool_months == old @cool_months
 
   // A check that's due is made, and its answer goes on the card. Otherwise nothing is learned.
@@ -53,7 +54,15 @@ pub fn Fish.examine(edit self, tank: TankId, stage: Stage, weight: Weight, farm:
   claim before Body.check_eggs(_, _, checks) { identical(checks, farm.checks) }
   claim Body.check_sex.calls.size <= 1 and Body.check_eggs.calls.size <= 1
 
-  var card = Card { tag: @tag, tank, weight, age_months: @age_months, sex_reading: @sex_reading }
+  var card = Card {
+    tag: @tag,
+    tank,
+    weight,
+    age_months: @age_months,
+    sex_reading: @sex_reading,
+    cool_months: @cool_months,
+  }
+
   if sorting.needs_sex_check(card, farm.rules) {
     @sex_reading = @body.check_sex(farm.checks)
     card.sex_reading = @sex_reading

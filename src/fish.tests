@@ -21,3 +21,39 @@ test "a ripe female's card shows eggs only if a check finds them, at any age" {
   farm.checks.ripe_missed_percent = 0.0
   expect fish.examine(3, :maturing, 20, farm).eggs_found
 }
+
+type Period = Int where 1 <= it <= 15
+
+// Lives through this many months in a tank, from this one on.
+fn Fish.stay(edit self, tank: Tank, first: CalendarMonth, months: Size, farm: Farm) {
+  for at in 0..months {
+    expect @live_month(tank, (first - 1 + at) % 12 + 1, 10, farm) is not none
+  }
+}
+
+test "a fish that's left in a cooling tank is ready just when her card foretold" (
+  is_cool: [Bool; 12],
+  cooling_months: Period,
+  month: CalendarMonth,
+  head_start: Period,
+  spell_start: CalendarMonth,
+) {
+  var farm = plain_farm(), fish = Fish(0, plain_farm().species, 10, random.new(1))
+  farm.rules.cooling_months = cooling_months
+  cold = farm.list_tanks()[4]
+  fish.stay(cold, 1, head_start % cooling_months, farm)
+
+  // A file is refused unless the tank has a cool spell that's long enough.
+  var water: List<F64> = is_cool.map(cool => if cool { 10.0 } else { 10.5 })
+  for at in 0..cooling_months { water[(spell_start + at) % 12] = 8.0 }
+  tank = Tank { ..cold, water_celsius: water.map(celsius => farm.Celsius(celsius)) }
+
+  foretold = sorting.months_to_harvest(fish.examine(4, :cooling, 10, farm), tank, month, farm.rules)
+  var waited = 0
+  while fish.cool_months < cooling_months {
+    fish.stay(tank, (month - 1 + waited) % 12 + 1, 1, farm)
+    waited += 1
+  }
+
+  expect waited == foretold
+}

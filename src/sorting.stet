@@ -1,7 +1,7 @@
 // The farm's decisions. They're made from Cards, which hold only what the farm has measured, so
 // nothing here may take a Body or the Stock.
 import ./biology { Sex }
-import ./farm { Rules, Stage }
+import ./farm { CalendarMonth, Rules, Stage, Tank }
 import ./stock { Tag, TankId, Weight }
 
 // What the farm knows about one fish today.
@@ -12,6 +12,7 @@ pub data Card {
   age_months: Int,
   sex_reading: Sex?,
   eggs_found: Bool = false,
+  cool_months: Size = 0,  // Unbroken, up to the end of last month.
 }
 
 pub type SaleReason = male | too_old
@@ -58,4 +59,18 @@ pub fn count_cool_months(so_far: Size, stage: Stage, celsius: F64, rules: Rules)
   claim (result > 0) == (stage == :cooling and celsius <= rules.cooling_max_celsius)
 
   if stage == :cooling and rules.is_cool(celsius) { so_far + 1 } else { 0 }
+}
+
+// How long a fish would wait for her harvest, if she were left in this cooling tank from the start
+// of this month.
+pub fn months_to_harvest(card: Card, tank: Tank, month: CalendarMonth, rules: Rules) -> Int {
+  var cool_months = card.cool_months
+  for waited in 0..12 {
+    if cool_months >= rules.cooling_months { return waited }
+    celsius = tank.celsius((month - 1 + waited) % 12 + 1)
+    cool_months = count_cool_months(cool_months, tank.stage, celsius, rules)
+  }
+
+  // Every cooling tank has a cool spell that's long enough. After a whole year, she's in it.
+  12 + rules.cooling_months - cool_months
 }

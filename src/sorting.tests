@@ -42,3 +42,14 @@ test "a warm month starts the cooling period again" {
   expect count_cool_months(1, :cooling, 10.5, rules) == 0
   expect count_cool_months(0, :maturing, 5.0, rules) == 0
 }
+
+test "the wait for a harvest counts this month, and the cool months so far until a warm one" {
+  rules = plain_farm().rules
+  water_celsius: farm.Water = [8.0, 8.0, 8.0, 14.0, 14.0, 14.0, 14.0, 14.0, 14.0, 14.0, 14.0, 8.0]
+  tank = Tank { ..plain_farm().list_tanks()[4], water_celsius }
+  begun = Card { ..card(10), cool_months: 1 }
+  expect months_to_harvest(card(10), tank, each(12, 1, 2), rules) == 2
+  expect months_to_harvest(card(10), tank, 3, rules) == 11
+  expect months_to_harvest(begun, tank, 3, rules) == 1
+  expect months_to_harvest(begun, tank, 4, rules) == 10
+}
