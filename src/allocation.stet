@@ -2,11 +2,11 @@
 //
 // Fish are handled heaviest first, and each goes to the tank that would be least full with it. That
 // keeps a stage's tanks about equally full, and spreads the young, fast-growing fish among them.
-import ./farm { Rules, Stage, Tank }
+import ./farm { CalendarMonth, Rules, Stage, Tank }
 import ./sorting { Card }
 import ./sorting_orders {
-  Move, Orders, Sale, goes_by_room, has_room, is_called_for, load_after, moves_each_once, sends_on,
-  step_for,
+  Move, Orders, Sale, cools_soonest, goes_by_room, has_room, is_called_for, load_after,
+  moves_each_once, sends_on, step_for,
 }
 import ./stock { Kg, TankId, Weight }
 
@@ -163,10 +163,17 @@ spec fn Draft.is_undecided(self, card: Card) -> Bool {
     and not (@staying.get(card.tank) is some(group) and group.has(card))
 }
 
-pub fn plan_sorting_day(tanks: [Tank], loads: [Kg], rules: Rules, cards: [Card]) -> Orders {
+pub fn plan_sorting_day(
+  tanks: [Tank],
+  loads: [Kg],
+  rules: Rules,
+  month: CalendarMonth,
+  cards: [Card],
+) -> Orders {
   require loads.size == tanks.size
   proved require has_no_repeats(cards)
   claim goes_by_room(tanks, loads, result) and moves_each_once(result.moves)
+  claim cools_soonest(tanks, loads, rules, month, result)
 
   // The orders are those that the sorting rule calls for, and none is left out.
   claim every sale in result.sales {

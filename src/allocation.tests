@@ -1,3 +1,4 @@
+import arrays
 import ./biology { Sex }
 import ./samples { plain_farm }
 import ./stock { Tag }
@@ -8,6 +9,8 @@ const growing_1 = 1
 const growing_2 = 2
 const maturing = 3
 
+const april = 4
+
 fn young(tank: TankId, weight: Weight, sex_reading: Sex? = none) -> Card {
   Card { tag: 0, tank, weight, age_months: 5, sex_reading }
 }
@@ -16,7 +19,7 @@ fn young(tank: TankId, weight: Weight, sex_reading: Sex? = none) -> Card {
 fn orders_for(fish: [Card]) -> Orders {
   cards = List.filled_by(fish.size, tag => Card { ..fish[tag], tag })
   loads = List.filled_by(5, id => cards.filter(card => card.tank == id).sum(card => card.weight))
-  plan_sorting_day(plain_farm().list_tanks(), loads, plain_farm().rules, cards)
+  plan_sorting_day(plain_farm().list_tanks(), loads, plain_farm().rules, april, cards)
 }
 
 fn moves_for(fish: [Card]) -> List<(Tag, TankId?)> {
@@ -57,7 +60,7 @@ test "a tank is thinned only above the farm's threshold, and then to an even sha
 test "a tank that's exactly 55% full isn't above a threshold of 55%" {
   rules = Rules { ..plain_farm().rules, thin_above_percent: 55.0 }
   cards = List.filled_by(11, tag => Card { ..young(0, 5), tag })
-  expect plan_sorting_day(three_tanks(:growing), [55, 0, 0], rules, cards).moves.is_empty()
+  expect plan_sorting_day(three_tanks(:growing), [55, 0, 0], rules, april, cards).moves.is_empty()
 }
 
 test "a tank within its limit isn't thinned if that wouldn't help" {
@@ -95,7 +98,7 @@ test "room is judged when a fish's turn comes" {
   tanks[growing_1].limit = 1000
   fish = [young(nursery, 10), young(growing_1, 990), young(growing_1, 5), young(growing_2, 91)]
   cards = List.filled_by(fish.size, tag => Card { ..fish[tag], tag })
-  orders = plan_sorting_day(tanks, [10, 995, 91, 0, 0], plain_farm().rules, cards)
+  orders = plan_sorting_day(tanks, [10, 995, 91, 0, 0], plain_farm().rules, april, cards)
   expect orders.moves.map(move => (move.card.tag, move.to)) == [(0, none), (2, growing_2)]
 }
 
@@ -106,7 +109,8 @@ fn three_tanks(stage: Stage) -> List<Tank> {
 
 test "the tanks of every stage are thinned" {
   cards = List.filled_by(60, tag => Card { ..young(0, 2), tag })
-  orders = plan_sorting_day(three_tanks(each(Stage.all)), [120, 0, 0], plain_farm().rules, cards)
+  orders =
+    plan_sorting_day(three_tanks(each(Stage.all)), [120, 0, 0], plain_farm().rules, april, cards)
   expect [1, 2].map(id => orders.moves.count(move => move.to == id)) == [20, 20]
 }
 
@@ -123,7 +127,7 @@ test "a delivery is shared by the emptier tanks, when another is much fuller" {
 test "thinned fish are shared by the emptier tanks, when another is too full to take any" {
   tanks = List.filled(4, three_tanks(:nursery)[0])
   cards = List.filled_by(160, tag => Card { ..young(if tag < 90 { 0 } else { 1 }, 1), tag })
-  orders = plan_sorting_day(tanks, [90, 70, 0, 0], plain_farm().rules, cards)
+  orders = plan_sorting_day(tanks, [90, 70, 0, 0], plain_farm().rules, april, cards)
   expect [1, 2, 3].map(id => orders.moves.count(move => move.to == id)) == [0, 30, 30]
 }
 
@@ -133,7 +137,7 @@ test "a tank that's too small to help doesn't stop thinning into the others" {
   tanks[0].limit = 10
   cards = List.filled_by(10, tag => Card { ..young(2, 9), tag })
   rules = Rules { ..plain_farm().rules, leave_nursery_kg: 50 }
-  orders = plan_sorting_day(tanks, [0, 0, 90], rules, cards)
+  orders = plan_sorting_day(tanks, [0, 0, 90], rules, april, cards)
   expect orders.moves.map(move => move.to) == [1, 1, 1, 1, 1]
 }
 
@@ -258,7 +262,7 @@ test "a fish never moves on to a tank so full that all who move would fit lower 
   cards = List.filled_by(fish, tag => Card { ..young(5, kilograms(3 + tag % heaviest)), tag })
   moving = cards.sum(card => card.weight)
   var loads = morning + [moving]
-  for move in plan_sorting_day(tanks, loads, plain_farm().rules, cards).moves {
+  for move in plan_sorting_day(tanks, loads, plain_farm().rules, april, cards).moves {
     id = move.to else continue
     expect room_below(tanks[id].fullness(loads[id]), tanks, morning, move.card.weight) < F64(moving)
     loads[id] += move.card.weight
@@ -289,7 +293,13 @@ test "a thinned fish never goes to a tank so full that all who may move would fi
   var loads = sketched_loads(sketches)
   fixed = List.filled_by(5, id => if sketches[id].tenths > 8 { Kg.units(0) } else { loads[id] })
   movable = F64(loads.sum() - fixed.sum())
-  for move in plan_sorting_day(tanks, loads, plain_farm().rules, cards_for(loads, heaviest)).moves {
+  for move in plan_sorting_day(
+    tanks,
+    loads,
+    plain_farm().rules,
+    april,
+    cards_for(loads, heaviest),
+  ).moves {
     id = move.to else continue
     expect room_below(tanks[id].fullness(loads[id]), tanks, fixed, move.card.weight) < movable
     loads[move.card.tank] -= move.card.weight
@@ -307,7 +317,7 @@ test "a crowded tank is thinned to its stage's average, or until no move would e
   var loads = sketched_loads(sketches), cards = cards_for(loads, heaviest)
   var lowest = sketched_loads(sketches)
   average = F64(loads.sum()) / F64(tanks.sum(tank => tank.limit))
-  for move in plan_sorting_day(tanks, loads, plain_farm().rules, cards).moves {
+  for move in plan_sorting_day(tanks, loads, plain_farm().rules, april, cards).moves {
     id = move.to else continue
     loads[move.card.tank] -= move.card.weight
     loads[id] += move.card.weight
@@ -337,7 +347,8 @@ test "a tank is thinned from one milligram above the threshold, whatever that is
   half = Kg.units(tens * per_mille * 5_000)
   other = half + Kg.units(if is_above { 1 } else { 0 })
   cards = [young(0, half), Card { ..young(0, other), tag: 1 }]
-  expect plan_sorting_day(tanks, [half + other, 0], rules, cards).moves.is_empty() != is_above
+  expect plan_sorting_day(tanks, [half + other, 0], rules, april, cards).moves.is_empty()
+    != is_above
 }
 
 fn tanks_with_room(tanks: [Tank], loads: [Kg], stage: Stage, weight: Weight) -> List<TankId> {
@@ -385,7 +396,13 @@ test "each fish that's moved or thinned goes to the tank that would be least ful
 ) {
   tanks = sketched_tanks(nurseries, :nursery) + sketched_tanks(growers, :growing)
   var loads = sketched_loads(nurseries) + sketched_loads(growers)
-  for move in plan_sorting_day(tanks, loads, plain_farm().rules, cards_for(loads, heaviest)).moves {
+  for move in plan_sorting_day(
+    tanks,
+    loads,
+    plain_farm().rules,
+    april,
+    cards_for(loads, heaviest),
+  ).moves {
     weight = move.card.weight
     expect move.to
       == least_full(tanks_with_room(tanks, loads, move.stage, weight), tanks, loads, weight)
@@ -393,4 +410,90 @@ test "each fish that's moved or thinned goes to the tank that would be least ful
     loads[move.card.tank] -= weight
     loads[id] += weight
   }
+}
+
+type Period = Int where 1 <= it <= 4
+
+// A cooling tank that's cool until April, and after that in just the months that are marked.
+fn seasonal(tank: Tank, from_may: [Bool; 8]) -> Tank {
+  water_celsius = List.filled_by(12, at => {
+    farm.Celsius(if at < 4 or from_may[at - 4] { 8.0 } else { 14.0 })
+  })
+
+  Tank { ..tank, water_celsius }
+}
+
+// The ripe fish come from a fifth tank. Those that are cooling already have had some cool months.
+test "a ripe female goes where she'd be harvested soonest, and thinning needn't put that off" (
+  sketches: [Sketch; 5],
+  seasons: [[Bool; 8]; 4],
+  month: CalendarMonth,
+  cooling_months: Period,
+  heaviest: SomeKg,
+) {
+  var tanks = sketched_tanks(sketches, :cooling), loads = sketched_loads(sketches)
+  for id, season in seasons { tanks[id] = seasonal(tanks[id], season) }
+  tanks[4].stage = :maturing
+  rules = Rules { ..plain_farm().rules, cooling_months }
+  cards = cards_for(loads, heaviest).map(card => {
+    if card.tank == 4 { return Card { ..card, eggs_found: true } }
+    Card { ..card, cool_months: card.tag % cooling_months }
+  })
+
+  for move in plan_sorting_day(tanks, loads, rules, month, cards).moves {
+    if move.stage != :cooling { continue }
+    Card { tank: from, weight, .. } = move.card
+    waits = tanks.map(tank => sorting.months_to_harvest(move.card, tank, month, rules))
+    roomy = tanks_with_room(tanks, loads, :cooling, weight)
+    soonest = roomy.filter(id => roomy.all(other => waits[id] <= waits[other]))
+    expect move.to == least_full(soonest, tanks, loads, weight)
+
+    to = move.to else continue
+    if move.reason == :thinning and loads[from] <= tanks[from].limit {
+      expect waits[to] <= waits[from]
+      expect tanks[to].fullness(loads[to] + weight) < tanks[from].fullness(loads[from])
+    }
+
+    loads[from] -= weight
+    loads[to] += weight
+  }
+}
+
+fn cold(limit: Kg) -> Tank {
+  Tank { ..three_tanks(:cooling)[0], limit, water_celsius: [8.0] }
+}
+
+// A cooling tank that's warm for this many months from May.
+fn warm(limit: Kg, months: Int) -> Tank {
+  seasonal(cold(limit), arrays.map([0, 1, 2, 3, 4, 5, 6, 7], at => at >= months))
+}
+
+// Where May's thinning sends these fish, who are all in the first tank. The others are empty.
+fn thinned_in_may(tanks: [Tank], fish: [Weight]) -> List<TankId?> {
+  cards = List.filled_by(fish.size, tag => Card { ..young(0, fish[tag]), tag })
+  var loads = List.filled(tanks.size, Kg.units(0))
+  loads[0] = cards.sum(card => card.weight)
+  plan_sorting_day(tanks, loads, plain_farm().rules, 5, cards).moves.map(move => move.to)
+}
+
+test "only the fish that put a cold tank over its limit leave it for a warm one" {
+  expect thinned_in_may([cold(40), warm(40, 1)], [10, 10, 10, 10]).is_empty()
+  expect thinned_in_may([cold(40), warm(40, 1)], [10, 10, 10, 10, 10]) == [1]
+  expect thinned_in_may([cold(40), warm(40, 2), warm(20, 1)], [10, 10, 10, 10, 10]) == [2]
+}
+
+test "a lighter fish may leave for a warm tank, while a refused one keeps hers over its limit" {
+  expect thinned_in_may([cold(40), warm(20, 1)], [30, 8, 7]) == [none, 1]
+}
+
+test "a fish is thinned into colder water, but isn't moved just to reach it" {
+  expect thinned_in_may([warm(40, 1), cold(40)], [10, 10, 10, 10]) == [1, 1]
+  expect thinned_in_may([warm(40, 1), cold(40)], [10, 10, 10]).is_empty()
+  expect thinned_in_may([warm(40, 1), cold(10)], [10, 10, 10, 10]).is_empty()
+}
+
+// She'd fill the cold tank, which evens nothing out. The third tank is no worse than her own.
+test "a fish isn't thinned into a warm tank while a cold one has room for her" {
+  expect thinned_in_may([warm(40, 1), cold(10), warm(40, 1)], [10, 10, 10, 10]).is_empty()
+  expect thinned_in_may([warm(40, 1), cold(9), warm(40, 1)], [10, 10, 10, 10]) == [2, 2]
 }

@@ -124,11 +124,12 @@ fn Simulation.run_month(edit self, month: time.YearMonth) -> MonthLog {
   // There's a sorting in just the months that the farm names.
   claim Simulation.sort.calls.size
     == if @farm.rules.sorting_months.has(month.month) { 1 } else { 0 }
+  claim before Simulation.sort(_, today, _) { today == month.month }
   claim result.loads == @stock.loads
 
   var log = MonthLog { month }
   @harvest(edit log)
-  if @farm.rules.sorting_months.has(month.month) { @sort(edit log) }
+  if @farm.rules.sorting_months.has(month.month) { @sort(month.month, edit log) }
   spec sorted = log
   prove every stage: Stage { sorted.refused(stage) == unplaced_so_far(stage) }
   for at, purchase in @plan.purchases {
@@ -195,10 +196,14 @@ fn Simulation.harvest(edit self, edit log: MonthLog) {
   forget_departed(edit @living, @stock)
 }
 
-fn Simulation.sort(edit self, edit log: MonthLog) {
+fn Simulation.sort(edit self, month: CalendarMonth, edit log: MonthLog) {
   // The decisions are made from the day's cards, and nothing else here looks at a fish's body.
-  claim before allocation.plan_sorting_day(_, _, _, cards) {
+  claim before allocation.plan_sorting_day(_, _, _, _, cards) {
     last Simulation.examine returned examined and examined == cards
+  }
+
+  claim before allocation.plan_sorting_day(tanks, _, rules, today, _) {
+    identical(tanks, old @tanks) and identical(rules, (old @farm).rules) and today == month
   }
 
   claim Simulation.examine.calls.size == 1 and allocation.plan_sorting_day.calls.size == 1
@@ -230,7 +235,7 @@ fn Simulation.sort(edit self, edit log: MonthLog) {
   claim overloads_none(old @stock, @stock)
 
   cards = @examine()
-  orders = allocation.plan_sorting_day(@tanks, @stock.loads, @farm.rules, cards)
+  orders = allocation.plan_sorting_day(@tanks, @stock.loads, @farm.rules, month, cards)
   spec morning = @stock
   @sell(orders.sales, edit log)
   spec after_sales = @stock

@@ -1,6 +1,6 @@
 // A sorting day's orders, and the terms in which the planner and the run agree on what they mean.
-import ./farm { Rules, Stage, Tank }
-import ./sorting { Card, SaleReason, Step }
+import ./farm { CalendarMonth, Rules, Stage, Tank }
+import ./sorting { Card, SaleReason, Step, months_to_harvest }
 import ./stock { Kg, TankId, Weight }
 
 pub type MoveReason = next_stage | thinning
@@ -38,6 +38,25 @@ pub spec fn goes_by_room(tanks: [Tank], loads: [Kg], orders: Orders) -> Bool {
       load = load_after(loads, orders.sales, orders.moves[..at], id)
       fits = has_room(tank, load, move.stage, move.card.weight)
       if move.to is some(to) { to != id or fits } else { not fits }
+    }
+  }
+}
+
+// Whether a fish could be in a tank with this load tonight, by going there or by not being thinned.
+pub spec fn is_open_to(move: Move, id: Int, tank: Tank, load: Int) -> Bool {
+  has_room(tank, load, move.stage, move.card.weight)
+    or (move.reason == :thinning and id == move.card.tank and load <= tank.limit.units)
+}
+
+// Whether no fish goes to a cooling tank while one that's open to her would have her harvested sooner.
+pub spec fn cools_soonest(tanks: [Tank], loads: [Kg], rules: Rules, month: CalendarMonth, orders: Orders) -> Bool {
+  every at, move in orders.moves {
+    if move.stage == :cooling and move.to is some(to) and tanks.get(to) is some(chosen) {
+      every id, tank in tanks {
+        if is_open_to(move, id, tank, load_after(loads, orders.sales, orders.moves[..at], id)) {
+          months_to_harvest(move.card, chosen, month, rules) <= months_to_harvest(move.card, tank, month, rules)
+        }
+      }
     }
   }
 }
