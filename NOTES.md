@@ -1,10 +1,12 @@
 # Notes
 
 ## Open questions about the spec
-- **Should a ripe female go only to a cooling tank that's cool at the time?** No. Tanks are chosen by
-  room alone, in thinning too, so she may wait in a warm one and lose her eggs while a cold one has
-  room. On the example farm, one of two cooling tanks being warm from April to November costs 17% of
-  the caviar. The alternative is to prefer the tank where she'd finish soonest.
+- **May thinning use a second-best cooling tank?** No. Say that a cold tank has room for a fish but
+  wouldn't even anything out, and a warmer one would, and is no worse than her own. Sending her there
+  would break rule 7, so she stays, with no shortage. The alternative is to exempt thinning from it.
+- **Who leaves an overloaded cooling tank, if its heaviest fish fits nowhere?** That fish is a
+  shortage, and the tank is still over its limit. So lighter fish leave until it's within it, even if
+  that puts off their harvest. The alternative is to keep them, and leave the tank overcrowded.
 - **Should the farm remember that it found eggs in a fish?** It doesn't. A ripe female who's refused a
   cooling tank is judged afresh at the next sorting. She can be sold as too old if that check misses her
   eggs, or even as a male if her sex was unclear until then. The alternative is to count eggs as a
@@ -34,6 +36,7 @@
 4. Sorting goes only by what the farm has measured, never by a fish's true sex or maturity.
 5. No fish is harvested before its cool holding period is over, and only a ripe female gives caviar.
 6. The same farm, plan and seed always give the same answer, in every command.
+7. A ripe female is never sent to a cooling tank if another with room would have her harvested sooner.
 
 ## Other rules
 - Each month begins with the harvest, then the sorting if one is due, then the deliveries. The fish

@@ -61,6 +61,12 @@ level beyond its ends.
 In deliveries, moves and thinning alike, a fish goes to the tank of its stage, among those with room,
 that would be least full with it. An exact tie goes to the first in the file. So sizes are mixed.
 
+Among cooling tanks with room, a ripe female goes to the one where she'd be harvested soonest if she
+were left there, by the file's temperatures. This month counts, and so do the unbroken cool months that
+she already has. Fullness only settles a tie. If only a warm tank has room, she goes there, and that's
+no shortage. Thinning puts off her harvest only if her tank is over its limit, and no fish is moved
+just to reach colder water.
+
 The choice goes by today's weights, and doesn't foresee growth. No move may overload a tank, but fish
 keep growing, so a tank can still outgrow its limit, even while another has room. That's what the
 reports call overcrowding. [NOTES.md](NOTES.md) has the finer rules.
@@ -91,8 +97,12 @@ logs for the reports, and what the reports then print.
   moves on as the rule decides, or else that stage has a shortage. The rule sends a fish to cool exactly
   when it's found ripe that day and isn't cooling already. It never sends a fish back a stage. It sells
   only those read as male or too old, and none that's cooling or was found ripe that day. The weights at
-  which it moves and sells fish are only tested. So is which fish are thinned, and which of the tanks
-  with room any fish goes to.
+  which it moves and sells fish are only tested. So is which fish are thinned, and that a fish goes
+  to the least full tank.
+- **A ripe female goes where her forecast wait is shortest.** She's never sent to a cooling tank if
+  another with room has a shorter one. From a tank that's within its limit, she's never thinned into
+  one with a longer wait than her own. The forecast is given her own cool months and the right month.
+  That it matches the wait that she then has is only tested.
 - **A harvest waits for the cooling period.** A month harvests exactly the fish that have finished it.
   A fish's period goes on by one for a month in a cooling tank that's cool enough, and otherwise starts
   again.

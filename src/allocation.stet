@@ -2,10 +2,11 @@
 //
 // Fish are handled heaviest first, and each goes to the tank that would be least full with it. That
 // keeps a stage's tanks about equally full, and spreads the young, fast-growing fish among them.
+// Among cooling tanks, an earlier harvest comes before that.
 import ./farm { CalendarMonth, Rules, Stage, Tank }
-import ./sorting { Card }
+import ./sorting { Card, months_to_harvest }
 import ./sorting_orders {
-  Move, Orders, Sale, cools_soonest, goes_by_room, has_room, is_called_for, load_after,
+  Move, Orders, Sale, cools_soonest, goes_by_room, has_room, is_called_for, is_open_to, load_after,
   moves_each_once, sends_on, step_for,
 }
 import ./stock { Kg, TankId, Weight }
@@ -66,19 +67,42 @@ spec fn Layout.allows(self, stage: Stage, weight: Weight, choice: TankId?) -> Bo
     }
 }
 
-// A tank with room for a fish, and how full that fish would make it.
-data Candidate { id: TankId, fill: Fill }
+// A tank with room for a fish, how long the fish would wait there, and how full it would make it.
+data Candidate { id: TankId, wait: Int, fill: Fill }
 
-// Of the tanks with room, chooses the first that would be least full with the fish.
-fn Layout.choose_tank(self, stage: Stage, weight: Weight) -> TankId? {
+fn Candidate.beats(self, other: Candidate) -> Bool {
+  @wait < other.wait or (@wait == other.wait and @fill.is_below(other.fill))
+}
+
+// Of the tanks with room, chooses the one with the shortest wait. A tie goes to the one that would
+// be least full with the fish, and then to the first.
+fn Layout.choose_tank(self, stage: Stage, weight: Weight, wait_in: fn(Tank) -> Int) -> TankId? {
   require @loads.size == @tanks.size
   claim @allows(stage, weight, result)
+  claim if result is some(chosen) {
+    every id, tank in @tanks {
+      if has_room(tank, @loads[id].units, stage, weight) {
+        wait_in(@tanks[chosen]) <= wait_in(tank)
+      }
+    }
+  }
 
   var best: Candidate? = none
   for id, tank in @tanks {
+    invariant if best is some(so_far) {
+      so_far.id < id and so_far.wait == wait_in(@tanks[so_far.id])
+    }
+
+    invariant every seen in 0..id {
+      if has_room(@tanks[seen], @loads[seen].units, stage, weight) {
+        best is some(so_far) and so_far.wait <= wait_in(@tanks[seen])
+      }
+    }
+
     if tank.stage != stage or @loads[id] + weight > tank.limit { continue }
-    candidate = Candidate { id, fill: Fill { load: @loads[id] + weight, limit: tank.limit } }
-    if best is some(rival) and not candidate.fill.is_below(rival.fill) { continue }
+    fill = Fill { load: @loads[id] + weight, limit: tank.limit }
+    candidate = Candidate { id, wait: wait_in(tank), fill }
+    if best is some(rival) and not candidate.beats(rival) { continue }
     best = candidate
   }
 
@@ -112,7 +136,7 @@ pub fn place_delivery(tanks: [Tank], loads: [Kg], fish: Size, weight: Weight) ->
       layout.loads[id].units == load_with(loads, places, weight, id)
     }
 
-    tank = layout.choose_tank(:nursery, weight) else break
+    tank = layout.choose_tank(:nursery, weight, _ => 0) else break
     layout.loads[tank] += weight
     places.push(tank)
   }
@@ -133,6 +157,7 @@ spec fn has_moved(moves: [Move], card: Card) -> Bool {
 // The day's orders so far, and where they lead from the morning's loads.
 type Draft {
   rules: read Rules,
+  month: CalendarMonth,
   cards: [Card],
   morning: [Kg],
   layout: Layout,
@@ -144,6 +169,7 @@ type Draft {
     load.units == load_after(@morning, @orders.sales, @orders.moves, id)
   }
   claim goes_by_room(@layout.tanks, @morning, @orders) and moves_each_once(@orders.moves)
+  claim cools_soonest(@layout.tanks, @morning, @rules, @month, @orders)
   claim every move in @orders.moves {
     @cards.has(move.card) and is_called_for(move, @layout.tanks, @rules)
   }
@@ -190,7 +216,7 @@ pub fn plan_sorting_day(
     }
   }
 
-  var draft = Draft(tanks, loads, rules, cards)
+  var draft = Draft(tanks, loads, rules, month, cards)
 
   // The last stage goes first, so that the fish who move on make room for those behind them.
   for index, stage in reverse Stage.all {
@@ -213,10 +239,16 @@ pub fn plan_sorting_day(
 }
 
 // Begins the day with its sales.
-fn Draft.new(tanks: [Tank], loads: [Kg], rules: Rules, cards: [Card]) -> Draft {
+fn Draft.new(
+  tanks: [Tank],
+  loads: [Kg],
+  rules: Rules,
+  month: CalendarMonth,
+  cards: [Card],
+) -> Draft {
   proved require loads.size == tanks.size and has_no_repeats(cards)
   claim identical(result.layout.tanks, tanks) and identical(result.rules, rules)
-  claim result.cards == cards and result.morning == loads
+  claim result.month == month and result.cards == cards and result.morning == loads
   claim every sale in result.orders.sales {
     cards.has(sale.card) and step_for(sale.card, tanks, rules) == :sell(sale.reason)
   }
@@ -248,7 +280,15 @@ fn Draft.new(tanks: [Tank], loads: [Kg], rules: Rules, cards: [Card]) -> Draft {
     }
   }
 
-  Draft { rules, cards, morning: loads, layout, orders: Orders { sales, moves: [] }, staying }
+  Draft {
+    rules,
+    month,
+    cards,
+    morning: loads,
+    layout,
+    orders: Orders { sales, moves: [] },
+    staying,
+  }
 }
 
 fn heaviest_first(cards: [Card]) -> List<Card> {
@@ -258,8 +298,29 @@ fn heaviest_first(cards: [Card]) -> List<Card> {
   cards.sorted_by(card => -card.weight.units)
 }
 
+// The months until a fish's harvest, if this is a cooling tank. Other tanks are all alike in that.
+fn Draft.wait_in(self, tank: Tank, card: Card) -> Int {
+  if tank.stage == :cooling { months_to_harvest(card, tank, @month, @rules) } else { 0 }
+}
+
+fn Draft.choose_tank(self, stage: Stage, card: Card) -> TankId? {
+  @layout.choose_tank(stage, card.weight, tank => @wait_in(tank, card))
+}
+
+// Whether no cooling tank that's open to the fish would have her harvested sooner than this move.
+spec fn Draft.is_soonest(self, move: Move) -> Bool {
+  if move.stage == :cooling and move.to is some(to) and @layout.tanks.get(to) is some(chosen) {
+    every id, tank in @layout.tanks {
+      if is_open_to(move, id, tank, @layout.loads[id].units) {
+        months_to_harvest(move.card, chosen, @month, @rules)
+          <= months_to_harvest(move.card, tank, @month, @rules)
+      }
+    }
+  }
+}
+
 fn Draft.add_move(edit self, move: Move) {
-  proved require @layout.allows(move.stage, move.card.weight, move.to)
+  proved require @layout.allows(move.stage, move.card.weight, move.to) and @is_soonest(move)
   proved require @is_undecided(move.card) and is_called_for(move, @layout.tanks, @rules)
   claim @orders.moves == old @orders.moves + [move]
 
@@ -295,7 +356,7 @@ fn Draft.move_on(edit self, stage: Stage) {
       incoming[..at].has(each) or @is_undecided(each) == (old self).is_undecided(each)
     }
 
-    to = @layout.choose_tank(stage, card.weight)
+    to = @choose_tank(stage, card)
     @add_move(Move { card, reason: :next_stage, stage, to })
     if to is none { @staying[card.tank].push(card) }
   }
@@ -316,8 +377,8 @@ fn Draft.thin_stage(edit self, stage: Stage) {
 }
 
 // Takes fish out of a tank until it's no fuller than `level`. Those that put it over its limit have
-// to leave, so they're asked for even if there's no room. The others only move if that evens the
-// tanks out.
+// to leave, so they're asked for even if there's no room. The others only move if their best tank
+// is worth it, since a second best would put off a harvest that the best wouldn't.
 fn Draft.thin(edit self, from: TankId, level: F64) {
   claim (old @orders.moves).is_prefix_of(@orders.moves)
 
@@ -327,14 +388,23 @@ fn Draft.thin(edit self, from: TankId, level: F64) {
   var excess = @layout.loads[from] - limit
   for at, card in cards {
     invariant every each in cards[at..] { @is_undecided(each) }
+    invariant excess <= @layout.loads[from] - limit
 
     must_leave = excess > 0
     if not must_leave and @layout.fullness(from) <= level { break }
 
-    to = @layout.choose_tank(stage, card.weight)
-    if must_leave or (to is some(id) and @layout.evens_out(card, id)) {
+    to = @choose_tank(stage, card)
+    if must_leave or (to is some(id) and @is_worth_thinning(card, id)) {
       @add_move(Move { card, reason: :thinning, stage, to })
       excess -= card.weight
     }
   }
+}
+
+// Whether a move evens two tanks out, and either relieves an overload or doesn't put off a harvest.
+fn Draft.is_worth_thinning(self, card: Card, to: TankId) -> Bool {
+  own = @layout.tanks[card.tank]
+  is_overloaded = @layout.loads[card.tank] > own.limit
+  @layout.evens_out(card, to)
+    and (is_overloaded or @wait_in(@layout.tanks[to], card) <= @wait_in(own, card))
 }

@@ -143,7 +143,7 @@ test "a tank that's too small to help doesn't stop thinning into the others" {
 
 test "a fish goes to the emptiest of like tanks" {
   tanks = three_tanks(:growing)
-  expect Layout(tanks, [70, 50, 60]).choose_tank(:growing, 5) == 1
+  expect Layout(tanks, [70, 50, 60]).choose_tank(:growing, 5, _ => 0) == 1
 }
 
 type SomeTank = Int where 0 <= it <= 4

@@ -48,13 +48,21 @@ pub spec fn is_open_to(move: Move, id: Int, tank: Tank, load: Int) -> Bool {
     or (move.reason == :thinning and id == move.card.tank and load <= tank.limit.units)
 }
 
-// Whether no fish goes to a cooling tank while one that's open to her would have her harvested sooner.
-pub spec fn cools_soonest(tanks: [Tank], loads: [Kg], rules: Rules, month: CalendarMonth, orders: Orders) -> Bool {
+// Whether no fish goes to a cooling tank while one that's open to her would have her harvested
+// sooner.
+pub spec fn cools_soonest(
+  tanks: [Tank],
+  loads: [Kg],
+  rules: Rules,
+  month: CalendarMonth,
+  orders: Orders,
+) -> Bool {
   every at, move in orders.moves {
     if move.stage == :cooling and move.to is some(to) and tanks.get(to) is some(chosen) {
       every id, tank in tanks {
         if is_open_to(move, id, tank, load_after(loads, orders.sales, orders.moves[..at], id)) {
-          months_to_harvest(move.card, chosen, month, rules) <= months_to_harvest(move.card, tank, month, rules)
+          months_to_harvest(move.card, chosen, month, rules)
+            <= months_to_harvest(move.card, tank, month, rules)
         }
       }
     }
