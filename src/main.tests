@@ -339,3 +339,27 @@ test "thinning counts the cool months that a fish already has" with scenarios {
     ]
   })
 }
+
+// In April both fish are too light for a sex check. By July, one would be made and would be wrong.
+test "a female who's refused cooling isn't later sold as a male" with scenarios {
+  var farm = still_farm([one_tank("C", :cooling, 10.0, [8.0])], [buy(3, 2, 7, age_months: 59)])
+  farm.species.female_kg_by_month = [(0.0, 0.0), (120.0, 120.0)]
+  farm.species.eggs.stay_ripe_months = 3
+  farm.checks.sex_wrong_percent = 100.0
+  farm.rules.sorting_months = [4, 7]
+  farm.rules.check_sex_from_kg = 10
+  farm.rules.sell_males_from_kg = 10
+  with_farms(() => {
+    expect moves_on(farm) == [
+      "2030-03 deliver - N 2 14.0 7.00 7.00",
+      "2030-04 cool ripe N C 1 8.0 8.00 8.00",
+      "2030-04 cool ripe N REFUSED: shortage of cooling space 1 8.0 8.00 8.00",
+      "2030-06 harvest C - 1 10.0 10.00 10.00",
+      "2030-07 move females N M 1 11.0 11.00 11.00",
+    ]
+
+    var impatient = copy farm
+    impatient.rules.give_up_at_months = 63
+    expect moves_on(impatient).last() == "2030-07 sell too old N - 1 11.0 11.00 11.00"
+  })
+}
