@@ -34,6 +34,9 @@ pub fn Fish.examine(edit self, tank: TankId, stage: Stage, weight: Weight, farm:
   claim result.cool_months == @cool_months
   claim @age_months == old @age_months and @cool_months == old @cool_months
 
+  // A fish with eggs is known for a female from then on, so she's never sold as a male.
+  claim if result.eggs_found { @sex_reading == :female }
+
   // A check that's due is made, and its answer goes on the card. Otherwise nothing is learned.
   claim if old @sex_reading is none and weight >= farm.rules.check_sex_from_kg {
     any Body.check_sex(_, _) returned reading { reading == result.sex_reading }

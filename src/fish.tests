@@ -57,3 +57,25 @@ test "a fish that's left in a cooling tank is ready just when her card foretold"
 
   expect waited == foretold
 }
+
+type Light = Int where 1 <= it <= 12
+
+// She's ripe at the first sorting, and is never given room to cool.
+test "whatever later checks say, a fish in which eggs were found is never sold as a male" (
+  sortings: [(farm.Checks, Light); 6],
+  seed: Int,
+) {
+  var farm = plain_farm(), fish = Fish(0, plain_farm().species, 10, random.new(seed))
+  var had_eggs = false
+  for (checks, kg) in sortings {
+    farm.checks = checks
+    card = fish.examine(1, :growing, stock.Kg.units(kg * 1_000_000), farm)
+    had_eggs = had_eggs or card.eggs_found
+    if had_eggs {
+      expect sorting.next_step(card, :growing, farm.rules) != :sell(:male)
+      expect not sorting.needs_sex_check(card, farm.rules)
+    }
+
+    fish.stay(farm.list_tanks()[1], 1, 3, farm)
+  }
+}

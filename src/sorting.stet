@@ -41,6 +41,8 @@ pub fn next_step(card: Card, stage: Stage, rules: Rules) -> Step {
       and (card.sex_reading == :male or card.age_months >= rules.give_up_at_months)
   }
 
+  claim if result == :sell(:male) { card.sex_reading == :male }
+
   // No fish goes back to an earlier stage.
   claim if result is :move_to(next) { Int(next) > Int(stage) }
 
