@@ -7,10 +7,6 @@
 - **Who leaves an overloaded cooling tank, if its heaviest fish fits nowhere?** That fish is a
   shortage, and the tank is still over its limit. So lighter fish leave until it's within it, even if
   that puts off their harvest. The alternative is to keep them, and leave the tank overcrowded.
-- **Should the farm remember that it found eggs in a fish?** It doesn't. A ripe female who's refused a
-  cooling tank is judged afresh at the next sorting. She can be sold as too old if that check misses her
-  eggs, or even as a male if her sex was unclear until then. The alternative is to count eggs as a
-  female reading, and to spare her while they should last.
 - **Is a purchase after `last_year` a mistake?** No, it just never comes, so that a run can be
   shortened. But a plan with 2207 typed for 2027 buys nothing, and "fits the farm". It could be refused.
 - **Does a tank's limit go by what its fish weigh, or by what the farm thinks they weigh?** By what
@@ -37,6 +33,7 @@
 5. No fish is harvested before its cool holding period is over, and only a ripe female gives caviar.
 6. The same farm, plan and seed always give the same answer, in every command.
 7. A ripe female is never sent to a cooling tank if another with room would have her harvested sooner.
+8. A fish in which eggs have been found is never sold as a male.
 
 ## Other rules
 - Each month begins with the harvest, then the sorting if one is due, then the deliveries. The fish
@@ -51,7 +48,8 @@
 - A stage's crowded tanks are all thinned toward the level that they and the emptier ones would share.
   From a tank that's within its limit, a fish moves only if that evens the two tanks out.
 - A fish never goes to a tank of another stage for lack of room.
-- A refused move is decided afresh at the next sorting. The fish may still be thinned that day.
+- A refused move is decided afresh at the next sorting. The fish may still be thinned that day. So a
+  ripe female who's refused cooling needs a fresh egg check, and can still be sold as too old.
 - Thinning reports a shortage only for the fish that put a tank over its limit, taking the heaviest
   first. That stands even if lighter fish then leave, and bring the tank within its limit.
 - A tank that's exactly at its limit isn't overcrowded. Fullness is printed rounded up.

@@ -38,10 +38,11 @@ pub fn Fish.examine(edit self, tank: TankId, stage: Stage, weight: Weight, farm:
   claim if result.eggs_found { @sex_reading == :female }
 
   // A check that's due is made, and its answer goes on the card. Otherwise nothing is learned.
+  spec by_eggs = if result.eggs_found { some(Sex.female) } else { none }
   claim if old @sex_reading is none and weight >= farm.rules.check_sex_from_kg {
-    any Body.check_sex(_, _) returned reading { reading == result.sex_reading }
+    any Body.check_sex(_, _) returned reading { result.sex_reading == (reading else by_eggs) }
   } else {
-    Body.check_sex never called and result.sex_reading == old @sex_reading
+    Body.check_sex never called and result.sex_reading == (old @sex_reading else by_eggs)
   }
 
   claim if stage != :cooling
@@ -73,6 +74,11 @@ pub fn Fish.examine(edit self, tank: TankId, stage: Stage, weight: Weight, farm:
 
   if sorting.needs_egg_check(card, stage, farm.rules) {
     card.eggs_found = @body.check_eggs(farm.species, farm.checks)
+  }
+
+  if card.eggs_found {
+    @sex_reading = :female
+    card.sex_reading = @sex_reading
   }
 
   card
