@@ -1,5 +1,6 @@
 // These tests run the real main on a simulated machine.
 import json
+import time
 import server/scenarios { CommandResult, run_command, write_file }
 import ./samples { buy, example_file, one_tank, plain_file, squeezed, still_farm }
 
@@ -361,5 +362,27 @@ test "a female who's refused cooling isn't later sold as a male" with scenarios 
     var impatient = copy farm
     impatient.rules.give_up_at_months = 63
     expect moves_on(impatient).last() == "2030-07 sell too old N - 1 11.0 11.00 11.00"
+  })
+}
+
+test "a purchase after last_year is a mistake, in any plan and for every command" with scenarios {
+  var farm = still_farm([], [buy(1, 3, 1, age_months: 0)])
+  late = farm.Purchase {
+    ..farm.plans[0].purchases[0],
+    first: time.YearMonth { year: 2031, month: 1 },
+  }
+
+  farm.plans.push(Plan { name: "typo", purchases: [late] })
+  with_farms(() => {
+    expect run_on(farm, each("years farm.json p", "moves farm.json p", "compare farm.json"))
+      == refusal(1, "farm.json: plan typo buys fish in 2031-01, after last_year")
+  })
+}
+
+test "a standing order may begin in the last month, and end after last_year" with scenarios {
+  last = time.YearMonth { year: 2035, month: 6 }
+  order = farm.Purchase { ..buy(12, 3, 1, age_months: 0), every_months: 1, last }
+  with_farms(() => {
+    expect moves_on(still_farm([], [order])) == ["2030-12 deliver - N 3 3.0 1.00 1.00"]
   })
 }
