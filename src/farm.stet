@@ -156,6 +156,15 @@ pub fn Rules.is_cool(self, celsius: F64) -> Bool { celsius <= @cooling_max_celsi
 pub data InvalidFarm { message: Text }
 
 pub fn parse(source: [u8]) -> Farm {
+  // No purchase is left out of a run by its date.
+  claim if succeeds {
+    every plan in result.plans {
+      every purchase in plan.purchases {
+        result.first_year <= purchase.first.year <= result.last_year
+      }
+    }
+  }
+
   farm = json.decode_strict<Farm>(source, accepts_non_finite: false) catch e {
     fail InvalidFarm { message: "{e}" }
   }

@@ -58,6 +58,36 @@ test "parts of the file that disagree are refused" {
   expect complaint("2030-01", "2029-12") == "plan ten buys fish in 2029-12, before first_year"
 }
 
+type NearYear = Int where 2029 <= it <= 2032
+type Position = Int where 0 <= it <= 1
+
+test "a file is accepted exactly when each purchase begins in a month that's run" (
+  year: NearYear,
+  month: CalendarMonth,
+  plan: Position,
+  position: Position,
+  every_months: Months?,
+  has_last: Bool,
+) {
+  var farm = plain_farm()
+  first = time.YearMonth { year, month }
+  last = if has_last and every_months is not none {
+    time.YearMonth { year: 2040, month }
+  } else {
+    none
+  }
+
+  edit purchases = farm.plans[plan].purchases
+  purchases.insert(position, Purchase { ..purchases[0], first, every_months, last })
+
+  is_run = in_2030(1).through(time.YearMonth { year: 2031, month: 12 }).has(first)
+  if is_run {
+    expect parse(json.encode(farm)) == farm
+  } else {
+    expect parse(json.encode(farm)) fails InvalidFarm { .. }
+  }
+}
+
 test "a cooling tank has to stay cool for the whole period, which may span New Year" {
   expect complaint("[8]", "[10, 15, 15, 15, 15, 15, 15, 15, 15, 15, 15, 10]") == "accepted"
   expect complaint("[8]", "[8, 15, 8, 15, 15, 15, 15, 15, 15, 15, 15, 15]")
