@@ -7,8 +7,6 @@
 - **Who leaves an overloaded cooling tank, if its heaviest fish fits nowhere?** That fish is a
   shortage, and the tank is still over its limit. So lighter fish leave until it's within it, even if
   that puts off their harvest. The alternative is to keep them, and leave the tank overcrowded.
-- **Is a purchase after `last_year` a mistake?** No, it just never comes, so that a run can be
-  shortened. But a plan with 2207 typed for 2027 buys nothing, and "fits the farm". It could be refused.
 - **Does a tank's limit go by what its fish weigh, or by what the farm thinks they weigh?** By what
   they weigh. The farm weighs the fish, exactly, on each day that it moves any, so the two agree.
 - **Is a delivery a move?** Yes. Young fish that don't fit are turned away, are reported as a
@@ -54,5 +52,4 @@
   first. That stands even if lighter fish then leave, and bring the tank within its limit.
 - A tank that's exactly at its limit isn't overcrowded. Fullness is printed rounded up.
 - A fish's weight is printed to the nearest 10 g, so fry under 5 g are listed as 0.00 kg.
-- A purchase before `first_year` is a mistake in the file.
 - A file is refused if one of its cooling tanks could never finish the cooling period.

@@ -37,7 +37,7 @@ level beyond its ends.
 | `first_year`, `last_year` | The years to run. The farm starts empty. |
 | `steady_from_year` | Steadiness is judged from this year on, to leave out the years of building up. |
 | `tanks` | Groups of `count` like tanks (1 by default), with at least one of each `stage`: `nursery`, `growing`, `maturing` and `cooling`. A tank's limit is `cubic_meters` times `max_kg_per_cubic_meter`. `water_celsius` has one temperature, or 12 from January on. |
-| `plans` | Each has a `name` and `purchases`: so many `fish` of `kg_each` and `age_months`, in the month `first`. With `every_months` it repeats, until `last` if that's given. |
+| `plans` | Each has a `name` and `purchases`: so many `fish` of `kg_each` and `age_months`, in the month `first`. With `every_months` it repeats, until `last` if that's given. A `first` before `first_year` or after `last_year` is a mistake in the file, but `last` may lie beyond. |
 | **`species`** | |
 | `female_percent` | The share of females (50 by default). |
 | `pace_by_celsius` | How many months of development a fish gains in a month at each temperature. The species' curves by month and its `eggs` count months of development. |
@@ -111,6 +111,8 @@ logs for the reports, and what the reports then print.
 - **Exactly the ripe females give caviar,** each her share of her weight. So a male gives none, and nor
   does a female who hasn't ripened or whose eggs were absorbed. The proof takes the formula for her cycle
   as given, and that's tested against a plain countdown. Adding up the caviar is only tested.
+- **Every purchase in an accepted file begins within the years that are run.** That a sound file is
+  accepted is only tested.
 
 **Checked by the compiler:** only src/fish.stet can call the code that knows a fish's true sex and
 maturity, and a run asks for its caviar only at harvest. A run can't use the clock, files or any luck
@@ -120,5 +122,5 @@ but its seed's.
 fish is moved to the tank that it's in. Either would stop the program.
 
 **Only tested,** besides the above: growth, feed, deaths and ripening; that a run takes its months in
-order; that every command follows its seed; the log's sales, harvests and weights; reading the farm
-file; and the reports' figures. The model hasn't been compared with a real farm.
+order; that every command follows its seed; the log's sales, harvests and weights; the rest of
+reading the farm file; and the reports' figures. The model hasn't been compared with a real farm.

@@ -198,6 +198,10 @@ fn Farm.find_mistake(self) -> Text? {
     if plan.purchases.first_where(purchase => purchase.first.year < @first_year) is some(early) {
       return "plan {plan.name} buys fish in {early.first}, before first_year"
     }
+
+    if plan.purchases.first_where(purchase => purchase.first.year > @last_year) is some(late) {
+      return "plan {plan.name} buys fish in {late.first}, after last_year"
+    }
   }
 
   none

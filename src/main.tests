@@ -2,7 +2,7 @@
 import json
 import time
 import server/scenarios { CommandResult, run_command, write_file }
-import ./samples { buy, example_file, one_tank, plain_file, squeezed, still_farm }
+import ./samples { buy, example_file, one_tank, plain_farm, plain_file, squeezed, still_farm }
 
 fn with_farms(scene: fn()) {
   scenarios.run(
@@ -141,7 +141,9 @@ test "compare sets the plans side by side" with scenarios {
 
 test "a plan that buys nothing has no ratios" with scenarios {
   with_farms(() => {
-    write_file("idle.json", plain_file.replace("2030-01", "2040-01"))
+    var idle = plain_farm()
+    for edit plan in idle.plans { plan.purchases.clear() }
+    write_file("idle.json", json.encode(idle))
     report = run_command("compare idle.json --runs 1").stdout
     lines = report.lines().map(line => line.words().list().join(" "))
     expect lines.has("ten 0 0 0.0 -") and lines.has("ten 0.0 0.0 0.0 -")
