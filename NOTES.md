@@ -7,19 +7,6 @@
 - **Who leaves an overloaded cooling tank, if its heaviest fish fits nowhere?** That fish is a
   shortage, and the tank is still over its limit. So lighter fish leave until it's within it, even if
   that puts off their harvest. The alternative is to keep them, and leave the tank overcrowded.
-- **Does a tank's limit go by what its fish weigh, or by what the farm thinks they weigh?** By what
-  they weigh. The farm weighs the fish, exactly, on each day that it moves any, so the two agree.
-- **Is a delivery a move?** Yes. Young fish that don't fit are turned away, are reported as a
-  shortage of space, and are never counted as bought.
-- **Does crowding harm the fish?** The spec gives no figures for that, so here it neither slows nor
-  kills them. The reports show the load that a plan asks of the tanks, and the output that it would
-  give if the fish bore that load.
-- **Are there fish on the farm already?** The spec lists only purchases, so the farm starts empty.
-  A working farm can start from an earlier year, and list its past purchases.
-- **Is it a shortage if room opens up later on the same day?** Yes. Room is judged when a fish's turn
-  comes. Thinning comes last, and may happen to make room, but the fish waits for the next sorting.
-- **Does "Fish moves refused" count fish or refusals?** Refusals. A fish counts again at each sorting,
-  and twice in a day if it can neither move on nor be thinned. Counting fish would change no verdict.
 
 ## Rules that must always hold
 1. Every fish is in exactly one tank, or is recorded as sold, harvested or dead. One that has left
@@ -37,8 +24,13 @@
 - Each month begins with the harvest, then the sorting if one is due, then the deliveries. The fish
   then grow or die, and crowding is measured at the month's end.
 - A harvest takes place in any month, and kills the fish. Eggs aren't checked again in a cooling tank.
-- Deliveries always go to the nursery. Fish that are turned away aren't delivered later. A month's
-  deliveries come in the file's order, whatever their fish weigh.
+- The farm starts empty. A working farm can start from an earlier year, and list its past purchases.
+- A tank's limit goes by what its fish weigh. The farm weighs them exactly on each day that it moves any.
+- Crowding neither slows nor kills fish. The reports show the load that a plan asks of the tanks, and
+  the output that it would give if the fish bore that load.
+- A delivery is a move, always to the nursery. Fish that don't fit are turned away and reported as a
+  shortage. They're never counted as bought, or delivered later.
+- A month's deliveries come in the file's order, whatever their fish weigh.
 - A fish's first clear sex reading is trusted for life. An egg check never finds eggs that aren't
   there, and doesn't reveal a male, so a male that's read as female stays until he's too old.
 - At a sorting, sales come first, then the moves to cooling, maturing and growing tanks, and then
@@ -46,6 +38,9 @@
 - A stage's crowded tanks are all thinned toward the level that they and the emptier ones would share.
   From a tank that's within its limit, a fish moves only if that evens the two tanks out.
 - A fish never goes to a tank of another stage for lack of room.
+- Room is judged when a fish's turn comes, so a refusal stands even if thinning makes room later that day.
+- "Fish moves refused" counts refusals. A fish counts again at each sorting, and twice in a day if it
+  can neither move on nor be thinned.
 - A refused move is decided afresh at the next sorting. The fish may still be thinned that day. So a
   ripe female who's refused cooling needs a fresh egg check, and can still be sold as too old.
 - Thinning reports a shortage only for the fish that put a tank over its limit, taking the heaviest
