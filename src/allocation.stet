@@ -67,7 +67,7 @@ spec fn Layout.allows(self, stage: Stage, weight: Weight, choice: TankId?) -> Bo
     }
 }
 
-// A tank with room for a fish, how long the fish would wait there, and how full it would make it.
+// A tank with room for a fish, with her wait for a harvest there, and how full she'd make it.
 data Candidate { id: TankId, wait: Int, fill: Fill }
 
 fn Candidate.beats(self, other: Candidate) -> Bool {
@@ -264,6 +264,7 @@ fn Draft.new(
   var layout = Layout(tanks, loads), sales = List<Sale>()
   var staying = List.filled(tanks.size, List<Card>())
   for at, card in cards {
+    // Those that stay are distinct, since each is a card that has been seen, and no card repeats.
     invariant every id, group in staying {
       has_no_repeats(group) and every each in group {
         each.tank == id and cards[..at].has(each) and step_for(each, tanks, rules) == :stay
@@ -377,8 +378,8 @@ fn Draft.thin_stage(edit self, stage: Stage) {
 }
 
 // Takes fish out of a tank until it's no fuller than `level`. Those that put it over its limit have
-// to leave, so they're asked for even if there's no room. The others only move if their best tank
-// is worth it, since a second best would put off a harvest that the best wouldn't.
+// to leave, so they're asked for even if there's no room. The others only move if that's
+// worthwhile.
 fn Draft.thin(edit self, from: TankId, level: F64) {
   claim (old @orders.moves).is_prefix_of(@orders.moves)
 
@@ -393,6 +394,7 @@ fn Draft.thin(edit self, from: TankId, level: F64) {
     must_leave = excess > 0
     if not must_leave and @layout.fullness(from) <= level { break }
 
+    // Only her best tank is tried. Any other would be no emptier, or would have her wait longer.
     to = @choose_tank(stage, card)
     if must_leave or (to is some(id) and @is_worth_thinning(card, id)) {
       @add_move(Move { card, reason: :thinning, stage, to })

@@ -1,4 +1,3 @@
-import arrays
 import ./biology { Sex }
 import ./samples { plain_farm }
 import ./stock { Tag }
@@ -415,7 +414,7 @@ test "each fish that's moved or thinned goes to the tank that would be least ful
 type Period = Int where 1 <= it <= 4
 
 // A cooling tank that's cool until April, and after that in just the months that are marked.
-fn seasonal(tank: Tank, from_may: [Bool; 8]) -> Tank {
+fn seasonal(tank: Tank, from_may: [Bool]) -> Tank {
   water_celsius = List.filled_by(12, at => {
     farm.Celsius(if at < 4 or from_may[at - 4] { 8.0 } else { 14.0 })
   })
@@ -465,7 +464,7 @@ fn cold(limit: Kg) -> Tank {
 
 // A cooling tank that's warm for this many months from May.
 fn warm(limit: Kg, months: Int) -> Tank {
-  seasonal(cold(limit), arrays.map([0, 1, 2, 3, 4, 5, 6, 7], at => at >= months))
+  seasonal(cold(limit), List.filled_by(8, at => at >= months))
 }
 
 // Where May's thinning sends these fish, who are all in the first tank. The others are empty.
