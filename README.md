@@ -25,7 +25,7 @@ Build it with `stet build`, which writes tmp/main. Then:
 A seed stands for one run of luck, and gives the same run in every command. The exit code is 0
 whatever the verdict, 1 for a mistake in the farm file, and 2 for a wrong command line or a file that
 can't be read. Ten years of a farm that buys a million fish a year take a minute or two and 1 GB for
-each run. With over a thousand tanks, that time doubles.
+each run. With over a thousand tanks, that time doubles, and a run takes 1.5 GB.
 
 ## The farm file
 Start from [examples/farm.json](examples/farm.json). Its figures are made up, loosely after Siberian

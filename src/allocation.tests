@@ -436,7 +436,7 @@ test "a ripe female goes where she'd be harvested soonest, and thinning needn't 
   rules = Rules { ..plain_farm().rules, cooling_months }
   cards = cards_for(loads, heaviest).map(card => {
     if card.tank == 4 { return Card { ..card, eggs_found: true } }
-    Card { ..card, cool_months: card.tag % cooling_months }
+    Card { ..card, cool_months: u16(card.tag % cooling_months) }
   })
 
   for move in plan_sorting_day(tanks, loads, rules, month, cards).moves {

@@ -64,7 +64,7 @@ pub fn Fish.examine(edit self, tank: TankId, stage: Stage, weight: Weight, farm:
     weight,
     age_months: @age_months,
     sex_reading: @sex_reading,
-    cool_months: @cool_months,
+    cool_months: u16(@cool_months),
   }
 
   if sorting.needs_sex_check(card, farm.rules) {

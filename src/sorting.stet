@@ -12,7 +12,7 @@ pub data Card {
   age_months: Int,
   sex_reading: Sex?,
   eggs_found: Bool = false,
-  cool_months: Size = 0,  // Unbroken, up to the end of last month.
+  cool_months: u16 = 0,  // Unbroken, until this month. A harvest comes by 1,200.
 }
 
 pub type SaleReason = male | too_old
@@ -66,7 +66,7 @@ pub fn count_cool_months(so_far: Size, stage: Stage, celsius: F64, rules: Rules)
 // How long a fish would wait for her harvest, if she were left in this cooling tank from the start
 // of this month.
 pub fn months_to_harvest(card: Card, tank: Tank, month: CalendarMonth, rules: Rules) -> Int {
-  var cool_months = card.cool_months
+  var cool_months: Size = card.cool_months
   for waited in 0..12 {
     if cool_months >= rules.cooling_months { return waited }
     celsius = tank.celsius((month - 1 + waited) % 12 + 1)
