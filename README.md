@@ -53,7 +53,7 @@ level beyond its ends.
 | `sorting_months` | The months, from 1 to 12, in which every fish is weighed and sorted. |
 | `leave_nursery_kg` | From this weight, a fish goes to a growing tank. |
 | `check_sex_from_kg`, `sell_males_from_kg` | From the first weight, a fish is checked at each sorting until there's an answer. One that's read as female goes to a maturing tank. One that's read as male is sold at the second weight. |
-| `check_eggs_from_months`, `give_up_at_months` | From the first age, a fish that wasn't read as male is checked at each sorting, and goes to a cooling tank if it's found ripe. Finding eggs counts as a clear female reading. From the second, any fish that isn't cooling or found ripe is sold. |
+| `check_eggs_from_months`, `give_up_at_months` | From the first age, a fish that wasn't read as male is checked at each sorting, and goes to a cooling tank if it's found ripe. From the second, any fish that isn't cooling or found ripe is sold. Finding eggs counts as a clear female reading. |
 | `thin_above_percent` | At a sorting, a tank that's fuller than this gives its heaviest fish to the emptier tanks of its stage. |
 | `cooling_months`, `cooling_max_celsius` | A fish is harvested after this many months in a row in a cooling tank that's no warmer than this. |
 
@@ -90,11 +90,12 @@ logs for the reports, and what the reports then print.
   and each tank that ended the month over its limit, and no other. The kilograms refused, and the months
   in which a purchase is due, are only tested.
 - **Sorting goes by what was measured.** It's handed only the tanks' loads, and each fish's tank, weight,
-  age, cool months and check results. Each check that's due is made once, with the farm's own error rates, and no
-  other is made. A first clear sex reading is kept for life, and an egg check never finds eggs that
-  aren't there. How often the checks err is only tested.
+  age, cool months and check results. Each check that's due is made once, with the farm's own error
+  rates, and no other is made. A first clear sex reading is kept for life, and an egg check never finds
+  eggs that aren't there. How often the checks err is only tested.
 - **A fish in which eggs were found is never sold as a male.** Eggs give her a female reading, which
-  she keeps, and the rule sells as a male only a fish that's read as one.
+  she keeps, and the rule sells as a male only a fish that's read as one. The reason that the log
+  gives for a sale is only tested.
 - **Sorting does what its rule says.** In each sorting month, a fish is sold, stays in its stage or
   moves on as the rule decides, or else that stage has a shortage. The rule sends a fish to cool exactly
   when it's found ripe that day and isn't cooling already. It never sends a fish back a stage. It sells
