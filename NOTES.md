@@ -1,30 +1,35 @@
 # Notes
 
 ## Open questions about the spec
-- **May thinning use a second-best cooling tank?** No. Say that a cold tank has room for a fish but
-  wouldn't even anything out, and a warmer one would, and is no worse than her own. Sending her there
-  would break rule 7, so she stays, with no shortage. The alternative is to exempt thinning from it.
-- **Who leaves an overloaded cooling tank, if its heaviest fish fits nowhere?** That fish is a
-  shortage, and the tank is still over its limit. So lighter fish leave until it's within it, even if
-  that puts off their harvest. The alternative is to keep them, and leave the tank overcrowded.
+- **When are "practically none" of a counted female's ripening times left?** When fewer than one
+  female in a million would first ripen later than her development. She's then ripe from the
+  stocktake. For the examples' species that's from 133 months of development. One who's just short
+  of that waits about three months more. A smaller share would only move that step to a later age.
 
 ## Rules that must always hold
 1. Every fish is in exactly one tank, or is recorded as sold, harvested or dead. One that has left
-   never comes back.
-2. No move or delivery takes a tank over its limit. Only growth can.
+   never comes back. A counted fish starts in the tank that the stocktake gives it.
+2. No move or delivery takes a tank over its limit. Only growth or the stocktake can.
 3. A move that's refused leaves the fish where it was, and is reported as a shortage of space. A
    shortage is reported only when no tank of the right stage has room for that fish.
-4. Sorting goes only by what the farm has measured, never by a fish's true sex or maturity.
+4. Sorting goes only by what the farm has measured, never by a fish's true sex or maturity. It
+   knows a counted fish only by the farm's records and checks.
 5. No fish is harvested before its cool holding period is over, and only a ripe female gives caviar.
 6. The same farm, plan and seed always give the same answer, in every command.
 7. A ripe female is never sent to a cooling tank if another with room would have her harvested sooner.
 8. A fish in which eggs have been found is never sold as a male.
+9. With one seed, every plan starts from the very same counted fish.
 
 ## Other rules
 - Each month begins with the harvest, then the sorting if one is due, then the deliveries. The fish
   then grow or die, and crowding is measured at the month's end.
 - A harvest takes place in any month, and kills the fish. Eggs aren't checked again in a cooling tank.
-- The farm starts empty. A working farm can start from an earlier year, and list its past purchases.
+- A stocktake is a fact, and no move. A tank that it finds over its limit is only called overcrowded if
+  it's still over at a month's end.
+- A counted fish's reading is kept for life, even if it's wrong. An unchecked one is checked as usual.
+- Outside cooling tanks, a counted female hasn't been ripe before. In one, she's truly female, and her
+  ripe months begin at the stocktake, however long she has cooled.
+- A group's `cool_months` are taken at the farm's word, even if the file's water was warm in them.
 - A tank's limit goes by what its fish weigh. The farm weighs them exactly on each day that it moves any.
 - Crowding neither slows nor kills fish. The reports show the load that a plan asks of the tanks, and
   the output that it would give if the fish bore that load.
@@ -37,6 +42,10 @@
   thinning. Heavier fish go first.
 - A stage's crowded tanks are all thinned toward the level that they and the emptier ones would share.
   From a tank that's within its limit, a fish moves only if that evens the two tanks out.
+- Thinning never uses a second-best cooling tank. If a fish's soonest tank has room but wouldn't even
+  anything out, she stays, with no shortage, even where a warmer tank would.
+- If an overloaded cooling tank's heaviest fish fits nowhere, she's a shortage, and lighter fish leave
+  until the tank is within its limit, even if that puts off their harvest.
 - A fish never goes to a tank of another stage for lack of room.
 - Room is judged when a fish's turn comes, so a refusal stands even if thinning makes room later that day.
 - "Fish moves refused" counts refusals. A fish counts again at each sorting, and twice in a day if it
