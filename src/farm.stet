@@ -1,9 +1,9 @@
-// What the farm supplies: its tanks, its species, its sorting rules and its plans. The ranges are
-// far beyond any real farm's. They catch slips of unit, and keep the arithmetic finite.
+// What the farm supplies: its tanks, its species, its sorting rules, its fish and its plans. The
+// ranges are far beyond any real farm's. They catch slips of unit, and keep the arithmetic finite.
 import json { Json }
 import time
 import ./curve { Curve, never_falls, stays_within }
-import ./stock { Kg }
+import ./stock { Kg, TankId }
 
 pub type Percent = F64 where 0.0 <= it <= 100.0, "must be 0 to 100"
 pub type Spread = F64 where 0.0 <= it <= 50.0, "must be 0 to 50"
@@ -103,6 +103,25 @@ pub data Purchase {
 pub data Plan { name: Name, purchases: List<Purchase> }
 pub type Plans = List<Plan> where not it.is_empty(), "needs at least one plan"
 
+// What the farm's records say of a fish's sex.
+pub type ReadAs = female | male | unchecked
+
+// Like fish that were counted in one tank.
+pub data FishGroup {
+  tank: Name,
+  fish: FishCount,
+  kg_each: FishWeight,
+  age_months: Age,
+  read_as: ReadAs,
+  development_months: Age? = none,
+  cool_months: Age = 0,
+}
+
+pub type FishGroups = List<FishGroup> where not it.is_empty(), "needs at least one group"
+
+// The fish that the farm has as this month begins.
+pub data Stocktake { month: time.YearMonth, groups: FishGroups }
+
 pub data Farm {
   first_year: time.Year,
   last_year: time.Year,
@@ -112,6 +131,7 @@ pub data Farm {
   checks: Checks,
   rules: Rules,
   plans: Plans,
+  stocktake: Stocktake? = none,
 }
   where first_year <= steady_from_year <= last_year,
     "needs first_year, steady_from_year and last_year in that order"
@@ -132,6 +152,12 @@ pub fn Farm.list_tanks(self) -> List<Tank> {
   }
 
   tanks
+}
+
+pub fn ids_by_name(tanks: [Tank]) -> Map<Text, TankId> {
+  var ids = Map<Text, TankId>()
+  for id, tank in tanks { ids[tank.name] = id }
+  ids
 }
 
 pub fn Tank.celsius(self, month: CalendarMonth) -> F64 {
@@ -201,6 +227,42 @@ fn Farm.find_mistake(self) -> Text? {
 
     if plan.purchases.first_where(purchase => purchase.first.year > @last_year) is some(late) {
       return "plan {plan.name} buys fish in {late.first}, after last_year"
+    }
+  }
+
+  stocktake = try @stocktake
+  @find_start_mistake(stocktake.month) else find_group_mistake(stocktake.groups, tanks)
+}
+
+// Looks for what doesn't agree with a stocktake in this month.
+fn Farm.find_start_mistake(self, month: time.YearMonth) -> Text? {
+  if month.year != @first_year { return "the stocktake's month, {month}, isn't in first_year" }
+  if month.month != 1 and @steady_from_year == @first_year {
+    return "steady_from_year must be after first_year, "
+      + "since the stocktake in {month} leaves only part of that year"
+  }
+
+  for plan in @plans {
+    if plan.purchases.first_where(purchase => purchase.first < month) is some(early) {
+      return "plan {plan.name} first buys fish in {early.first}, before the stocktake in {month}"
+    }
+  }
+
+  none
+}
+
+fn find_group_mistake(groups: [FishGroup], tanks: [Tank]) -> Text? {
+  ids = ids_by_name(tanks)
+  for at, group in groups {
+    place = "stocktake.groups[{at}] is in tank {group.tank}"
+    id = ids.get(group.tank) else return "{place}, but there's no such tank"
+    is_cooling = tanks[id].stage == :cooling
+    if is_cooling and group.read_as != :female {
+      return "{place}, a cooling tank, so its read_as must be female"
+    }
+
+    if not is_cooling and group.cool_months > 0 {
+      return "{place}, which isn't a cooling tank, so its cool_months must be 0"
     }
   }
 

@@ -1,4 +1,4 @@
-import ./samples { example_farm, example_file, plain_farm, plain_file }
+import ./samples { counted, example_farm, example_file, plain_farm, plain_file, stocktake_in }
 
 // Returns what's said about the plain farm's file after one edit.
 fn complaint(before: Str, after: Str) -> Text {
@@ -86,6 +86,85 @@ test "a file is accepted exactly when each purchase begins in a month that's run
   } else {
     expect parse(json.encode(farm)) fails InvalidFarm { .. }
   }
+}
+
+const plain_stocktake = `
+  "stocktake": {"month": "2030-01", "groups": [
+    {"tank": "C", "fish": 3, "kg_each": 9, "age_months": 12, "read_as": "female", "cool_months": 1},
+    {"tank": "G2", "fish": 5, "kg_each": 2, "age_months": 4, "read_as": "male", "development_months": 3}
+  ]}
+  `
+
+// Returns what's said about the plain farm's file, with a stocktake that has had one edit.
+fn stocktake_complaint(before: Str, after: Str) -> Text {
+  complaint(`"plans"`, plain_stocktake.replace(before, after) + `, "plans"`)
+}
+
+test "a stocktake's figures have their ranges" {
+  expect stocktake_complaint(`"cool_months": 1`, `"cool_months": 1200`) == "accepted"
+  expect stocktake_complaint(`"cool_months": 1`, each(`"cool_months": -1`, `"cool_months": 1201`))
+    == `"stocktake.groups[0].cool_months": must be 0 to 1200`
+  expect stocktake_complaint("3}", each("0}", "1200}")) == "accepted"
+  expect stocktake_complaint("3}", each("-1}", "1201}"))
+    == `"stocktake.groups[1].development_months": must be 0 to 1200`
+  expect stocktake_complaint("3}", "2.5}")
+    == `"stocktake.groups[1].development_months": must be a whole number`
+  expect stocktake_complaint(`"fish": 5`, `"fish": 0`)
+    == `"stocktake.groups[1].fish": must be 1 to 1000000000`
+  expect stocktake_complaint(`"kg_each": 2`, `"kg_each": 0`)
+    == `"stocktake.groups[1].kg_each": must be above 0, and at most 2000`
+  expect stocktake_complaint(`"age_months": 4`, `"age_months": 1201`)
+    == `"stocktake.groups[1].age_months": must be 0 to 1200`
+}
+
+test "a stocktake needs groups, and each needs a reading" {
+  expect complaint(`"plans"`, `"stocktake": {"month": "2030-01", "groups": []}, "plans"`)
+    == `"stocktake.groups": needs at least one group`
+  expect stocktake_complaint(`"read_as": "male", `, "")
+    == `"stocktake.groups[1].read_as": is needed`
+  expect stocktake_complaint(`"male"`, `"unclear"`)
+    == `"stocktake.groups[1].read_as": must be female, male or unchecked`
+}
+
+test "a stocktake that disagrees with the rest of the file is refused" {
+  expect stocktake_complaint("2030-01", "2031-01")
+    == "the stocktake's month, 2031-01, isn't in first_year"
+  expect stocktake_complaint("2030-01", "2030-02")
+    == "steady_from_year must be after first_year, "
+      + "since the stocktake in 2030-02 leaves only part of that year"
+  expect stocktake_complaint("G2", "G")
+    == "stocktake.groups[1] is in tank G, but there's no such tank"
+  expect stocktake_complaint(`"female"`, each(`"male"`, `"unchecked"`))
+    == "stocktake.groups[0] is in tank C, a cooling tank, so its read_as must be female"
+  expect stocktake_complaint(`"C"`, `"M"`)
+    == "stocktake.groups[0] is in tank M, which isn't a cooling tank, so its cool_months must be 0"
+}
+
+fn is_accepted(farm: Farm) -> Bool {
+  (parse(json.encode(farm)) catch _ { return false }) == farm
+}
+
+test "a stocktake may be in any month of first_year that no purchase comes before" {
+  month = time.YearMonth { year: each(2029, 2030, 2031), month: each(1, 6, 7, 12) }
+  var farm = Farm { ..plain_farm(), steady_from_year: each(2030, 2031) }
+  farm.stocktake = Stocktake { month, groups: [counted("N", 1, 1, 1, :unchecked)] }
+  for edit plan in farm.plans { plan.purchases[0].first = in_2030(12) }
+  edit purchases = farm.plans[each(0, 1)].purchases
+  purchases.push(Purchase { ..purchases[0], first: in_2030(6), every_months: 1 })
+  expect is_accepted(farm)
+    == (month == in_2030(1) or (month == in_2030(6) and farm.steady_from_year == 2031))
+}
+
+test "any group may be in any tank, but only females are cooling, and only they have cool months" {
+  tank = each("N", "G1", "G2", "M", "C")
+  group = FishGroup { ..counted(tank, 1000, 9, 1, each(ReadAs.all)), cool_months: each(0, 1) }
+  farm = Farm {
+    ..plain_farm(),
+    stocktake: stocktake_in(1, [counted(tank, 1, 1, 1, :female), group]),
+  }
+
+  expect is_accepted(farm)
+    == if tank == "C" { group.read_as == :female } else { group.cool_months == 0 }
 }
 
 test "a cooling tank has to stay cool for the whole period, which may span New Year" {

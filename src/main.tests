@@ -2,7 +2,10 @@
 import json
 import time
 import server/scenarios { CommandResult, run_command, write_file }
-import ./samples { buy, example_file, one_tank, plain_farm, plain_file, squeezed, still_farm }
+import ./farm { FishGroup, TankGroup }
+import ./samples {
+  buy, counted, example_file, one_tank, plain_farm, plain_file, squeezed, still_farm, stocktake_in,
+}
 
 fn with_farms(scene: fn()) {
   scenarios.run(
@@ -386,5 +389,32 @@ test "a standing order may begin in the last month, and end after last_year" wit
   order = farm.Purchase { ..buy(12, 3, 1, age_months: 0), every_months: 1, last }
   with_farms(() => {
     expect moves_on(still_farm([], [order])) == ["2030-12 deliver - N 3 3.0 1.00 1.00"]
+  })
+}
+
+const every_command = ["years farm.json p", "moves farm.json p", "compare farm.json"]
+
+test "a stocktake in an unknown tank is a mistake, for every command" with scenarios {
+  var farm = still_farm([TankGroup { ..one_tank("G", :growing, 200.0), count: 2 }], [])
+  farm.stocktake = stocktake_in(1, [counted("G3", 5, 2, 12, :unchecked)])
+  with_farms(() => {
+    expect run_on(farm, each(every_command))
+      == refusal(1, "farm.json: stocktake.groups[0] is in tank G3, but there's no such tank")
+  })
+}
+
+test "a purchase before the stocktake is a mistake, in any plan and for every command"
+    with scenarios {
+  var farm = still_farm([], [buy(6, 5, 1, age_months: 0)])
+  farm.last_year = 2031
+  farm.steady_from_year = 2031
+  farm.stocktake = stocktake_in(6, [counted("N", 5, 2, 12, :unchecked)])
+  early = farm.Purchase { ..buy(5, 5, 1, age_months: 0), every_months: 12 }
+  farm.plans.push(Plan { name: "early", purchases: [early] })
+  with_farms(() => {
+    expect run_on(farm, each(every_command)) == refusal(
+      1,
+      "farm.json: plan early first buys fish in 2030-05, before the stocktake in 2030-06",
+    )
   })
 }

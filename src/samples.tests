@@ -1,7 +1,8 @@
 // Farms and helpers for the tests.
 import time
 import ./farm {
-  Age, CalendarMonth, Farm, FishCount, FishWeight, Plan, Purchase, Stage, TankGroup, Water,
+  Age, CalendarMonth, Farm, FishCount, FishGroup, FishGroups, FishWeight, Name, Plan, Purchase,
+  ReadAs, Stage, Stocktake, TankGroup, Water,
 }
 
 pub const example_file: Str = embed "../examples/farm.json"
@@ -66,6 +67,21 @@ pub fn buy(
   age_months: Age,
 ) -> Purchase {
   Purchase { first: time.YearMonth { year: 2030, month }, fish, kg_each, age_months }
+}
+
+pub fn counted(
+  tank: Name,
+  fish: FishCount,
+  kg_each: FishWeight,
+  age_months: Age,
+  read_as: ReadAs,
+) -> FishGroup {
+  FishGroup { tank, fish, kg_each, age_months, read_as }
+}
+
+// A stocktake in this month of 2030.
+pub fn stocktake_in(month: CalendarMonth, groups: FishGroups) -> Stocktake {
+  Stocktake { month: time.YearMonth { year: 2030, month }, groups }
 }
 
 // A farm that runs for 2030 and sorts in April. Its females don't grow, and are ripe at 60 months
