@@ -138,6 +138,11 @@ pub data Farm {
 
 pub Farm is Json
 
+// The month that a run begins with.
+pub fn Farm.first_month(self) -> time.YearMonth {
+  @stocktake?.month else time.YearMonth { year: @first_year, month: 1 }
+}
+
 pub data Tank { name: Text, stage: Stage, limit: Kg, water_celsius: Water }
 
 pub fn Farm.list_tanks(self) -> List<Tank> {

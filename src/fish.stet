@@ -2,7 +2,7 @@
 // so all that the rest can learn of one is its Card, its growth and its caviar at harvest.
 import random { Rng }
 import ./biology { Body, Growth, Sex }
-import ./farm { Age, CalendarMonth, Farm, Rules, Species, Stage, Tank }
+import ./farm { Age, CalendarMonth, Farm, FishGroup, ReadAs, Rules, Species, Stage, Tank }
 import ./sorting { Card }
 import ./stock { Tag, TankId, Weight }
 
@@ -24,6 +24,23 @@ pub fn Fish.new(tag: Tag, species: Species, age_months: Age, take luck: Rng) -> 
   claim result.sex_reading is none and result.cool_months == 0
 
   Fish { tag, age_months, body: Body(species, age_months, luck) }
+}
+
+table sex_in(read_as: ReadAs) -> Sex? {
+  :female    => :female
+  :male      => :male
+  :unchecked => none
+}
+
+// One of the fish that the stocktake found.
+pub fn Fish.counted(tag: Tag, group: FishGroup, farm: Farm, take luck: Rng) -> Fish {
+  Fish {
+    tag,
+    age_months: group.age_months,
+    sex_reading: sex_in(group.read_as),
+    cool_months: group.cool_months,
+    body: Body(farm.species, group.age_months, luck),
+  }
 }
 
 // Makes the checks that are due, on a fish of this weight in this tank.

@@ -418,3 +418,55 @@ test "a purchase before the stocktake is a mistake, in any plan and for every co
     )
   })
 }
+
+// April's sorting comes before the stocktake, and no later check gives an answer.
+test "a run begins with the stocktake's month, and sorts its fish by their readings"
+    with scenarios {
+  var farm = still_farm([one_tank("G", :growing, 200.0)], [buy(7, 2, 1, age_months: 0)])
+  farm.last_year = 2031
+  farm.steady_from_year = 2031
+  farm.checks.sex_unclear_percent = 100.0
+  farm.rules.sorting_months = [4, 7]
+  farm.rules.check_sex_from_kg = 3
+  farm.rules.sell_males_from_kg = 5
+  farm.species.male_kg_by_month = farm.species.female_kg_by_month
+  farm.stocktake = stocktake_in(7, [
+    counted("G", 3, 6, 30, :male),
+    counted("G", 2, 4.5, 30, :male),
+    counted("G", 4, 4, 30, :female),
+    counted("G", 5, 7, 30, :unchecked),
+    counted("N", 1, 2, 30, :female),
+  ])
+  with_farms(() => {
+    expect moves_on(farm) == [
+      "2030-07 sell males G - 3 18.0 6.00 6.00",
+      "2030-07 move females G M 4 16.0 4.00 4.00",
+      "2030-07 move females N M 1 2.0 2.00 2.00",
+      "2030-07 deliver - N 2 2.0 1.00 1.00",
+    ]
+  })
+}
+
+// W is warm until April, so its fish lose the month that they had.
+test "counted fish go on from the cool months that they have" with scenarios {
+  warm_till_april: farm.Water = [14.0, 14.0, 14.0, 8.0, 8.0, 8.0, 8.0, 8.0, 8.0, 8.0, 8.0, 8.0]
+  var farm = still_farm(
+    [one_tank("K", :cooling, 200.0, [8.0]), one_tank("W", :cooling, 200.0, warm_till_april)],
+    [],
+  )
+  farm.rules.sorting_months = [12]
+  farm.stocktake = stocktake_in(1, [
+    FishGroup { ..counted("K", 1, 10, 70, :female), cool_months: each(2, 3, 1200) },
+    FishGroup { ..counted("K", 2, 11, 70, :female), cool_months: 1 },
+    counted("K", 3, 12, 70, :female),
+    FishGroup { ..counted("W", 4, 13, 70, :female), cool_months: 1 },
+  ])
+  with_farms(() => {
+    expect moves_on(farm) == [
+      "2030-01 harvest K - 1 10.0 10.00 10.00",
+      "2030-02 harvest K - 2 22.0 11.00 11.00",
+      "2030-03 harvest K - 3 36.0 12.00 12.00",
+      "2030-06 harvest W - 4 52.0 13.00 13.00",
+    ]
+  })
+}

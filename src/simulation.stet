@@ -4,12 +4,12 @@ import random
 import time
 import ./allocation
 import ./biology { Body }
-import ./farm { CalendarMonth, Farm, Plan, Purchase, Rules, Stage, Tank }
+import ./farm { CalendarMonth, Farm, FishGroup, Plan, Purchase, Rules, Stage, Tank, ids_by_name }
 import ./fish { Fish, is_cooling }
 import ./history { Action, Batch, Destination, MonthLog, YearLog }
 import ./sorting { Card }
 import ./sorting_orders { Move, Sale, has_room, load_after, step_for }
-import ./stock { Entry, Fate, Stock, Tag, Weight }
+import ./stock { Entry, Fate, Stock, Tag, TankId, Weight }
 
 type Simulation {
   farm: read Farm,
@@ -53,8 +53,9 @@ pub fn run(farm: Farm, plan: Plan, seed: Int) -> List<YearLog> uses nothing {
   var simulation = Simulation(farm, plan, seed), years = List<YearLog>()
   for year in farm.first_year..=farm.last_year {
     var months = List<MonthLog>()
-    for month in 1..=12 {
-      months.push(simulation.run_month(time.YearMonth { year, month }))
+    first = max(time.YearMonth { year, month: 1 }, farm.first_month())
+    for month in first.through(time.YearMonth { year, month: 12 }) {
+      months.push(simulation.run_month(month))
     }
 
     years.push(YearLog { year, months, census: simulation.stock.census() })
@@ -65,7 +66,29 @@ pub fn run(farm: Farm, plan: Plan, seed: Int) -> List<YearLog> uses nothing {
 
 fn Simulation.new(farm: Farm, plan: Plan, seed: Int) -> Simulation {
   tanks = farm.list_tanks()
-  Simulation { farm, plan, seed, stock: Stock(tanks.map(tank => tank.limit)), tanks }
+  ids = ids_by_name(tanks)
+  var simulation = Simulation {
+    farm,
+    plan,
+    seed,
+    stock: Stock(tanks.map(tank => tank.limit)),
+    tanks,
+  }
+
+  stocktake = farm.stocktake else return simulation
+  for group in stocktake.groups {
+    simulation.count_in(group, ids.get(group.tank) else panic("a stocktake's tanks were checked"))
+  }
+
+  simulation
+}
+
+// Counted fish get the first tags, and a tag gives a fish its luck. So they're alike in every plan.
+fn Simulation.count_in(edit self, group: FishGroup, tank: TankId) {
+  for _ in 0..group.fish {
+    tag = @stock.count_in(tank, group.kg_each)
+    @living.push(Fish.counted(tag, group, @farm, random.stream(@seed, tag)))
+  }
 }
 
 spec fn is_harvested(stock: Stock, tag: Int) -> Bool {

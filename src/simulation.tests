@@ -1,5 +1,6 @@
+import ./farm { ReadAs }
 import ./history { Amount }
-import ./samples { example_farm, plain_farm }
+import ./samples { counted, example_farm, plain_farm, stocktake_in }
 import ./stock { Census, Kg, Place }
 
 fn months_of(farm: Farm, plan: Size = 0, seed: Int = 1) -> List<MonthLog> {
@@ -299,4 +300,84 @@ test "any species, checks and rules that a file can give are run to the end" (
   for log in months_of(Farm { ..plain_farm(), species, checks, rules }, plan: 1, seed: seed) {
     expect 0.0 <= log.feed_kg < F64.infinity() and 0.0 <= log.caviar_kg < F64.infinity()
   }
+}
+
+test "the months from the stocktake on are run, and no earlier ones" (month: CalendarMonth) {
+  var farm = plain_farm()
+  farm.stocktake = stocktake_in(month, [counted("M", 1, 1, 0, :female)])
+  farm.plans[0].purchases.clear()
+  years = run(farm, farm.plans[0], 1)
+  expect years.map(log => (log.year, log.months.size)) == [(2030, 13 - month), (2031, 12)]
+  expect history.all_months(years).map(log => log.month)
+    == time.YearMonth { year: 2030, month }.through(time.YearMonth { year: 2031, month: 12 })
+  expect years[0].months[0].loads == [0, 0, 0, 2, 0]
+}
+
+type PlainTank = Int where 0 <= it <= 4
+
+data Count { tank: PlainTank, fish: Few, kg_each: Tens, age_months: Few, read_as: ReadAs }
+
+// A stocktake of the plain farm's tanks, which often finds some of them over their limits.
+fn stocktake_of(counts: [Count; 4]) -> farm.Stocktake {
+  tanks = plain_farm().list_tanks()
+  stocktake_in(1, counts.map(count => {
+    tank = tanks[count.tank]
+    read_as = if tank.stage == :cooling { ReadAs.female } else { count.read_as }
+    counted(tank.name, count.fish, Kg.units(count.kg_each * 1_000_000), count.age_months, read_as)
+  }))
+}
+
+test "every counted fish starts in its own tank, and is accounted for from then on" (
+  counts: [Count; 4],
+  seed: Int,
+) {
+  farm = Farm { ..chancy_farm(10, 6, 2), stocktake: stocktake_of(counts) }
+  expect Simulation(farm, farm.plans[0], seed).stock.fish == counts.flat_map(count => {
+    List.filled(count.fish, Entry {
+      place: :tank(count.tank),
+      weight: Kg.units(count.kg_each * 1_000_000),
+    })
+  })
+
+  var total = counts.sum(count => count.fish)
+  for year in run(farm, farm.plans[0], seed) {
+    for log in year.months {
+      total += log.total(batch => batch.action == :delivery and batch.to is :tank(_)).fish
+    }
+
+    Census { in_tanks, sold, harvested, dead } = year.census
+    expect in_tanks + sold + harvested + dead == total
+  }
+}
+
+// The counted fish after their first sorting and a month's growth, which show their luck.
+fn counted_after_january(farm: Farm, plan: Size, seed: Int) -> List<Entry> {
+  var simulation = Simulation(farm, farm.plans[plan], seed)
+  count = simulation.stock.fish.size
+  _ = simulation.run_month(time.YearMonth { year: 2030, month: 1 })
+  copy simulation.stock.fish[..count]
+}
+
+test "with one seed, every plan starts from the very same fish" (counts: [Count; 4], seed: Int) {
+  farm = Farm { ..chancy_farm(10, 6, 2), stocktake: stocktake_of(counts) }
+  expect counted_after_january(farm, 0, seed) == counted_after_january(farm, 1, seed)
+}
+
+test "another seed gives other counted fish" {
+  farm = Farm {
+    ..chancy_farm(10, 6, 2),
+    stocktake: stocktake_in(1, [counted("M", 9, 7, 7, :female)]),
+  }
+
+  expect counted_after_january(farm, 0, 7) != counted_after_january(farm, 0, 8)
+}
+
+test "no counted fish has the luck of another, or of a bought one" {
+  var farm = plain_farm()
+  farm.species.growth_spread_percent = 20.0
+  farm.stocktake =
+    stocktake_in(1, [counted("N", 5, 1, 1, :unchecked), counted("N", 5, 1, 1, :unchecked)])
+  var simulation = Simulation(farm, farm.plans[0], 1)
+  _ = simulation.run_month(time.YearMonth { year: 2030, month: 1 })
+  expect Set.of(simulation.stock.fish.map(entry => entry.weight.units)).size == 20
 }

@@ -54,6 +54,16 @@ pub fn Stock.tank_of(self, tag: Tag) -> TankId {
   tank
 }
 
+// Records a fish that's in a tank already. That's a fact, so it may leave the tank over its limit.
+pub fn Stock.count_in(edit self, tank: TankId, weight: Weight) -> Tag {
+  require tank < @limits.size
+  claim result == (old @fish).size and @fish == old @fish + [Entry { place: :tank(tank), weight }]
+
+  @loads[tank] += weight
+  @fish.push(Entry { place: :tank(tank), weight })
+  @fish.size - 1
+}
+
 // Puts a new fish in a tank, or returns none if it would overload the tank.
 pub fn Stock.receive(edit self, tank: TankId, weight: Weight) -> Tag? {
   require tank < @limits.size
@@ -67,9 +77,7 @@ pub fn Stock.receive(edit self, tank: TankId, weight: Weight) -> Tag? {
   claim if result is not none { weight_in(@fish, tank) <= @limits[tank].units }
 
   if @loads[tank] + weight > @limits[tank] { return none }
-  @loads[tank] += weight
-  @fish.push(Entry { place: :tank(tank), weight })
-  @fish.size - 1
+  @count_in(tank, weight)
 }
 
 // Moves a fish to another tank, or returns false if it would overload that tank.
@@ -97,7 +105,7 @@ pub fn Stock.move(edit self, tag: Tag, to: TankId) -> Bool {
   true
 }
 
-// Growth can't be refused, so this is the one way that a tank gets over its limit.
+// Growth can't be refused, so after the stocktake it's the one way that a tank gets over its limit.
 pub fn Stock.grow(edit self, tag: Tag, gain: Weight) {
   require tag < @fish.size
   claim only_changes(old @fish, @fish, tag)

@@ -25,3 +25,10 @@ test "the census counts each fish once" {
   for tag, fate in [Fate.sold, :sold, :harvested, :dead] { stock.remove(tag, fate) }
   expect stock.census() == Census { in_tanks: 3, sold: 2, harvested: 1, dead: 1 }
 }
+
+test "counted fish are never refused, though their tank then takes no others" {
+  var stock = Stock([10, 10])
+  expect stock.count_in(0, 8) == 0 and stock.count_in(0, 8) == 1 and stock.receive(1, 1) == 2
+  expect stock.loads == [16, 1]
+  expect stock.receive(0, 1) is none and not stock.move(2, 0)
+}
