@@ -2,7 +2,7 @@
 // imperfect checks here, and from the caviar at harvest.
 import random { Rng }
 import ./curve { value_at }
-import ./farm { Age, Checks, Eggs, Species }
+import ./farm { Age, Checks, Eggs, Percent, Species }
 import ./stock { Kg, Weight }
 
 pub type Sex = female | male
@@ -25,6 +25,36 @@ pub fn Body.new(species: Species, age: Age, take luck: Rng) -> Body {
   lateness = vary(edit luck, species.eggs.ripening_spread_percent)
   first_ripe_at = F64(species.eggs.ripe_at_months) * lateness - rounding_margin
   Body { sex, vigor, development: F64(age), first_ripe_at, luck }
+}
+
+// A fish that the stocktake found, with this reading in the farm's records.
+pub fn Body.counted(
+  species: Species,
+  checks: Checks,
+  reading: Sex?,
+  development: F64,
+  take luck: Rng,
+) -> Body {
+  is_female =
+    luck.chance(chance_of_female(reading, species.female_percent, checks.sex_wrong_percent))
+  vigor = vary(edit luck, species.growth_spread_percent)
+  lateness = vary(edit luck, species.eggs.ripening_spread_percent)
+  first_ripe_at = F64(species.eggs.ripe_at_months) * lateness - rounding_margin
+  Body { sex: if is_female { :female } else { :male }, vigor, development, first_ripe_at, luck }
+}
+
+// The share of females among the fish with this reading. If no fish could have it, it's taken as
+// true.
+fn chance_of_female(reading: Sex?, female_percent: Percent, wrong_percent: Percent) -> F64 {
+  read_as = reading else return female_percent / 100.0
+  right_percent = 100.0 - wrong_percent
+  females = female_percent * if read_as == :female { right_percent } else { wrong_percent }
+  males = (100.0 - female_percent) * if read_as == :male { right_percent } else { wrong_percent }
+  if females + males == 0.0 {
+    return if read_as == :female { 1.0 } else { 0.0 }
+  }
+
+  females / (females + males)
 }
 
 fn happens(edit luck: Rng, percent: F64) -> Bool { luck.chance(percent / 100.0) }

@@ -153,3 +153,49 @@ test "checks fall short as often as the farm says" {
   expect is_near(percent_of(males, body => body.check_sex(checks) == :female), 20.0, 3.0)
   expect is_near(percent_of(females, body => body.check_eggs(species, checks)), 70.0, 3.0)
 }
+
+fn counted_bodies(species: Species, checks: Checks, reading: Sex?, development: F64) -> List<Body> {
+  List.filled_by(
+    4000,
+    at => Body.counted(species, checks, reading, development, random.stream(1, at)),
+  )
+}
+
+fn percent_truly_female(reading: Sex?, female_percent: Percent, sex_wrong_percent: Percent) -> F64 {
+  species = Species { ..plain_farm().species, female_percent }
+  checks = Checks { sex_unclear_percent: 50.0, sex_wrong_percent, ripe_missed_percent: 0.0 }
+  percent_of(counted_bodies(species, checks, reading, 0.0), body => body.sex == :female)
+}
+
+test "at 80% female and 10% wrong, 4 in 13 of those read as male are female" {
+  expect chance_of_female(:male, 80.0, 10.0) == 4.0 / 13.0
+  expect is_near(percent_truly_female(:male, 80.0, 10.0), 100.0 * 4.0 / 13.0, 2.5)
+  expect is_near(percent_truly_female(:female, 80.0, 10.0), 100.0 * 36.0 / 37.0, 1.0)
+  expect is_near(percent_truly_female(none, 80.0, 10.0), 80.0, 2.5)
+}
+
+test "a counted fish is as likely to be female as a bought one with the same reading" {
+  species = Species { ..plain_farm().species, female_percent: each(30.0, 70.0) }
+  checks = Checks { ..plain_farm().checks, sex_wrong_percent: each(20.0, 60.0) }
+  reading = each(Sex.all)
+  var bought = newborns(species), alike = List<Body>()
+  for edit body in bought {
+    if body.check_sex(checks) == reading { alike.push(body) }
+  }
+
+  chance = chance_of_female(reading, species.female_percent, checks.sex_wrong_percent)
+  expect is_near(percent_of(alike, body => body.sex == :female), 100.0 * chance, 3.0)
+}
+
+test "a reading that the figures rule out is taken as true" {
+  expect percent_truly_female(:male, 100.0, 0.0) == 0.0
+  expect percent_truly_female(:male, 0.0, 100.0) == 0.0
+  expect percent_truly_female(:female, 0.0, 0.0) == 100.0
+  expect percent_truly_female(:female, 100.0, 100.0) == 100.0
+}
+
+test "a reading that has to be wrong is wrong" {
+  expect percent_truly_female(:male, 100.0, each(1e-300, 10.0)) == 100.0
+  expect percent_truly_female(:female, 0.0, each(1e-300, 10.0)) == 0.0
+  expect percent_truly_female(:female, 50.0, 100.0) == 0.0
+}

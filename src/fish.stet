@@ -34,13 +34,9 @@ table sex_in(read_as: ReadAs) -> Sex? {
 
 // One of the fish that the stocktake found.
 pub fn Fish.counted(tag: Tag, group: FishGroup, farm: Farm, take luck: Rng) -> Fish {
-  Fish {
-    tag,
-    age_months: group.age_months,
-    sex_reading: sex_in(group.read_as),
-    cool_months: group.cool_months,
-    body: Body(farm.species, group.age_months, luck),
-  }
+  sex_reading = sex_in(group.read_as)
+  body = Body.counted(farm.species, farm.checks, sex_reading, F64(group.age_months), luck)
+  Fish { tag, age_months: group.age_months, sex_reading, cool_months: group.cool_months, body }
 }
 
 // Makes the checks that are due, on a fish of this weight in this tank.

@@ -381,3 +381,23 @@ test "no counted fish has the luck of another, or of a bought one" {
   _ = simulation.run_month(time.YearMonth { year: 2030, month: 1 })
   expect Set.of(simulation.stock.fish.map(entry => entry.weight.units)).size == 20
 }
+
+// Both sexes grow alike here, so only a look at the truth could tell these farms apart.
+test "with checks that never show anything, counted fish are sorted by their records alone" (
+  counts: [Count; 4],
+  rules: farm.Rules,
+  eggs: farm.Eggs,
+  female_percent: farm.Percent,
+  sex_wrong_percent: farm.Percent,
+) {
+  var blind = Farm { ..plain_farm(), rules, stocktake: stocktake_of(counts) }
+  blind.checks.sex_unclear_percent = 100.0
+  blind.checks.ripe_missed_percent = 100.0
+  other = Farm {
+    ..blind,
+    species: farm.Species { ..blind.species, eggs, female_percent },
+    checks: farm.Checks { ..blind.checks, sex_wrong_percent },
+  }
+
+  expect months_of(other).map(log => log.batches) == months_of(blind).map(log => log.batches)
+}
