@@ -2,6 +2,7 @@
 // so all that the rest can learn of one is its Card, its growth and its caviar at harvest.
 import random { Rng }
 import ./biology { Body, Growth, Sex }
+import ./curve { value_at }
 import ./farm { Age, CalendarMonth, Farm, FishGroup, ReadAs, Rules, Species, Stage, Tank }
 import ./sorting { Card }
 import ./stock { Tag, TankId, Weight }
@@ -32,10 +33,25 @@ table sex_in(read_as: ReadAs) -> Sex? {
   :unchecked => none
 }
 
-// One of the fish that the stocktake found.
-pub fn Fish.counted(tag: Tag, group: FishGroup, farm: Farm, take luck: Rng) -> Fish {
+// A counted fish's months of development. It hasn't grown up in a cooling tank, so that water says
+// nothing about them.
+fn estimate_development(group: FishGroup, tank: Tank, species: Species) -> F64 {
+  if group.development_months is some(months) { return F64(months) }
+  if tank.stage == :cooling { return F64(group.age_months) }
+
+  var paces = 0.0
+  for month in 1..=12 {
+    paces += value_at(species.pace_by_celsius, tank.celsius(month))
+  }
+
+  F64(group.age_months) * paces / 12.0
+}
+
+// One of the fish that the stocktake found in this tank.
+pub fn Fish.counted(tag: Tag, group: FishGroup, tank: Tank, farm: Farm, take luck: Rng) -> Fish {
   sex_reading = sex_in(group.read_as)
-  body = Body.counted(farm.species, farm.checks, sex_reading, F64(group.age_months), luck)
+  development = estimate_development(group, tank, farm.species)
+  body = Body.counted(farm.species, farm.checks, sex_reading, development, luck)
   Fish { tag, age_months: group.age_months, sex_reading, cool_months: group.cool_months, body }
 }
 

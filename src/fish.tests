@@ -1,4 +1,4 @@
-import ./samples { plain_farm }
+import ./samples { counted, plain_farm }
 
 test "a clear reading is kept, even where another check would give the other answer" {
   var farm = plain_farm(), fish = Fish(0, plain_farm().species, 5, random.new(1))
@@ -78,4 +78,34 @@ test "whatever later checks say, a fish in which eggs were found is never sold a
 
     fish.stay(farm.list_tanks()[1], 1, 3, farm)
   }
+}
+
+// The paces are 0 and 1, where the mean temperature's would be 0.6.
+test "a counted fish's development is given, or goes by its age and its tank's mean pace" {
+  farm = plain_farm()
+  water_celsius: farm.Water = [4.0, 4.0, 4.0, 20.0, 20.0, 20.0, 20.0, 20.0, 20.0, 20.0, 20.0, 20.0]
+  tank = Tank { ..farm.list_tanks()[each(0, 1, 3)], water_celsius }
+  cooling = Tank { ..tank, stage: :cooling }
+  group = counted("any", 1, 1, 50, :female)
+  expect estimate_development(group, tank, farm.species) == 37.5
+  expect estimate_development(group, Tank { ..tank, water_celsius: [15.0] }, farm.species) == 25.0
+  expect estimate_development(group, cooling, farm.species) == 50.0
+
+  months = each(0, 1200)
+  given = FishGroup { ..group, development_months: months }
+  expect estimate_development(given, each(tank, cooling), farm.species) == F64(months)
+}
+
+test "a counted fish keeps a wrong reading, and an unchecked one is checked" {
+  var farm = plain_farm()
+  farm.checks.sex_wrong_percent = 1e-6
+  tank = farm.list_tanks()[1]
+  var misread = Fish.counted(0, counted("G1", 1, 7, 10, :male), tank, farm, random.new(1))
+  expect misread.body.caviar_kg(farm.species, 7) is not none
+  expect misread.examine(1, :growing, 7, farm)
+    == Card { tag: 0, tank: 1, weight: 7, age_months: 10, sex_reading: :male }
+
+  var unchecked = Fish.counted(0, counted("G1", 1, 7, 5, :unchecked), tank, farm, random.new(1))
+  expect unchecked.sex_reading is none
+  expect unchecked.examine(1, :growing, 7, farm).sex_reading == :female
 }

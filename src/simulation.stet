@@ -87,7 +87,7 @@ fn Simulation.new(farm: Farm, plan: Plan, seed: Int) -> Simulation {
 fn Simulation.count_in(edit self, group: FishGroup, tank: TankId) {
   for _ in 0..group.fish {
     tag = @stock.count_in(tank, group.kg_each)
-    @living.push(Fish.counted(tag, group, @farm, random.stream(@seed, tag)))
+    @living.push(Fish.counted(tag, group, @tanks[tank], @farm, random.stream(@seed, tag)))
   }
 }
 
