@@ -27,7 +27,8 @@ pub fn Body.new(species: Species, age: Age, take luck: Rng) -> Body {
   Body { sex, vigor, development: F64(age), first_ripe_at, luck }
 }
 
-// A fish that the stocktake found, with this reading in the farm's records.
+// A fish that the stocktake found, with this reading in the farm's records. It hasn't been ripe
+// before.
 pub fn Body.counted(
   species: Species,
   checks: Checks,
@@ -38,9 +39,14 @@ pub fn Body.counted(
   is_female =
     luck.chance(chance_of_female(reading, species.female_percent, checks.sex_wrong_percent))
   vigor = vary(edit luck, species.growth_spread_percent)
-  lateness = vary(edit luck, species.eggs.ripening_spread_percent)
-  first_ripe_at = F64(species.eggs.ripe_at_months) * lateness - rounding_margin
+  first_ripe_at = ripening_from(edit luck, species.eggs, development) - rounding_margin
   Body { sex: if is_female { :female } else { :male }, vigor, development, first_ripe_at, luck }
+}
+
+// A fish that the stocktake found in a cooling tank. Eggs put her there, and they've just ripened.
+pub fn Body.found_ripe(species: Species, development: F64, take luck: Rng) -> Body {
+  vigor = vary(edit luck, species.growth_spread_percent)
+  Body { sex: :female, vigor, development, first_ripe_at: development - rounding_margin, luck }
 }
 
 // The share of females among the fish with this reading. If no fish could have it, it's taken as
@@ -62,8 +68,40 @@ fn happens(edit luck: Rng, percent: F64) -> Bool { luck.chance(percent / 100.0) 
 // Draws a positive factor, from the log-normal distribution with a mean of 1 and this standard
 // deviation.
 fn vary(edit luck: Rng, spread_percent: F64) -> F64 {
-  variance = (1.0 + (spread_percent / 100.0).powi(2)).ln()
+  variance = log_variance(spread_percent)
   (luck.normal() * variance.sqrt() - variance / 2.0).exp()
+}
+
+// The variance of such a factor's logarithm.
+fn log_variance(spread_percent: F64) -> F64 { (1.0 + (spread_percent / 100.0).powi(2)).ln() }
+
+// One normal draw in a million is above this, which counts as practically none.
+const rarest_draw = 4.7534
+
+// Draws a first ripening as for a new fish, but only among the times from this development on. If
+// practically none is left, it's now.
+fn ripening_from(edit luck: Rng, eggs: Eggs, development: F64) -> F64 {
+  usual = F64(eggs.ripe_at_months)
+  variance = log_variance(eggs.ripening_spread_percent)
+  if variance == 0.0 { return max(usual, development) }
+
+  passed = ((development / usual).ln() + variance / 2.0) / variance.sqrt()
+  if passed > rarest_draw { return development }
+  usual * (normal_above(edit luck, passed) * variance.sqrt() - variance / 2.0).exp()
+}
+
+// Draws from the part of the normal distribution that's above `low`. Far out, a plain draw would
+// seldom land there, so it uses Marsaglia's method for the tail.
+fn normal_above(edit luck: Rng, low: F64) -> F64 {
+  loop {
+    if low < 1.0 {
+      draw = luck.normal()
+      if draw >= low { return draw }
+    } else {
+      draw = (low * low - 2.0 * (1.0 - luck.float()).ln()).sqrt()
+      if luck.chance(low / draw) { return draw }
+    }
+  }
 }
 
 pub data Growth { gain: Weight, feed_kg: F64 }

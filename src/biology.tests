@@ -199,3 +199,94 @@ test "a reading that has to be wrong is wrong" {
   expect percent_truly_female(:female, 0.0, each(1e-300, 10.0)) == 0.0
   expect percent_truly_female(:female, 50.0, 100.0) == 0.0
 }
+
+// Females who first ripen at 60 months, give or take this much.
+fn ripening_at_60(ripening_spread_percent: farm.Spread) -> Species {
+  plain = plain_farm().species
+  Species { ..plain, eggs: Eggs { ..plain.eggs, ripe_at_months: 60, ripening_spread_percent } }
+}
+
+fn counted_females(species: Species, development: F64) -> List<Body> {
+  counted_bodies(species, plain_farm().checks, :female, development)
+}
+
+test "a counted female ripens as the bought ones do who haven't been ripe by her development" {
+  species = ripening_at_60(each(10.0, 40.0))
+  development = each(0.0, 55.0, 62.0, 68.0)
+  waiting = List
+    .filled_by(40_000, at => Body(species, 0, random.stream(2, at)).first_ripe_at)
+    .filter(ripe_at => ripe_at >= development)
+    .sorted_by(ripe_at => ripe_at)
+  females = counted_females(species, development)
+  for percent in [10, 50, 90] {
+    by = waiting[waiting.size * percent / 100]
+    expect is_near(percent_of(females, body => body.first_ripe_at < by), F64(percent), 3.5)
+  }
+}
+
+// The shares come from the normal distribution's table. 95 months are 4.66 deviations out.
+test "a very late female still has a wait, until practically no time is left" {
+  species = ripening_at_60(10.0)
+  expect is_near(
+    percent_of(counted_females(species, 80.0), body => body.first_ripe_at > 82.0),
+    43.8,
+    2.5,
+  )
+  expect is_near(
+    percent_of(counted_females(species, 95.0), body => body.first_ripe_at > 97.0),
+    35.5,
+    2.5,
+  )
+
+  overdue = counted_females(species, each(96.0, 12_000.0))
+  expect percent_of(overdue, body => body.is_ripe(species)) == 100.0
+}
+
+// The months of the next twelve in which she's ripe, at a pace of 1.
+fn ripe_months(take body: Body, species: Species) -> List<Int> {
+  var months = List<Int>()
+  for month in 0..12 {
+    if body.is_ripe(species) { months.push(month) }
+    _ = body.live_month(species, 1, 20.0)
+  }
+
+  months
+}
+
+test "with no spread, a counted female ripens on time, or at once if that has passed" {
+  species = ripening_at_60(each(0.0, 1e-300))
+  checks = plain_farm().checks
+  expect ripe_months(Body.counted(species, checks, :female, 57.0, random.new(1)), species)
+    == [3, 4, 5, 6]
+  late = Body.counted(species, checks, :female, each(60.0, 61.5, 65.0, 1200.0), random.new(1))
+  expect ripe_months(late, species) == [0, 1, 2, 3, 10, 11]
+}
+
+test "a fish that was found ripe has all her ripe months ahead, whatever the species" (
+  age: Age,
+  seed: Int,
+) {
+  species = Species { ..ripening_at_60(30.0), female_percent: 0.0 }
+  expect ripe_months(Body.found_ripe(species, F64(age), random.new(seed)), species)
+    == [0, 1, 2, 3, 10, 11]
+}
+
+test "no counted fish has been ripe before, for any species and development" (
+  species: Species,
+  checks: Checks,
+  reading: Sex?,
+  age: Age,
+  pace: Sixtieths,
+  seed: Int,
+) {
+  development = F64(age * pace) / 6.0
+  body = Body.counted(species, checks, reading, development, random.new(seed))
+  expect development - 2.0 * rounding_margin <= body.first_ripe_at < F64.infinity()
+}
+
+test "counted fish grow as unevenly as bought ones" {
+  species = Species { ..plain_farm().species, growth_spread_percent: 20.0 }
+  cooling = List.filled_by(4000, at => Body.found_ripe(species, 0.0, random.stream(1, at)))
+  bodies = each(cooling, counted_females(species, 0.0))
+  expect is_near((bodies.sum(body => (body.vigor - 1.0).powi(2)) / 4000.0).sqrt(), 0.2, 0.01)
+}

@@ -51,7 +51,12 @@ fn estimate_development(group: FishGroup, tank: Tank, species: Species) -> F64 {
 pub fn Fish.counted(tag: Tag, group: FishGroup, tank: Tank, farm: Farm, take luck: Rng) -> Fish {
   sex_reading = sex_in(group.read_as)
   development = estimate_development(group, tank, farm.species)
-  body = Body.counted(farm.species, farm.checks, sex_reading, development, luck)
+  body = if tank.stage == :cooling {
+    Body.found_ripe(farm.species, development, luck)
+  } else {
+    Body.counted(farm.species, farm.checks, sex_reading, development, luck)
+  }
+
   Fish { tag, age_months: group.age_months, sex_reading, cool_months: group.cool_months, body }
 }
 

@@ -470,3 +470,27 @@ test "counted fish go on from the cool months that they have" with scenarios {
     ]
   })
 }
+
+// S has a mean pace of 0.75, so its fish start at 57 months, and gain half of one a month.
+test "counted females ripen by their development, or at once if they're past it" with scenarios {
+  seasonal: farm.Water = [10.0, 10.0, 10.0, 10.0, 10.0, 10.0, 20.0, 20.0, 20.0, 20.0, 20.0, 20.0]
+  var farm =
+    still_farm([one_tank("M", :maturing, 200.0), one_tank("S", :maturing, 200.0, seasonal)], [])
+  farm.species.pace_by_celsius = [(0.0, 0.0), (20.0, 1.0)]
+  farm.rules.sorting_months = [1, 2, 3, 4, 5, 6, 7, 8, 9, 10, 11, 12]
+  farm.stocktake = stocktake_in(1, [
+    counted("M", 1, 10, 70, :female),
+    counted("S", 2, 11, 76, :female),
+    FishGroup { ..counted("M", 3, 12, 80, :female), development_months: 51 },
+  ])
+  with_farms(() => {
+    expect moves_on(farm) == [
+      "2030-01 cool ripe M C 1 10.0 10.00 10.00",
+      "2030-03 harvest C - 1 10.0 10.00 10.00",
+      "2030-07 cool ripe S C 2 22.0 11.00 11.00",
+      "2030-09 harvest C - 2 22.0 11.00 11.00",
+      "2030-10 cool ripe M C 3 36.0 12.00 12.00",
+      "2030-12 harvest C - 3 36.0 12.00 12.00",
+    ]
+  })
+}

@@ -401,3 +401,23 @@ test "with checks that never show anything, counted fish are sorted by their rec
 
   expect months_of(other).map(log => log.batches) == months_of(blind).map(log => log.batches)
 }
+
+test "counted fish that have finished cooling all give caviar at once, whatever the figures" (
+  species: farm.Species,
+  checks: farm.Checks,
+  age_months: farm.Age,
+  development_months: farm.Age?,
+  seed: Int,
+) {
+  group = FishGroup {
+    ..counted("C", 4, 50, age_months, :female),
+    development_months,
+    cool_months: 2,
+  }
+
+  log = months_of(
+    Farm { ..plain_farm(), species, checks, stocktake: stocktake_in(1, [group]) },
+    seed: seed,
+  )[0]
+  expect log.empty_harvests == 0 and is_near(log.caviar_kg, 2.0 * species.eggs.caviar_percent)
+}
