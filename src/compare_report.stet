@@ -6,8 +6,9 @@ import ./figures { format_rows, percent_full, tenths, whole }
 pub fn render(farm: Farm, trials: [Trial]) -> Text {
   tanks = farm.list_tanks()
   runs = trials[0].runs.size.with_noun("run", "runs")
+  start = if farm.stocktake is some(stocktake) { "{stocktake.month}" } else { "{farm.first_year}" }
   sections: List<Text> = [
-    "{farm.first_year} to {farm.last_year}, with {runs} of each plan\n",
+    "{start} to {farm.last_year}, with {runs} of each plan\n",
     "Feed and output (all years, mean of the runs)\n{feed_table(trials)}",
     "Crowding (the fullest tank of any run, and the rest as means)\n{crowding_table(trials)}",
     "Steadiness of yearly caviar (from {farm.steady_from_year}, in all runs)\n"

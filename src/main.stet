@@ -87,7 +87,7 @@ fn run(command: Command) -> Text {
     :years(file, name, options) => {
       farm = load(file)
       years = simulation.run(farm, find_plan(farm, name), options.seed)
-      years_report.render(farm.list_tanks(), years)
+      years_report.render(farm, years)
     }
     :moves(file, name, options) => {
       farm = load(file)

@@ -212,7 +212,7 @@ test "every command follows the seed that it's given" with scenarios {
     write_file("lucky.json", file)
     years = simulation.run(lucky, plan, 7)
     expect run_command("moves lucky.json ten --seed 7").stdout == moves_report.render(tanks, years)
-    expect run_command("years lucky.json ten --seed 7").stdout == years_report.render(tanks, years)
+    expect run_command("years lucky.json ten --seed 7").stdout == years_report.render(lucky, years)
     expect rows_of("moves lucky.json ten --seed 8") != rows_of("moves lucky.json ten --seed 7")
 
     trials = lucky.plans.map(tried => Trial {
@@ -492,5 +492,147 @@ test "counted females ripen by their development, or at once if they're past it"
       "2030-10 cool ripe M C 3 36.0 12.00 12.00",
       "2030-12 harvest C - 3 36.0 12.00 12.00",
     ]
+  })
+}
+
+test "years begins with the counted fish, tank by tank, and doesn't call them bought"
+    with scenarios {
+  var farm = still_farm(
+    [
+      TankGroup { ..one_tank("N", :nursery, 1000.0), cubic_meters: 4.0 },
+      TankGroup { ..one_tank("G", :growing, 200.0), count: 2 },
+      one_tank("M", :maturing, 400.0),
+    ],
+    [buy(7, 8, 0.5, age_months: 2)],
+  )
+  farm.species.female_kg_by_month = [(0.0, 0.0), (120.0, 30.0)]
+  farm.species.male_kg_by_month = farm.species.female_kg_by_month
+  farm.species.feed_per_kg_gained_by_kg = [(0.0, 1.0)]
+  farm.rules.leave_nursery_kg = 50
+  farm.rules.sell_males_from_kg = 5
+  farm.stocktake = stocktake_in(1, [
+    counted("M", 12, 12, 57, :female),
+    counted("G2", 12, 5, 20, :male),
+    counted("N", 1000, 0.25, 1, :unchecked),
+    FishGroup { ..counted("C", 4, 15, 62, :female), cool_months: 1 },
+    counted("M", 6, 8, 32, :female),
+  ])
+  expected = """
+    On hand at the start of 2030-01: 1,034 fish
+    Tank  Stage      Fish     Kg  Full
+    N     nursery   1,000  250.0    7%
+    G2    growing      12   60.0   30%
+    M     maturing     18  192.0   48%
+    C     cooling       4   60.0   30%
+
+    Fish and output
+    Year  Bought  Sold  Harvested  Died  In tanks  Feed kg  Sold kg  Caviar kg  No eggs
+    2030       8    12         16     0     1,014    3,055       69       22.0        0
+
+    Each tank at its fullest (! is over its limit)
+    Tank  Stage     2030
+    N     nursery    82%
+    G1    growing     0%
+    G2    growing    35%
+    M     maturing   52%
+    C     cooling    80%
+
+    No tank is ever over its limit.
+    No move is refused.
+
+    """
+  with_farms(() => {
+    expect run_on(farm, "years farm.json p") == CommandResult { stdout: expected }
+  })
+}
+
+test "a stocktake may find a tank over its limit, and its fish take up room" with scenarios {
+  var farm = still_farm(
+    [one_tank("N", :nursery, 10.0), TankGroup { ..one_tank("G", :growing, 100.0), count: 2 }],
+    [buy(2, 3, 1, age_months: 0)],
+  )
+  farm.stocktake =
+    stocktake_in(1, [counted("G1", 12, 10, 30, :unchecked), counted("N", 9, 1, 3, :unchecked)])
+  expected = """
+    On hand at the start of 2030-01: 21 fish
+    Tank  Stage    Fish     Kg   Full
+    N     nursery     9    9.0    90%
+    G1    growing    12  120.0  !120%
+
+    Fish and output
+    Year  Bought  Sold  Harvested  Died  In tanks  Feed kg  Sold kg  Caviar kg  No eggs
+    2030       1     0          0     0        22        0        0        0.0        0
+
+    Each tank at its fullest (! is over its limit)
+    Tank  Stage      2030
+    N     nursery    100%
+    G1    growing   !120%
+    G2    growing     60%
+    M     maturing     0%
+    C     cooling      0%
+
+    Overcrowded: first G1 in 2030-01, and at worst G1 at 120% in 2030-01.
+    Shortage of nursery space in 1 month: first in 2030-02, and at worst 2 fish (2 kg) refused in 2030-02.
+
+    """
+  with_farms(() => {
+    expect run_on(farm, "years farm.json p") == CommandResult { stdout: expected }
+
+    // If it's thinned before the month ends, it was never overcrowded.
+    var prompt = copy farm
+    prompt.rules.sorting_months = [1]
+    expect run_on(prompt, "years farm.json p").stdout.contains("No tank is ever over its limit.")
+  })
+}
+
+// Every reading is wrong, so the fish in M are males. Those in C were found ripe, and are females.
+test "compare starts every plan from the stocktake, and names its month" with scenarios {
+  var farm = still_farm([one_tank("M", :maturing, 200.0)], [])
+  farm.last_year = 2031
+  farm.steady_from_year = 2031
+  farm.species.female_percent = 50.0
+  farm.species.female_kg_by_month = [(0.0, 0.0), (120.0, 30.0)]
+  farm.species.male_kg_by_month = farm.species.female_kg_by_month
+  farm.species.feed_per_kg_gained_by_kg = [(0.0, 1.0)]
+  farm.checks.sex_wrong_percent = 100.0
+  farm.rules.sorting_months = [1]
+  farm.rules.give_up_at_months = 72
+  farm.plans = [
+    Plan { name: "wait", purchases: [] },
+    Plan { name: "buy", purchases: [buy(10, 8, 1, age_months: 0)] },
+  ]
+  farm.stocktake =
+    stocktake_in(10, [counted("M", 8, 10, 69, :female), counted("C", 4, 9.5, 70, :female)])
+  expected = """
+    2030-10 to 2031, with 1 run of each plan
+
+    Feed and output (all years, mean of the runs)
+    Plan  Feed kg  Sold kg  Caviar kg  Feed per kg of caviar
+    wait        8       86        4.0                    2.0
+    buy        38       86        4.0                    9.5
+
+    Crowding (the fullest tank of any run, and the rest as means)
+    Plan  Fullest tank  Tank-months over limit  Fish moves refused
+    wait           43%                     0.0                 0.0
+    buy            43%                     0.0                 0.0
+
+    Steadiness of yearly caviar (from 2031, in all runs)
+    Plan  Mean kg  Lowest kg  Highest kg  Variation
+    wait      0.0        0.0         0.0          -
+    buy       0.0        0.0         0.0          -
+
+    Caviar kg by year (mean of the runs)
+    Year  wait  buy
+    2030   4.0  4.0
+    2031   0.0  0.0
+
+    wait fits the farm.
+      First caviar in 2030-12 at the earliest.
+    buy fits the farm.
+      First caviar in 2030-12 at the earliest.
+
+    """
+  with_farms(() => {
+    expect run_on(farm, "compare farm.json --runs 1") == CommandResult { stdout: expected }
   })
 }

@@ -1,20 +1,52 @@
 // Shows one run year by year: its fish, its output and its tanks.
 import ./crowding
-import ./farm { Stage, Tank }
+import ./farm { Farm, Stage, Stocktake, Tank }
 import ./figures { format_rows, percent_full, tenths, whole }
 import ./history { MonthLog, YearLog }
-import ./stock { Census }
+import ./stock { Census, Kg }
 
 const years_per_block = 10  // This many columns fit a narrow terminal.
 
-pub fn render(tanks: [Tank], years: [YearLog]) -> Text {
+pub fn render(farm: Farm, years: [YearLog]) -> Text {
+  tanks = farm.list_tanks()
   months = history.all_months(years)
-  sections: List<Text> = [
+  var sections: List<Text> = [
     "Fish and output\n{output_table(years)}",
     "Each tank at its fullest (! is over its limit)\n{tank_tables(tanks, years)}",
     describe_overloads(tanks, months) + describe_shortages(months),
   ]
+  if farm.stocktake is some(stocktake) { sections.insert(0, describe_stocktake(tanks, stocktake)) }
   sections.join("\n")
+}
+
+data OnHand { fish: Int = 0, load: Kg = 0 }
+
+fn describe_stocktake(tanks: [Tank], stocktake: Stocktake) -> Text {
+  var by_tank = Map<Text, OnHand>(), rows = List<List<Text>>()
+  for group in stocktake.groups {
+    edit on_hand = by_tank.get_or_insert(group.tank, OnHand {})
+    on_hand.fish += group.fish
+    on_hand.load += group.kg_each * group.fish
+  }
+
+  for tank in tanks {
+    OnHand { fish, load } = by_tank.get(tank.name) else continue
+    rows.push([
+      tank.name,
+      tank.stage.name,
+      fish.with_commas(),
+      tenths(F64(load)),
+      mark_fullness(tank.fullness(load)),
+    ])
+  }
+
+  total = stocktake.groups.sum(group => group.fish)
+  "On hand at the start of {stocktake.month}: {total.with_commas()} fish\n"
+    + format_rows(["Tank", "Stage", "Fish", "Kg", "Full"], rows, text_columns: 2)
+}
+
+fn mark_fullness(fullness: F64) -> Text {
+  "{if fullness > 1.0 { "!" } else { "" }}{percent_full(fullness)}"
 }
 
 fn output_table(years: [YearLog]) -> Text {
@@ -56,8 +88,7 @@ fn tank_tables(tanks: [Tank], years: [YearLog]) -> Text {
     for id, tank in tanks {
       var row: List<Text> = [tank.name, tank.stage.name]
       for log in block {
-        peak = crowding.peak_fullness(tanks, id, log.months)
-        row.push("{if peak > 1.0 { "!" } else { "" }}{percent_full(peak)}")
+        row.push(mark_fullness(crowding.peak_fullness(tanks, id, log.months)))
       }
 
       rows.push(row)

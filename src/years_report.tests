@@ -1,6 +1,6 @@
 import time
 import ./history { Batch }
-import ./samples { plain_farm, squeezed }
+import ./samples { counted, plain_farm, squeezed, stocktake_in }
 
 // A year of one month, in which the 100 kg nursery holds this much.
 fn year_with(year: time.Year, load: stock.Kg = 0) -> YearLog {
@@ -11,7 +11,7 @@ fn year_with(year: time.Year, load: stock.Kg = 0) -> YearLog {
   }
 }
 
-fn rows_for(years: [YearLog]) -> List<Text> { squeezed(render(plain_farm().list_tanks(), years)) }
+fn rows_for(years: [YearLog]) -> List<Text> { squeezed(render(plain_farm(), years)) }
 
 test "each year shows its own departures, of any kind, and its empty harvests" {
   var years = [year_with(2030), year_with(2031)]
@@ -45,5 +45,16 @@ test "each stage's shortages are shown, with the month that refused the most wei
       + "and at worst 2 fish (20 kg) refused in 2031-01.",
     "Shortage of cooling space in 1 month: first in 2032-01, "
       + "and at worst 1 fish (7 kg) refused in 2032-01.",
+  ]
+}
+
+test "counted fish that fill a tank exactly aren't marked, and with a milligram more they are" {
+  full = [counted("G2", 1000, 0.1, 1, :male), counted("G1", 1000, 0.1, 1, :male)]
+  stocktake = stocktake_in(3, full + [counted("G2", 1, 0.000001, 1, :female)])
+  expect squeezed(describe_stocktake(plain_farm().list_tanks(), stocktake)) == [
+    "On hand at the start of 2030-03: 2,001 fish",
+    "Tank Stage Fish Kg Full",
+    "G1 growing 1,000 100.0 100%",
+    "G2 growing 1,001 100.0 !101%",
   ]
 }
