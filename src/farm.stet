@@ -160,6 +160,9 @@ pub fn Farm.list_tanks(self) -> List<Tank> {
 }
 
 pub fn ids_by_name(tanks: [Tank]) -> Map<Text, TankId> {
+  claim every name, id in result { tanks.get(id)?.name == name }
+  claim every tank in tanks { result.has(tank.name) }
+
   var ids = Map<Text, TankId>()
   for id, tank in tanks { ids[tank.name] = id }
   ids
@@ -192,8 +195,15 @@ pub fn parse(source: [u8]) -> Farm {
     every plan in result.plans {
       every purchase in plan.purchases {
         result.first_year <= purchase.first.year <= result.last_year
+          and purchase.first >= result.first_month()
       }
     }
+  }
+
+  // The stocktake's month is run, and a part year is never judged for steadiness.
+  claim if succeeds and result.stocktake is some(stocktake) {
+    stocktake.month.year == result.first_year
+      and (stocktake.month.month == 1 or result.steady_from_year > result.first_year)
   }
 
   farm = json.decode_strict<Farm>(source, accepts_non_finite: false) catch e {
@@ -241,6 +251,13 @@ fn Farm.find_mistake(self) -> Text? {
 
 // Looks for what doesn't agree with a stocktake in this month.
 fn Farm.find_start_mistake(self, month: time.YearMonth) -> Text? {
+  claim (result is none)
+    == (month.year == @first_year
+      and (month.month == 1 or @steady_from_year > @first_year)
+      and every plan in @plans {
+        every purchase in plan.purchases { purchase.first >= month }
+      })
+
   if month.year != @first_year { return "the stocktake's month, {month}, isn't in first_year" }
   if month.month != 1 and @steady_from_year == @first_year {
     return "steady_from_year must be after first_year, "

@@ -47,8 +47,18 @@ fn estimate_development(group: FishGroup, tank: Tank, species: Species) -> F64 {
   F64(group.age_months) * paces / 12.0
 }
 
+// Whether all that the farm knows of a fish is what the stocktake says.
+pub spec fn Fish.is_recorded_as(self, group: FishGroup) -> Bool {
+  @age_months == group.age_months
+    and @cool_months == group.cool_months
+    and (@sex_reading == :female) == (group.read_as == :female)
+    and (@sex_reading == :male) == (group.read_as == :male)
+}
+
 // One of the fish that the stocktake found in this tank.
 pub fn Fish.counted(tag: Tag, group: FishGroup, tank: Tank, farm: Farm, take luck: Rng) -> Fish {
+  claim result.tag == tag and result.is_recorded_as(group)
+
   sex_reading = sex_in(group.read_as)
   development = estimate_development(group, tank, farm.species)
   body = if tank.stage == :cooling {

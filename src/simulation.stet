@@ -50,6 +50,10 @@ pub fn run(farm: Farm, plan: Plan, seed: Int) -> List<YearLog> uses nothing {
   claim never uses Stock.remove except [Simulation.harvest, Simulation.sort, Simulation.grow]
   claim never uses MonthLog.record except [Simulation.harvest, Simulation.sort, Simulation.deliver]
 
+  // Only the stocktake puts fish in a tank without asking for room, and it's taken once.
+  claim never uses Stock.count_in except [Simulation.new, Stock.receive]
+  claim Simulation.new.calls.size == 1
+
   var simulation = Simulation(farm, plan, seed), years = List<YearLog>()
   for year in farm.first_year..=farm.last_year {
     var months = List<MonthLog>()
@@ -64,7 +68,43 @@ pub fn run(farm: Farm, plan: Plan, seed: Int) -> List<YearLog> uses nothing {
   years
 }
 
+spec fn count_fish(groups: [FishGroup]) -> Int { groups.sum(group => group.fish) }
+
+// Whether the fish with this tag is in the group's tank, with the group's weight and records. The
+// rest of it comes from the farm, the seed and the tag, and never from the plan.
+spec fn Simulation.is_from(self, tag: Int, group: FishGroup) -> Bool {
+  @stock.fish.get(tag) is some(entry)
+    and entry.weight == group.kg_each
+    and entry.place is :tank(id)
+    and @tanks.get(id) is some(tank)
+    and tank.name == group.tank
+    and @living.get(tag) is some(fish)
+    and fish.tag == tag
+    and fish.is_recorded_as(group)
+    and identical(fish, Fish.counted(fish.tag, group, tank, @farm, random.stream(@seed, fish.tag)))
+}
+
+// Whether the farm has exactly these groups' fish, numbered in their order.
+spec fn Simulation.has_just(self, groups: [FishGroup]) -> Bool {
+  @stock.fish.size == count_fish(groups)
+    and @living.size == @stock.fish.size
+    and every at, group in groups {
+      first = count_fish(groups[..at])
+      every tag in first..first + group.fish { @is_from(tag, group) }
+    }
+}
+
 fn Simulation.new(farm: Farm, plan: Plan, seed: Int) -> Simulation {
+  claim if farm.stocktake is some(stocktake) {
+    result.has_just(stocktake.groups)
+  } else {
+    result.stock.fish.is_empty()
+  }
+
+  claim identical(result.farm, farm)
+    and identical(result.tanks, farm.list_tanks())
+    and result.seed == seed
+
   tanks = farm.list_tanks()
   ids = ids_by_name(tanks)
   var simulation = Simulation {
@@ -76,7 +116,9 @@ fn Simulation.new(farm: Farm, plan: Plan, seed: Int) -> Simulation {
   }
 
   stocktake = farm.stocktake else return simulation
-  for group in stocktake.groups {
+  for at, group in stocktake.groups {
+    invariant simulation.has_just(stocktake.groups[..at])
+
     simulation.count_in(group, ids.get(group.tank) else panic("a stocktake's tanks were checked"))
   }
 
@@ -85,6 +127,13 @@ fn Simulation.new(farm: Farm, plan: Plan, seed: Int) -> Simulation {
 
 // Counted fish get the first tags, and a tag gives a fish its luck. So they're alike in every plan.
 fn Simulation.count_in(edit self, group: FishGroup, tank: TankId) {
+  proved require @living.size == @stock.fish.size and @tanks.get(tank)?.name == group.tank
+  claim @stock.fish.size == (old @stock).fish.size + group.fish and @living.size == @stock.fish.size
+  claim every tag in (old @living).size..@living.size { @is_from(tag, group) }
+  claim every tag in 0..(old @living).size {
+    @stock.fish[tag] == (old @stock).fish[tag] and identical(@living[tag], (old @living)[tag])
+  }
+
   for _ in 0..group.fish {
     tag = @stock.count_in(tank, group.kg_each)
     @living.push(Fish.counted(tag, group, @tanks[tank], @farm, random.stream(@seed, tag)))
