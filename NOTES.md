@@ -3,8 +3,8 @@
 ## Open questions about the spec
 - **When are "practically none" of a counted female's ripening times left?** When fewer than one
   female in a million would first ripen later than her development. She's then ripe from the
-  stocktake. For the examples' species that's from 133 months of development. One who's just short
-  of that waits about three months more. A smaller share would only move that step to a later age.
+  stocktake. For the examples' species that's past 132 months of development. One who's just short
+  of that waits three or four more, on average. A smaller share would only move that step later.
 
 ## Rules that must always hold
 1. Every fish is in exactly one tank, or is recorded as sold, harvested or dead. One that has left

@@ -22,6 +22,9 @@ Build it with `stet build`, which writes tmp/main. Then:
   were short of space. "No eggs" counts the harvested females who had lost theirs.
 - **moves** lists that run's deliveries, moves, sales and harvests, and each move that was refused.
 
+[examples/working_farm.json](examples/working_farm.json) is the same farm with fish in it. It starts
+from a [stocktake](#starting-from-the-fish-that-you-have), and fits its next purchases beside them.
+
 A seed stands for one run of luck, and gives the same run in every command. The exit code is 0
 whatever the verdict, 1 for a mistake in the farm file, and 2 for a wrong command line or a file that
 can't be read. Ten years of a farm that buys a million fish a year take a minute or two and 1 GB for
@@ -34,10 +37,11 @@ level beyond its ends.
 
 | Field | Meaning |
 |-|-|
-| `first_year`, `last_year` | The years to run. The farm starts empty. |
+| `first_year`, `last_year` | The years to run. Without a `stocktake`, the farm starts empty in January. |
 | `steady_from_year` | Steadiness is judged from this year on, to leave out the years of building up. |
 | `tanks` | Groups of `count` like tanks (1 by default), with at least one of each `stage`: `nursery`, `growing`, `maturing` and `cooling`. A tank's limit is `cubic_meters` times `max_kg_per_cubic_meter`. `water_celsius` has one temperature, or 12 from January on. |
 | `plans` | Each has a `name` and `purchases`: so many `fish` of `kg_each` and `age_months`, in the month `first`. With `every_months` it repeats, until `last` if that's given. A `first` before `first_year` or after `last_year` is a mistake in the file, but `last` may lie beyond. |
+| `stocktake` | Optional: the fish that the farm has today, as described below. |
 | **`species`** | |
 | `female_percent` | The share of females (50 by default). |
 | `pace_by_celsius` | How many months of development a fish gains in a month at each temperature. The species' curves by month and its `eggs` count months of development. |
@@ -56,6 +60,37 @@ level beyond its ends.
 | `check_eggs_from_months`, `give_up_at_months` | From the first age, a fish that wasn't read as male is checked at each sorting, and goes to a cooling tank if it's found ripe. From the second, any fish that isn't cooling or found ripe is sold. Finding eggs counts as a clear female reading. |
 | `thin_above_percent` | At a sorting, a tank that's fuller than this gives its heaviest fish to the emptier tanks of its stage. |
 | `cooling_months`, `cooling_max_celsius` | A fish is harvested after this many months in a row in a cooling tank that's no warmer than this. |
+
+## Starting from the fish that you have
+    "stocktake": {"month": "2030-07", "groups": [
+      {"tank": "M2", "fish": 240, "kg_each": 8.5, "age_months": 63, "read_as": "female"}]}
+
+The run begins with that `month`, which has to be in `first_year`, with these fish in their tanks.
+That month's harvest, sorting and deliveries follow as usual. With one seed, every plan starts from
+the very same fish. They're never refused, even in a tank that's over its limit. **years** lists them
+first, tank by tank. They aren't "Bought", and **moves** shows no arrival for them.
+
+| A group's field | Meaning |
+|-|-|
+| `tank` | One tank's name, such as `M2`. Groups may share a tank. |
+| `fish`, `kg_each`, `age_months` | As in a purchase. |
+| `read_as` | `female`, `male` or `unchecked`. In a cooling tank, it has to be `female`. |
+| `development_months` | Optional, from 0 to 1200. By default it's the age times the mean of the tank's twelve monthly paces, or in a cooling tank just the age. |
+| `cool_months` | The unbroken cool months so far, from 0 (the default) to 1200, and above 0 only in a cooling tank. Fish that have finished the period are harvested in the first month. |
+
+No purchase may begin before the stocktake. Unless that's in January, `steady_from_year` has to be
+after `first_year`, since a part year would look lean.
+
+**Counted fish's sex, development and ripening are estimates,** and so is the caviar that they give.
+- A reading is kept for life, but may be wrong. True sex is drawn from the reading, `female_percent`
+  and `sex_wrong_percent`. At 80% female and 10% wrong, 4 in 13 of those read as male are female. A
+  reading that those figures rule out is taken as true. Unchecked fish go by `female_percent` alone.
+- The default development supposes that a fish has always lived in water like its tank's. If it
+  hasn't, give `development_months`.
+- Outside cooling tanks, a female hasn't been ripe before. Her first ripening is drawn among the times
+  that she hasn't passed, so a sorting in the stocktake's own month finds hardly any ripe. If
+  practically no time is left, she's ripe from the stocktake.
+- Fish in a cooling tank are truly female, and their ripe months begin at the stocktake.
 
 ## Which tank a fish goes to
 In deliveries, moves and thinning alike, a fish goes to the tank of its stage, among those with room,
@@ -80,9 +115,14 @@ logs for the reports, and what the reports then print.
 - **Every fish is accounted for.** Each is in exactly one tank, or is sold, harvested or dead, and is
   counted once. One that has left never changes. The fish that a run grows, examines and harvests from
   are exactly those that the record has in tanks, each once.
-- **Only growth overloads a tank.** A tank's load is the weight of exactly the fish in it, and the
-  record refuses a move or a delivery exactly when it would take the tank over its limit. Working out
-  the limits from the farm file is only tested.
+- **A run starts with just the counted fish.** Each is in its own tank, with its group's weight, age,
+  reading and cool months. The rest of it depends only on the farm and the seed, and not on the plan.
+  The estimates of its sex, development and ripening are only tested, and so is the table that
+  `years` prints of these fish.
+- **Only growth or the stocktake overloads a tank.** A tank's load is the weight of exactly the fish in
+  it, and the record refuses a move or a delivery exactly when it would take the tank over its limit.
+  Nothing but the stocktake adds a fish without that test. Working out the limits from the farm file is
+  only tested.
 - **Every shortage is real.** A move or a delivery is refused only if no tank of that stage has room
   for the fish when its turn comes. The record never refuses a tank that was planned.
 - **Every shortage is logged.** A refused move leaves the fish where it was. For each stage, a month's
@@ -112,8 +152,9 @@ logs for the reports, and what the reports then print.
 - **Exactly the ripe females give caviar,** each her share of her weight. So a male gives none, and nor
   does a female who hasn't ripened or whose eggs were absorbed. The proof takes the formula for her cycle
   as given, and that's tested against a plain countdown. Adding up the caviar is only tested.
-- **Every purchase in an accepted file begins within the years that are run.** That a sound file is
-  accepted is only tested.
+- **Every purchase in an accepted file begins within the months that are run,** so none is before the
+  stocktake. That's in `first_year`, and a part year is never among the steady years. That a sound file
+  is accepted, and that a group's mistakes are refused, is only tested.
 
 **Checked by the compiler:** only src/fish.stet can call the code that knows a fish's true sex and
 maturity, and a run asks for its caviar only at harvest. A run can't use the clock, files or any luck
@@ -123,5 +164,5 @@ but its seed's.
 fish is moved to the tank that it's in. Either would stop the program.
 
 **Only tested,** besides the above: growth, feed, deaths and ripening; that a run takes its months in
-order; that every command follows its seed; the log's sales, harvests and weights; the rest of
+order, from the right one; that every command follows its seed; the log's sales, harvests and weights; the rest of
 reading the farm file; and the reports' figures. The model hasn't been compared with a real farm.

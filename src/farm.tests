@@ -1,4 +1,6 @@
-import ./samples { counted, example_farm, example_file, plain_farm, plain_file, stocktake_in }
+import ./samples {
+  counted, example_farm, example_file, plain_farm, plain_file, stocktake_in, working_example_file,
+}
 
 // Returns what's said about the plain farm's file after one edit.
 fn complaint(before: Str, after: Str) -> Text {
@@ -174,7 +176,7 @@ test "a cooling tank has to stay cool for the whole period, which may span New Y
 }
 
 test "a damaged file is read or refused, and never crashes" (position: u16, byte: u8) {
-  var source = copy example_file.bytes
+  var source = copy each(example_file, working_example_file).bytes
   source[Int(position) % source.size] = byte
   _ = parse(source) catch e { expect not e.message.is_empty() }
 }

@@ -5,6 +5,7 @@ import server/scenarios { CommandResult, run_command, write_file }
 import ./farm { FishGroup, TankGroup }
 import ./samples {
   buy, counted, example_file, one_tank, plain_farm, plain_file, squeezed, still_farm, stocktake_in,
+  working_example_file,
 }
 
 fn with_farms(scene: fn()) {
@@ -634,5 +635,15 @@ test "compare starts every plan from the stocktake, and names its month" with sc
     """
   with_farms(() => {
     expect run_on(farm, "compare farm.json --runs 1") == CommandResult { stdout: expected }
+  })
+}
+
+test "the working example has caviar from its first month, and room to carry on" with scenarios {
+  with_farms(() => {
+    write_file("working.json", working_example_file.replace("2044", "2031"))
+    rows = rows_of("compare working.json --runs 1")
+    expect rows[0] == "2030-07 to 2031, with 1 run of each plan"
+    expect rows.has("carry-on fits the farm.")
+      and rows.has("First caviar in 2030-07 at the earliest.")
   })
 }

@@ -6,6 +6,7 @@ import ./farm {
 }
 
 pub const example_file: Str = embed "../examples/farm.json"
+pub const working_example_file: Str = embed "../examples/working_farm.json"
 
 // A farm with no luck in it, whose numbers can be worked out by hand. Every fish is a female, who
 // arrives at 1 kg, gains 1 kg a month in warm water and none in cool, and is ripe at 10 months.
