@@ -28,7 +28,8 @@ from a [stocktake](#starting-from-the-fish-that-you-have), and fits its next pur
 A seed stands for one run of luck, and gives the same run in every command. The exit code is 0
 whatever the verdict, 1 for a mistake in the farm file, and 2 for a wrong command line or a file that
 can't be read. Ten years of a farm that buys a million fish a year take a minute or two and 1 GB for
-each run. With over a thousand tanks, that time doubles, and a run takes 1.5 GB.
+each run. With over a thousand tanks, that time doubles, and a run takes 1.5 GB. A stocktake takes about
+260 MB for each million fish in each run, so memory runs out long before a group's limit of a billion.
 
 ## The farm file
 Start from [examples/farm.json](examples/farm.json). Its figures are made up, loosely after Siberian
