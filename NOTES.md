@@ -26,9 +26,7 @@
 - A harvest takes place in any month, and kills the fish. Eggs aren't checked again in a cooling tank.
 - A stocktake is a fact, and no move. A tank that it finds over its limit is only called overcrowded if
   it's still over at a month's end.
-- A counted fish's reading is kept for life, even if it's wrong. An unchecked one is checked as usual.
-- Outside cooling tanks, a counted female hasn't been ripe before. In one, she's truly female, and her
-  ripe months begin at the stocktake, however long she has cooled.
+- A counted fish in a cooling tank has all her ripe months ahead, however long she has cooled.
 - A group's `cool_months` are taken at the farm's word, even if the file's water was warm in them.
 - A tank's limit goes by what its fish weigh. The farm weighs them exactly on each day that it moves any.
 - Crowding neither slows nor kills fish. The reports show the load that a plan asks of the tanks, and

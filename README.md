@@ -86,8 +86,8 @@ after `first_year`, since a part year would look lean.
 - A reading is kept for life, but may be wrong. True sex is drawn from the reading, `female_percent`
   and `sex_wrong_percent`. At 80% female and 10% wrong, 4 in 13 of those read as male are female. A
   reading that those figures rule out is taken as true. Unchecked fish go by `female_percent` alone.
-- The default development supposes that a fish has always lived in water like its tank's. If it
-  hasn't, give `development_months`.
+- The default development supposes that a fish has always lived in water like its tank's, or for a
+  cooling fish, at a pace of 1. If it hasn't, give `development_months`.
 - Outside cooling tanks, a female hasn't been ripe before. Her first ripening is drawn among the times
   that she hasn't passed, so a sorting in the stocktake's own month finds hardly any ripe. If
   practically no time is left, she's ripe from the stocktake.
