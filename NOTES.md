@@ -1,10 +1,11 @@
 # Notes
 
 ## Open questions about the spec
-- **When are "practically none" of a counted female's ripening times left?** When fewer than one
-  female in a million would first ripen later than her development. She's then ripe from the
-  stocktake. For the examples' species that's past 132 months of development. One who's just short
-  of that waits three or four more, on average. A smaller share would only move that step later.
+- **What if a purchase's fish don't all fit in the tank that it names?** The ticket delivers them all
+  there, but rule 2 forbids overloading it, and rule 3 forbids a shortage while its stage has room. So
+  the named tank takes as many as fit, and the rest go to the other tanks of its stage, as any fish
+  would. Only those that fit in none are turned away, as a shortage of that stage's space. That splits
+  the batch. To turn the rest away at once, rule 3 would need an exception.
 
 ## Rules that must always hold
 1. Every fish is in exactly one tank, or is recorded as sold, harvested or dead. One that has left
@@ -19,6 +20,7 @@
 7. A ripe female is never sent to a cooling tank if another with room would have her harvested sooner.
 8. A fish in which eggs have been found is never sold as a male.
 9. With one seed, every plan starts from the very same counted fish.
+10. No bought fish is ever delivered to a cooling tank.
 
 ## Other rules
 - Each month begins with the harvest, then the sorting if one is due, then the deliveries. The fish
@@ -27,13 +29,17 @@
 - A stocktake is a fact, and no move. A tank that it finds over its limit is only called overcrowded if
   it's still over at a month's end.
 - A counted fish in a cooling tank has all her ripe months ahead, however long she has cooled.
+- A counted female is ripe from the stocktake if "practically none" of her ripening times are left:
+  fewer than one female in a million would first ripen later than her development.
 - A group's `cool_months` are taken at the farm's word, even if the file's water was warm in them.
 - A tank's limit goes by what its fish weigh. The farm weighs them exactly on each day that it moves any.
 - Crowding neither slows nor kills fish. The reports show the load that a plan asks of the tanks, and
   the output that it would give if the fish bore that load.
-- A delivery is a move, always to the nursery. Fish that don't fit are turned away and reported as a
-  shortage. They're never counted as bought, or delivered later.
-- A month's deliveries come in the file's order, whatever their fish weigh.
+- A delivery is a move, to the tank that its purchase names, or else to the nursery. Fish that fit nowhere
+  in that stage are turned away and reported as a shortage. They're never counted as bought, or
+  delivered later.
+- A month's deliveries come in the file's order, whatever their fish weigh, and whether or not they name
+  a tank. No room is kept for a later one.
 - A fish's first clear sex reading is trusted for life. An egg check never finds eggs that aren't
   there, and doesn't reveal a male, so a male that's read as female stays until he's too old.
 - At a sorting, sales come first, then the moves to cooling, maturing and growing tanks, and then
