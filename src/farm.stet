@@ -96,6 +96,7 @@ pub data Purchase {
   fish: FishCount,
   kg_each: FishWeight,
   age_months: Age,
+  tank: Name? = none,  // Without one, the fish go to the nursery.
 }
   where last is none or every_months is not none, "has a last month, so it needs every_months",
     (last else first) >= first, "has its last month before its first"
@@ -245,8 +246,27 @@ fn Farm.find_mistake(self) -> Text? {
     }
   }
 
+  if find_delivery_mistake(@plans, tanks) is some(message) { return message }
+
   stocktake = try @stocktake
   @find_start_mistake(stocktake.month) else find_group_mistake(stocktake.groups, tanks)
+}
+
+// Looks for a purchase that names a tank that it can't be delivered to.
+fn find_delivery_mistake(plans: [Plan], tanks: [Tank]) -> Text? {
+  ids = ids_by_name(tanks)
+  for plan in plans {
+    for purchase in plan.purchases {
+      name = purchase.tank else continue
+      place = "plan {plan.name} buys fish for tank {name}"
+      id = ids.get(name) else return "{place}, but there's no such tank"
+      if tanks[id].stage == :cooling {
+        return "{place}, but fish can't be delivered to a cooling tank"
+      }
+    }
+  }
+
+  none
 }
 
 // Looks for what doesn't agree with a stocktake in this month.

@@ -169,6 +169,25 @@ test "any group may be in any tank, but only females are cooling, and only they 
     == if tank == "C" { group.read_as == :female } else { group.cool_months == 0 }
 }
 
+test "any purchase may name a tank, by its exact name, unless it's a cooling tank" {
+  var farm = plain_farm()
+  tank = each("N", "G1", "G2", "M", "C", "G", "G3", "N1", "g1", "G1 ")
+  if each(false, true) {
+    farm.stocktake = stocktake_in(1, [counted("C", 1, 1, 1, :female)])
+  }
+
+  edit purchases = farm.plans[each(0, 1)].purchases
+  purchases.insert(each(0, 1), Purchase { ..purchases[0], tank })
+  expect is_accepted(farm) == (tank is "N" | "G1" | "G2" | "M")
+}
+
+test "a purchase's tank is one name" {
+  expect complaint(`"fish": 20`, `"fish": 20, "tank": ""`)
+    == `"plans[1].purchases[0].tank": can't be blank`
+  expect complaint(`"fish": 20`, `"fish": 20, "tank": ["G1", "G2"]`)
+    == `"plans[1].purchases[0].tank": must be a string`
+}
+
 test "a cooling tank has to stay cool for the whole period, which may span New Year" {
   expect complaint("[8]", "[10, 15, 15, 15, 15, 15, 15, 15, 15, 15, 15, 10]") == "accepted"
   expect complaint("[8]", "[8, 15, 8, 15, 15, 15, 15, 15, 15, 15, 15, 15]")

@@ -647,3 +647,29 @@ test "the working example has caviar from its first month, and room to carry on"
       and rows.has("First caviar in 2030-07 at the earliest.")
   })
 }
+
+test "a purchase for an unknown tank is a mistake, in any plan and for every command"
+    with scenarios {
+  var farm = still_farm(
+    [TankGroup { ..one_tank("Grow", :growing, 200.0), count: 2 }],
+    [buy(2, 5, 1, age_months: 0)],
+  )
+  farm.plans.push(Plan { name: "q", purchases: [buy(2, 5, 1, age_months: 0, tank: "Grow")] })
+  with_farms(() => {
+    expect run_on(farm, each(every_command))
+      == refusal(1, "farm.json: plan q buys fish for tank Grow, but there's no such tank")
+  })
+}
+
+test "a purchase for a cooling tank is a mistake, for every command" with scenarios {
+  farm = still_farm(
+    [one_tank("Chill", :cooling, 200.0, [8.0])],
+    [buy(2, 5, 8, age_months: 70, tank: "Chill")],
+  )
+  with_farms(() => {
+    expect run_on(farm, each(every_command)) == refusal(
+      1,
+      "farm.json: plan p buys fish for tank Chill, but fish can't be delivered to a cooling tank",
+    )
+  })
+}

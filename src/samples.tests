@@ -66,8 +66,9 @@ pub fn buy(
   fish: FishCount,
   kg_each: FishWeight,
   age_months: Age,
+  tank: Name? = none,
 ) -> Purchase {
-  Purchase { first: time.YearMonth { year: 2030, month }, fish, kg_each, age_months }
+  Purchase { first: time.YearMonth { year: 2030, month }, fish, kg_each, age_months, tank }
 }
 
 pub fn counted(
