@@ -2,7 +2,7 @@
 //
 // Fish are handled heaviest first, and each goes to the tank that would be least full with it. That
 // keeps a stage's tanks about equally full, and spreads the young, fast-growing fish among them.
-// Among cooling tanks, an earlier harvest comes before that.
+// Among cooling tanks, an earlier harvest comes before that, and in a delivery, a named tank does.
 import ./farm { CalendarMonth, Rules, Stage, Tank }
 import ./sorting { Card, months_to_harvest }
 import ./sorting_orders {
@@ -114,29 +114,49 @@ pub spec fn load_with(loads: [Kg], places: [TankId], weight: Weight, tank: Int) 
   (loads.get(tank)?.units else 0) + places.sum(id => if id == tank { weight.units } else { 0 })
 }
 
-// Returns a tank for each fish of a delivery, as far as they fit.
-pub fn place_delivery(tanks: [Tank], loads: [Kg], fish: Size, weight: Weight) -> List<TankId> {
-  require loads.size == tanks.size
+// The stage that a delivery is for.
+pub fn delivery_stage(tanks: [Tank], named: TankId?) -> Stage {
+  if named is some(id) { tanks[id].stage } else { :nursery }
+}
+
+// Returns a tank for each fish of a delivery, as far as they fit. A named tank takes all that it
+// has room for. The rest go to the others of its stage, since there's no shortage while they have
+// room.
+pub fn place_delivery(
+  tanks: [Tank],
+  loads: [Kg],
+  fish: Size,
+  weight: Weight,
+  named: TankId? = none,
+) -> List<TankId> {
+  require loads.size == tanks.size, named is none or (named else 0) < tanks.size
+  spec wanted = delivery_stage(tanks, named)
   claim result.size <= fish
 
   // Each fish fits, after those before it.
   claim every at, id in result {
     id < tanks.size
-      and has_room(tanks[id], load_with(loads, result[..at], weight, id), :nursery, weight)
+      and has_room(tanks[id], load_with(loads, result[..at], weight, id), wanted, weight)
   }
 
-  // A fish is left over only when the whole nursery is full.
+  // A fish is left over only when the whole stage is full.
   claim result.size == fish or every id, tank in tanks {
-    not has_room(tank, load_with(loads, result, weight, id), :nursery, weight)
+    not has_room(tank, load_with(loads, result, weight, id), wanted, weight)
   }
 
+  stage = delivery_stage(tanks, named)
   var layout = Layout(tanks, loads), places = List<TankId>()
   while places.size < fish {
     invariant every id in 0..tanks.size {
       layout.loads[id].units == load_with(loads, places, weight, id)
     }
 
-    tank = layout.choose_tank(:nursery, weight, _ => 0) else break
+    tank = if named is some(id) and layout.loads[id] + weight <= tanks[id].limit {
+      id
+    } else {
+      layout.choose_tank(stage, weight, _ => 0) else break
+    }
+
     layout.loads[tank] += weight
     places.push(tank)
   }

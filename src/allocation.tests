@@ -388,6 +388,32 @@ test "each delivered fish goes to the tank that would be least full with it" (
   }
 }
 
+test "a delivery may fill its named tank exactly, and a milligram more goes elsewhere" {
+  tanks = three_tanks(:growing)
+  expect place_delivery(tanks, [0, 98, 0], 2, 1, named: 1) == [1, 1]
+  expect place_delivery(tanks, [0, 98.000001, 0], 2, 1, named: 1) == [1, 0]
+}
+
+// Some of the tanks are over their limits already.
+test "a delivered fish goes to its named tank, or if that's full, to the least full of that stage" (
+  nurseries: [Sketch; 2],
+  growers: [Sketch; 3],
+  named: SomeTank,
+  fish: Few,
+  tenths_each: Few,
+) {
+  tanks = sketched_tanks(nurseries, :nursery) + sketched_tanks(growers, :growing)
+  weight = Kg.units(tenths_each * 100_000)
+  var loads = sketched_loads(nurseries) + sketched_loads(growers)
+  places = place_delivery(tanks, loads, fish, weight, named)
+  for at in 0..fish {
+    roomy = tanks_with_room(tanks, loads, tanks[named].stage, weight)
+    expect places.get(at)
+      == if roomy.has(named) { named } else { least_full(roomy, tanks, loads, weight) }
+    if places.get(at) is some(id) { loads[id] += weight }
+  }
+}
+
 test "each fish that's moved or thinned goes to the tank that would be least full with it" (
   nurseries: [Sketch; 2],
   growers: [Sketch; 4],

@@ -186,6 +186,13 @@ pub fn Purchase.is_due(self, month: time.YearMonth) -> Bool {
   @first <= month <= (@last else month) and @first.months_until(month) % interval == 0
 }
 
+// The tank that a purchase names, if it names one.
+pub fn Purchase.find_tank(self, tanks: [Tank]) -> TankId? {
+  name = try @tank
+  id = tanks.find_where(tank => tank.name == name) else panic("a purchase's tank was checked")
+  id
+}
+
 pub fn Rules.is_cool(self, celsius: F64) -> Bool { celsius <= @cooling_max_celsius }
 
 pub data InvalidFarm { message: Text }

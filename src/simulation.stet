@@ -512,7 +512,9 @@ fn Simulation.deliver(edit self, purchase: Purchase, edit log: MonthLog) {
   claim overloads_none(old @stock, @stock)
 
   spec loads = @stock.loads
-  places = allocation.place_delivery(@tanks, @stock.loads, purchase.fish, purchase.kg_each)
+  named = purchase.find_tank(@tanks)
+  stage = allocation.delivery_stage(@tanks, named)
+  places = allocation.place_delivery(@tanks, @stock.loads, purchase.fish, purchase.kg_each, named)
   var turned_away: Int = purchase.fish
   for at, tank in places {
     invariant turned_away == purchase.fish - at
@@ -532,10 +534,10 @@ fn Simulation.deliver(edit self, purchase: Purchase, edit log: MonthLog) {
   }
 
   prove @stock.fish.size == first_tag + places.size
-  prove if turned_away > 0 { is_full(@tanks, @stock, :nursery, purchase.kg_each) }
+  prove if turned_away > 0 { is_full(@tanks, @stock, stage, purchase.kg_each) }
 
   if turned_away > 0 {
-    refused = Batch { action: :delivery, from: none, to: :no_room(:nursery) }
+    refused = Batch { action: :delivery, from: none, to: :no_room(stage) }
     log.record(refused, purchase.kg_each, turned_away)
   }
 }

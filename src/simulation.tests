@@ -195,11 +195,11 @@ type Small = Int where 1 <= it <= 3
 type Warmth = Int where 0 <= it <= 2
 type Tens = Int where 1 <= it <= 10
 
-data Order { month: Interval, fish: Few, kg_each: Small, every_months: Interval? }
+data Order { month: Interval, fish: Few, kg_each: Small, every_months: Interval?, tank: u8? }
 
 // The plain farm with tanks of many sizes, water that changes each month, deaths, imperfect checks
-// and several orders. Each fish's growth can still be worked out exactly: it gains a month's
-// development in kilograms, at a pace of 0.5, 0.75 or 1.
+// and several orders, which may name a tank. Each fish's growth can still be worked out exactly: it
+// gains a month's development in kilograms, at a pace of 0.5, 0.75 or 1.
 fn busy_farm(tanks: [(Small, Tens, Warmth); 4], orders: [Order; 3]) -> Farm {
   var farm = plain_farm()
   farm.species.pace_by_celsius = [(8.0, 0.5), (12.0, 1.0)]
@@ -220,12 +220,14 @@ fn busy_farm(tanks: [(Small, Tens, Warmth); 4], orders: [Order; 3]) -> Farm {
     farm.tanks.push(farm.TankGroup { ..group, name: "spare {at}", count: 1, cubic_meters: 1.5 })
   }
 
+  open_tanks = farm.list_tanks().filter(tank => tank.stage != :cooling)
   farm.plans[0].purchases = orders.map(order => Purchase {
     first: time.YearMonth { year: 2030, month: order.month },
     every_months: order.every_months,
     fish: order.fish,
     kg_each: Kg.units(order.kg_each * 1_000_000),
     age_months: 1,
+    tank: order.tank.map(number => open_tanks[Int(number) % open_tanks.size].name),
   })
 
   farm
