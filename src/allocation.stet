@@ -139,6 +139,14 @@ pub fn place_delivery(
       and has_room(tanks[id], load_with(loads, result[..at], weight, id), wanted, weight)
   }
 
+  // A fish goes to another tank only when the named one has no room for it.
+  claim if named is some(first_choice) {
+    every at, id in result {
+      load = load_with(loads, result[..at], weight, first_choice)
+      id == first_choice or not has_room(tanks[first_choice], load, wanted, weight)
+    }
+  }
+
   // A fish is left over only when the whole stage is full.
   claim result.size == fish or every id, tank in tanks {
     not has_room(tank, load_with(loads, result, weight, id), wanted, weight)

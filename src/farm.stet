@@ -186,8 +186,19 @@ pub fn Purchase.is_due(self, month: time.YearMonth) -> Bool {
   @first <= month <= (@last else month) and @first.months_until(month) % interval == 0
 }
 
+// Whether this is the tank that a purchase names.
+pub spec fn Purchase.names(self, tank: Tank) -> Bool { @tank is some(name) and tank.name == name }
+
+// The stage that a purchase's fish are bought for.
+pub spec fn Purchase.stage_in(self, tanks: [Tank]) -> Stage {
+  tanks.first_where(tank => @names(tank))?.stage else :nursery
+}
+
 // The tank that a purchase names, if it names one.
 pub fn Purchase.find_tank(self, tanks: [Tank]) -> TankId? {
+  claim (result is none) == (@tank is none)
+  claim result == tanks.find_where(tank => @names(tank))
+
   name = try @tank
   id = tanks.find_where(tank => tank.name == name) else panic("a purchase's tank was checked")
   id

@@ -160,8 +160,19 @@ spec fn cools_none(before: Simulation, after: Simulation) -> Bool {
   }
 }
 
-spec fn count_due(purchases: [Purchase], month: time.YearMonth) -> Int {
-  purchases.sum(purchase => if purchase.is_due(month) { purchase.fish } else { 0 })
+spec fn count_due(
+  stage: Stage,
+  tanks: [Tank],
+  purchases: [Purchase],
+  month: time.YearMonth,
+) -> Int {
+  purchases.sum(purchase => {
+    if purchase.is_due(month) and purchase.stage_in(tanks) == stage { purchase.fish } else { 0 }
+  })
+}
+
+spec fn count_in_stage(stage: Stage, tanks: [Tank], fish: [Entry]) -> Int {
+  fish.count(entry => entry.place is :tank(id) and tanks.get(id)?.stage == stage)
 }
 
 // The work is done as the month begins, in an order that frees space before it's needed.
@@ -186,11 +197,12 @@ fn Simulation.run_month(edit self, month: time.YearMonth) -> MonthLog {
 
   // The month's log has every shortage: the moves that found no tank, and the fish that were due
   // and didn't arrive.
-  spec due = count_due((old @plan).purchases, month)
-  claim every stage: Stage {
-    arrived = @stock.fish.size - (old @stock).fish.size
-    result.refused(stage)
-      == unplaced_so_far(stage) + if stage == :nursery { due - arrived } else { 0 }
+  claim any Simulation.deliver_due(stocked, _, _) returned _ {
+    stocked.stock.fish.size == @stock.fish.size and every stage: Stage {
+      due = count_due(stage, @tanks, (old @plan).purchases, month)
+      arrived = count_in_stage(stage, @tanks, stocked.stock.fish[(old @stock).fish.size..])
+      result.refused(stage) == unplaced_so_far(stage) + due - arrived
+    }
   }
 
   // There's a sorting in just the months that the farm names.
@@ -202,19 +214,8 @@ fn Simulation.run_month(edit self, month: time.YearMonth) -> MonthLog {
   var log = MonthLog { month }
   @harvest(edit log)
   if @farm.rules.sorting_months.has(month.month) { @sort(month.month, edit log) }
-  spec sorted = log
-  prove every stage: Stage { sorted.refused(stage) == unplaced_so_far(stage) }
-  for at, purchase in @plan.purchases {
-    invariant cools_none(old self, self)
-    invariant every stage: Stage {
-      turned_away =
-        count_due(@plan.purchases[..at], month) - (@stock.fish.size - (old @stock).fish.size)
-      log.refused(stage) == sorted.refused(stage) + if stage == :nursery { turned_away } else { 0 }
-    }
-
-    if purchase.is_due(month) { @deliver(purchase, edit log) }
-  }
-
+  prove every stage: Stage { log.refused(stage) == unplaced_so_far(stage) }
+  @deliver_due(month, edit log)
   @grow(month.month, edit log)
   log.loads = @stock.loads
   log
@@ -491,22 +492,62 @@ spec fn is_full(tanks: [Tank], stock: Stock, stage: Stage, weight: Weight) -> Bo
   }
 }
 
+fn Simulation.deliver_due(edit self, month: time.YearMonth, edit log: MonthLog) {
+  spec first_tag = (old @stock).fish.size
+  claim every stage: Stage {
+    due = count_due(stage, @tanks, @plan.purchases, month)
+    arrived = count_in_stage(stage, @tanks, @stock.fish[first_tag..])
+    log.refused(stage) == (old log).refused(stage) + due - arrived
+  }
+
+  claim harvests_none(old @stock, @stock) and cools_none(old self, self)
+
+  for at, purchase in @plan.purchases {
+    invariant harvests_none(old @stock, @stock) and cools_none(old self, self)
+    invariant every stage: Stage {
+      due = count_due(stage, @tanks, @plan.purchases[..at], month)
+      arrived = count_in_stage(stage, @tanks, @stock.fish[first_tag..])
+      log.refused(stage) == (old log).refused(stage) + due - arrived
+    }
+
+    if not purchase.is_due(month) { continue }
+    spec earlier = @stock.fish
+    @deliver(purchase, edit log)
+    spec added = @stock.fish[earlier.size..]
+    prove @stock.fish[first_tag..] == earlier[first_tag..] + added
+    prove every stage: Stage {
+      count_in_stage(stage, @tanks, added)
+        == if stage == purchase.stage_in(@tanks) { added.size } else { 0 }
+    }
+  }
+}
+
 fn Simulation.deliver(edit self, purchase: Purchase, edit log: MonthLog) {
-  // Each fish either goes into a nursery tank, or is logged as a shortage.
+  // Each fish either goes into a tank of the stage that it's bought for, or is logged as a
+  // shortage.
+  spec wanted = purchase.stage_in(old @tanks)
   spec first_tag = (old @stock).fish.size
   spec end_tag = first_tag + purchase.fish
   claim @stock.fish.size <= end_tag
   claim every stage: Stage {
     log.refused(stage)
-      == (old log).refused(stage) + if stage == :nursery { end_tag - @stock.fish.size } else { 0 }
+      == (old log).refused(stage) + if stage == wanted { end_tag - @stock.fish.size } else { 0 }
   }
 
+  claim (old @stock).fish.is_prefix_of(@stock.fish)
   claim every entry in @stock.fish[first_tag..] {
-    entry.weight == purchase.kg_each and entry.place is :tank(id) and @tanks[id].stage == :nursery
+    entry.weight == purchase.kg_each and entry.place is :tank(id) and @tanks[id].stage == wanted
+  }
+
+  // A fish misses the tank that was named only if that has no room for it.
+  claim if @tanks.find_where(tank => purchase.names(tank)) is some(id) {
+    @stock.loads[id].units + purchase.kg_each.units > @tanks[id].limit.units
+      or (@stock.fish.size == end_tag
+        and every entry in @stock.fish[first_tag..] { entry.place == :tank(id) })
   }
 
   // The shortage is real.
-  claim if @stock.fish.size < end_tag { is_full(@tanks, @stock, :nursery, purchase.kg_each) }
+  claim if @stock.fish.size < end_tag { is_full(@tanks, @stock, wanted, purchase.kg_each) }
 
   claim harvests_none(old @stock, @stock) and cools_none(old self, self)
   claim overloads_none(old @stock, @stock)
