@@ -204,6 +204,14 @@ pub fn Purchase.find_tank(self, tanks: [Tank]) -> TankId? {
   id
 }
 
+// Whether each tank that the plan names exists, and isn't a cooling tank.
+pub spec fn Plan.can_deliver_to(self, tanks: [Tank]) -> Bool {
+  every purchase in @purchases {
+    (purchase.tank is none or tanks.any(tank => purchase.names(tank)))
+      and purchase.stage_in(tanks) != :cooling
+  }
+}
+
 pub fn Rules.is_cool(self, celsius: F64) -> Bool { celsius <= @cooling_max_celsius }
 
 pub data InvalidFarm { message: Text }
@@ -223,6 +231,10 @@ pub fn parse(source: [u8]) -> Farm {
   claim if succeeds and result.stocktake is some(stocktake) {
     stocktake.month.year == result.first_year
       and (stocktake.month.month == 1 or result.steady_from_year > result.first_year)
+  }
+
+  claim if succeeds {
+    every plan in result.plans { plan.can_deliver_to(result.list_tanks()) }
   }
 
   farm = json.decode_strict<Farm>(source, accepts_non_finite: false) catch e {
@@ -272,13 +284,15 @@ fn Farm.find_mistake(self) -> Text? {
 
 // Looks for a purchase that names a tank that it can't be delivered to.
 fn find_delivery_mistake(plans: [Plan], tanks: [Tank]) -> Text? {
-  ids = ids_by_name(tanks)
+  claim (result is none) == every plan in plans { plan.can_deliver_to(tanks) }
+
   for plan in plans {
     for purchase in plan.purchases {
       name = purchase.tank else continue
       place = "plan {plan.name} buys fish for tank {name}"
-      id = ids.get(name) else return "{place}, but there's no such tank"
-      if tanks[id].stage == :cooling {
+      tank =
+        tanks.first_where(each => each.name == name) else return "{place}, but there's no such tank"
+      if tank.stage == :cooling {
         return "{place}, but fish can't be delivered to a cooling tank"
       }
     }

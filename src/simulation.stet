@@ -54,6 +54,13 @@ pub fn run(farm: Farm, plan: Plan, seed: Int) -> List<YearLog> uses nothing {
   claim never uses Stock.count_in except [Simulation.new, Stock.receive]
   claim Simulation.new.calls.size == 1
 
+  // No bought fish is ever put in a cooling tank. Every plan of an accepted file meets the
+  // condition.
+  spec tanks = farm.list_tanks()
+  claim before Stock.receive(_, id, _) {
+    if plan.can_deliver_to(tanks) { tanks.get(id) is some(tank) and tank.stage != :cooling }
+  }
+
   var simulation = Simulation(farm, plan, seed), years = List<YearLog>()
   for year in farm.first_year..=farm.last_year {
     var months = List<MonthLog>()
@@ -103,6 +110,7 @@ fn Simulation.new(farm: Farm, plan: Plan, seed: Int) -> Simulation {
 
   claim identical(result.farm, farm)
     and identical(result.tanks, farm.list_tanks())
+    and identical(result.plan, plan)
     and result.seed == seed
 
   tanks = farm.list_tanks()
@@ -538,6 +546,8 @@ fn Simulation.deliver(edit self, purchase: Purchase, edit log: MonthLog) {
   claim every entry in @stock.fish[first_tag..] {
     entry.weight == purchase.kg_each and entry.place is :tank(id) and @tanks[id].stage == wanted
   }
+
+  claim before Stock.receive(_, id, _) { (old @tanks).get(id)?.stage == wanted }
 
   // A fish misses the tank that was named only if that has no room for it.
   claim if @tanks.find_where(tank => purchase.names(tank)) is some(id) {
