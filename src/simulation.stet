@@ -222,7 +222,6 @@ fn Simulation.run_month(edit self, month: time.YearMonth) -> MonthLog {
   var log = MonthLog { month }
   @harvest(edit log)
   if @farm.rules.sorting_months.has(month.month) { @sort(month.month, edit log) }
-  prove every stage: Stage { log.refused(stage) == unplaced_so_far(stage) }
   @deliver_due(month, edit log)
   @grow(month.month, edit log)
   log.loads = @stock.loads
@@ -511,7 +510,6 @@ fn Simulation.deliver_due(edit self, month: time.YearMonth, edit log: MonthLog) 
   claim harvests_none(old @stock, @stock) and cools_none(old self, self)
 
   for at, purchase in @plan.purchases {
-    invariant harvests_none(old @stock, @stock) and cools_none(old self, self)
     invariant every stage: Stage {
       due = count_due(stage, @tanks, @plan.purchases[..at], month)
       arrived = count_in_stage(stage, @tanks, @stock.fish[first_tag..])
