@@ -1,6 +1,6 @@
 #!/bin/sh
 # Runs the built program on a farm of 200 tanks that's offered half a million fish, and checks that
-# its reports agree with each other.
+# its reports agree with each other. Then it offers a billion fish to one named tank.
 set -eu
 
 cat > farm.json <<'JSON'
@@ -61,3 +61,11 @@ expect_same refusals "$(grep REFUSED moves.txt | fish_in_moves).0" \
   "$(tr -d , < compare.txt | awk '/^large .*% / { print $4; exit }')"
 expect_same caviar "$(yearly 9)" "$(tr -d , < compare.txt | awk '/^203[0-9]  / { print $2 }')"
 grep -q '^large runs out of space' compare.txt
+
+# Each of the 70 growing tanks holds 10,000 of these fish, and the named one is filled first.
+sed 's/"last_year": 2039/"last_year": 2030/; s/"steady_from_year": 2037/"steady_from_year": 2030/
+  s/"fish": 50000, "kg_each": 0.02/"fish": 1000000000, "kg_each": 0.5, "tank": "G70"/' farm.json > named.json
+"$PROGRAM" moves named.json large | grep ' deliver ' > named.txt
+expect_same "named tank" "G70 10,000" "$(awk 'NR == 1 { print $4, $5 }' named.txt)"
+expect_same "its stage" 700000 "$(grep ' G[0-9]' named.txt | fish_in_moves)"
+expect_same "turned away" 999300000 "$(grep 'shortage of growing' named.txt | fish_in_moves)"
