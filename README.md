@@ -41,7 +41,7 @@ level beyond its ends.
 | `first_year`, `last_year` | The years to run. Without a `stocktake`, the farm starts empty in January. |
 | `steady_from_year` | Steadiness is judged from this year on, to leave out the years of building up. |
 | `tanks` | Groups of `count` like tanks (1 by default), with at least one of each `stage`: `nursery`, `growing`, `maturing` and `cooling`. A tank's limit is `cubic_meters` times `max_kg_per_cubic_meter`. `water_celsius` has one temperature, or 12 from January on. |
-| `plans` | Each has a `name` and `purchases`: so many `fish` of `kg_each` and `age_months`, in the month `first`. With `every_months` it repeats, until `last` if that's given. A `first` before `first_year` or after `last_year` is a mistake in the file, but `last` may lie beyond. |
+| `plans` | Each has a `name` and `purchases`: so many `fish` of `kg_each` and `age_months`, in the month `first`. With `every_months` it repeats, until `last` if that's given. A `first` before `first_year` or after `last_year` is a mistake in the file, but `last` may lie beyond. The fish go to the nursery, unless the purchase [names a `tank`](#buying-fish-for-one-tank). |
 | `stocktake` | Optional: the fish that the farm has today, as described below. |
 | **`species`** | |
 | `female_percent` | The share of females (50 by default). |
@@ -61,6 +61,21 @@ level beyond its ends.
 | `check_eggs_from_months`, `give_up_at_months` | From the first age, a fish that wasn't read as male is checked at each sorting, and goes to a cooling tank if it's found ripe. From the second, any fish that isn't cooling or found ripe is sold. Finding eggs counts as a clear female reading. |
 | `thin_above_percent` | At a sorting, a tank that's fuller than this gives its heaviest fish to the emptier tanks of its stage. |
 | `cooling_months`, `cooling_max_celsius` | A fish is harvested after this many months in a row in a cooling tank that's no warmer than this. |
+
+## Buying fish for one tank
+    {"first": "2027-04", "fish": 1000, "kg_each": 2, "age_months": 18, "tank": "G2"}
+
+A purchase's optional `tank` is the name of one nursery, growing or maturing tank. Its fish are
+delivered there, however empty the others are, and so is each delivery of a standing order. A cooling
+tank, or a name that no tank has, is a mistake in the file. `G` is one where the tanks are `G1` and `G2`.
+
+**A delivery never overloads a tank, even one that it names.** That tank takes as many fish as fit, and
+the rest go to the other tanks of its stage, as **moves** shows. Those that fit in none are turned away,
+as a shortage of that stage's space.
+
+The name only counts on arrival, which is after the month's sorting. The fish arrive unchecked, even in
+a maturing tank, and their development is their age. From the next sorting on, they're checked, sold,
+moved and thinned like the other fish in their tank.
 
 ## Starting from the fish that you have
     "stocktake": {"month": "2030-07", "groups": [
@@ -96,6 +111,7 @@ after `first_year`, since a part year would look lean.
 ## Which tank a fish goes to
 In deliveries, moves and thinning alike, a fish goes to the tank of its stage, among those with room,
 that would be least full with it. An exact tie goes to the first in the file. So sizes are mixed.
+A purchase that names a tank fills that one first.
 
 Among cooling tanks with room, a ripe female goes to the one where she'd be harvested soonest if she
 were left there, by the file's temperatures. This month counts, and so do the unbroken cool months that
@@ -130,6 +146,11 @@ logs for the reports, and what the reports then print.
   log counts exactly the fish that were refused or turned away. Reading a log finds that count again,
   and each tank that ended the month over its limit, and no other. The kilograms refused, and the months
   in which a purchase is due, are only tested.
+- **A purchase goes to the tank that it names.** A fish misses that tank only if it has no room for it,
+  and is never delivered to another stage. Without a name, it's delivered to the nursery. That a month's
+  deliveries come after its sorting, and in the file's order, is only tested.
+- **No bought fish is delivered to a cooling tank.** In an accepted file, each tank that a purchase names
+  exists and isn't a cooling tank, and no run of such a plan delivers to one.
 - **Sorting goes by what was measured.** It's handed only the tanks' loads, and each fish's tank, weight,
   age, cool months and check results. Each check that's due is made once, with the farm's own error
   rates, and no other is made. A first clear sex reading is kept for life, and an egg check never finds
