@@ -124,59 +124,58 @@ keep growing, so a tank can still outgrow its limit, even while another has room
 reports call overcrowding. [NOTES.md](NOTES.md) has the finer rules.
 
 ## What's proved and what's tested
-The proofs cover every farm, plan and seed, from the record of fish up to one whole month of a run.
-They're about runs that finish: that a run never crashes is only tested. So is gathering the months'
-logs for the reports, and what the reports then print.
+The proofs hold for every farm, plan and seed, and cover a run's start and each of its months. Three
+things that they all rest on are only tested:
+- that each tank gets the name, stage, limit and water that the farm file gives it
+- that a run never crashes, since the proofs are about runs that finish
+- that the reports rightly gather and print each month's log, which is the run's list of what happened.
 
 **Proved**
 - **Every fish is accounted for.** Each is in exactly one tank, or is sold, harvested or dead, and is
-  counted once. One that has left never changes. The fish that a run grows, examines and harvests from
-  are exactly those that the record has in tanks, each once.
-- **A run starts with just the counted fish.** Each is in its own tank, with its group's weight, age,
-  reading and cool months. The rest of it depends only on the farm and the seed, and not on the plan.
-  The estimates of its sex, development and ripening are only tested, and so is the table that
-  `years` prints of these fish.
+  counted once. One that has left never changes. A run grows, checks and harvests only the fish that are
+  in tanks, and overlooks none of them.
+- **A run starts with just the counted fish.** Each is in its group's tank, with its group's weight, age,
+  reading and cool months. With one seed, it's the very same fish in every plan. The estimates of its
+  sex, development and ripening are only tested.
 - **Only growth or the stocktake overloads a tank.** A tank's load is the weight of exactly the fish in
-  it, and the record refuses a move or a delivery exactly when it would take the tank over its limit.
-  Nothing but the stocktake adds a fish without that test. Working out the limits from the farm file is
-  only tested.
+  it, and no move or delivery takes that over the tank's limit.
 - **Every shortage is real.** A move or a delivery is refused only if no tank of that stage has room
-  for the fish when its turn comes. The record never refuses a tank that was planned.
+  for the fish when its turn comes.
 - **Every shortage is logged.** A refused move leaves the fish where it was. For each stage, a month's
-  log counts exactly the fish that were refused or turned away. Reading a log finds that count again,
-  and each tank that ended the month over its limit, and no other. The kilograms refused, and the months
-  in which a purchase is due, are only tested.
-- **A purchase goes to the tank that it names.** A fish misses that tank only if it has no room for it,
-  and is never delivered to another stage. Without a name, it's delivered to the nursery. That a month's
-  deliveries come after its sorting, and in the file's order, is only tested.
-- **No bought fish is delivered to a cooling tank.** In an accepted file, each tank that a purchase names
-  exists and isn't a cooling tank, and no run of such a plan delivers to one.
-- **Sorting goes by what was measured.** It's handed only the tanks' loads, and each fish's tank, weight,
-  age, cool months and check results. Each check that's due is made once, with the farm's own error
+  log counts exactly the fish that were refused or turned away. The search for trouble in a log finds just
+  those shortages, and just the tanks that ended the month over their limits. The kilograms refused, and
+  the months in which a purchase is due, are only tested.
+- **A delivery fills its named tank first.** A fish misses that tank only if there's no room for it there,
+  and is never delivered to another stage. Without a name, it's delivered to the nursery. That each
+  delivery is given its own purchase's tank and weight is only tested. So is the order of a month's
+  deliveries: after its sorting, and as in the file.
+- **No bought fish is delivered to a cooling tank.** A file is accepted only if each tank that its
+  purchases name exists and isn't a cooling tank, and no run of its plans delivers to one.
+- **Sorting goes by what was measured.** Of the fish, it knows only the tanks' loads, and each one's tank,
+  weight, age, cool months and check results. Each check that's due is made once, with the farm's own error
   rates, and no other is made. A first clear sex reading is kept for life, and an egg check never finds
   eggs that aren't there. How often the checks err is only tested.
 - **A fish in which eggs were found is never sold as a male.** Eggs give her a female reading, which
-  she keeps, and the rule sells as a male only a fish that's read as one. The reason that the log
-  gives for a sale is only tested.
-- **Sorting does what its rule says.** In each sorting month, a fish is sold, stays in its stage or
-  moves on as the rule decides, or else that stage has a shortage. The rule sends a fish to cool exactly
-  when it's found ripe that day and isn't cooling already. It never sends a fish back a stage. It sells
-  only those read as male or too old, and none that's cooling or was found ripe that day. The weights at
-  which it moves and sells fish are only tested. So is which fish are thinned, and that a fish goes
-  to the least full tank.
+  she keeps, and only a fish that's read as male is sold as one.
+- **A sorting carries out what it decides.** Each fish is sold, stays in its stage or moves on as decided,
+  unless the stage that it's bound for has a shortage. A fish is sent to cool exactly when it's found ripe
+  that day and isn't cooling already. None is sent back a stage. A fish is sold only if it's read as male or
+  too old, and never if it's cooling or was found ripe that day. The other decisions are only tested: that
+  males and old fish do get sold, which fish go on to growing and maturing tanks, which are thinned, and
+  that each goes to the least full tank.
 - **A ripe female goes where her forecast wait is shortest.** She's never sent to a cooling tank if
-  another with room has a shorter one. From a tank that's within its limit, she's never thinned into
-  one with a longer wait than her own. The forecast is given her own cool months and the right month.
-  That it matches the wait that she then has is only tested.
+  another with room has a shorter wait. From a tank that's within its limit, she's never thinned into
+  one with a longer wait. That the forecast matches the wait that she then has is only tested.
 - **A harvest waits for the cooling period.** A month harvests exactly the fish that have finished it.
-  A fish's period goes on by one for a month in a cooling tank that's cool enough, and otherwise starts
+  Each month in a cooling tank that's cool enough counts toward the period, and any other month starts it
   again.
-- **Exactly the ripe females give caviar,** each her share of her weight. So a male gives none, and nor
-  does a female who hasn't ripened or whose eggs were absorbed. The proof takes the formula for her cycle
-  as given, and that's tested against a plain countdown. Adding up the caviar is only tested.
-- **Every purchase in an accepted file begins within the months that are run,** so none is before the
-  stocktake. That's in `first_year`, and a part year is never among the steady years. That a sound file
-  is accepted, and that a group's mistakes are refused, is only tested.
+- **At harvest, exactly the ripe females give caviar,** each her share of her weight. So a male gives none,
+  and nor does a female who hasn't ripened or whose eggs were absorbed. The formula for when she's ripe is
+  only tested, and so is adding up the caviar.
+- **No purchase begins outside the run.** In an accepted file, none begins before `first_year` or the
+  stocktake, or after `last_year`. The stocktake is in `first_year`, and a part year is never among the
+  steady years. That a sound file is accepted, and that a stocktake group's mistakes are refused, is only
+  tested.
 
 **Checked by the compiler:** only src/fish.stet can call the code that knows a fish's true sex and
 maturity, and a run asks for its caviar only at harvest. A run can't use the clock, files or any luck
@@ -185,6 +184,7 @@ but its seed's.
 **Checked as the program runs:** a fish that has left is never moved, grown or removed again, and no
 fish is moved to the tank that it's in. Either would stop the program.
 
-**Only tested,** besides the above: growth, feed, deaths and ripening; that a run takes its months in
-order, from the right one; that every command follows its seed; the log's sales, harvests and weights; the rest of
-reading the farm file; and the reports' figures. The model hasn't been compared with a real farm.
+**Only tested,** besides the above: growth, feed, deaths and ripening; a bought fish's age and development;
+that a run takes its months in order, from the right one; that every command follows its seed; what the log
+says of deliveries, sales, harvests and weights; and the rest of reading the farm file. The model hasn't
+been compared with a real farm.
