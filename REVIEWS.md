@@ -60,3 +60,60 @@ README.md or NOTES.md allows each of these, so they aren't counted as bugs.
 4. **"Fits the farm" covers only the years in the file.** With `last_year` and `steady_from_year` at 2030,
    the ambitious plan of examples/farm.json "fits the farm", though it's overcrowded from 2032. The only
    hint is "No caviar in these years".
+
+## 2027-01-09, second review, at 7d4ff06
+One bug, on farms with no growth spread, and four more gaps for the owner. The code is as it was for
+the review above, so that review's bug and gaps still stand.
+
+### What was tried
+- Each kind of luck against its formula, with 200,000 fish: deaths, growth and its spread, unclear and wrong
+  sex checks, missed eggs, and a counted fish's true sex and first ripening. All agreed.
+- 4,000 drawn farms with luck, half of them with figures at the ends of their ranges. None crashed, and the
+  three commands agreed on the counts of fish, refusals and crowding. A run was the same with its standing
+  orders, tanks and groups written out singly, beside another plan, and with later years added.
+- The years 0 and 9999, a run of 434 years, other encodings, null fields, plan names in other scripts or like
+  options, a file that's linked or replaced during a run, and output that can't be written. Each worked
+  or was plainly refused. The last exits with 101, which README.md doesn't list.
+- One core gives the same answer as four. A million runs of a tiny farm take 5 s. Twenty overcrowded years
+  with 420 tanks and monthly thinning take 31 s. Growth curves with a point for each day take eight times as long.
+
+### Bugs
+**1. Fish drift a few milligrams off their growth curve, and that can turn a verdict.** It was seen only with
+`growth_spread_percent` at 0, which is how an owner would check the program by hand.
+
+Input: examples/farm.json, with `growth_spread_percent` 0, `leave_nursery_kg` 1, and 1,300 `fish` in the
+steady plan. Run `moves FILE steady --year 2028`, and `compare FILE`.
+
+Right answer: the fish come at 3 months and 0.02 kg, into water with a pace of 1. Both curves pass through
+`[3, 0.02]` and `[12, 1]`, and "a fish gains what its curve gains". So they weigh 1 kg at the sorting of
+2028-01, and "from this weight, a fish goes to a growing tank". The plan then fits the farm, as the program
+itself says when `leave_nursery_kg` is 0.99999.
+
+What it did: it left them in the nursery until 2028-04, at 1.5 kg. It said "steady runs out of space.
+Overcrowded in 20 of 20 runs", with a tank at 119%.
+
+They also drift upward. In examples/farm.json, set `growth_spread_percent` to 0, `female_percent` to 100,
+deaths to `[[0, 0]]`, the G tanks' water to `[20]` and `sorting_months` to `[7]`. Make the steady plan's only
+purchase `{"first": "2027-01", "fish": 1250, "kg_each": 1, "age_months": 12, "tank": "G1"}`. At the end of
+June they weigh 2 kg each, which is just G1's limit of 2,500 kg, and NOTES.md says "A tank that's exactly at its
+limit isn't overcrowded". `years` shows G1 at `!101%`, and says "Overcrowded: first G1 in 2027-06".
+
+### For the owner to decide
+README.md or NOTES.md allows each of these, so they aren't counted as bugs.
+
+1. **Near a farm's capacity, the verdict is luck, and can favor the more crowded plan.** In examples/farm.json,
+   the steady plan "runs out of space" with 1,350 fish a year, and "fits the farm" with 1,450. With
+   `--runs 400`, the first is overcrowded in 11 runs, and the second in 29. The first verdict rests on seed 8,
+   where G3 reaches 104% in 2035, while no other growing tank passes 66% that year. So the choice of the least
+   full tank still gives some of the false overcrowding that it was meant to end.
+2. **`compare` doesn't show females who are killed without eggs.** In the same file, have four C tanks, at
+   9 °C from December to March and 14 °C otherwise. `years FILE steady` harvests 4,759 females, and 1,666 have
+   no eggs. `compare` says "steady fits the farm", and gives 3,626 kg of caviar, against 5,735 kg with
+   cold tanks. Nothing in it says that a third of the harvest is wasted.
+3. **A stocktake in a farm's one sorting month loses that year's caviar.** In examples/working_farm.json, set
+   `sorting_months` to `[10]`, and make the only group 400 fish of 10 kg in M1, read as female. Counted in
+   2030-05 at 73 months, they give 98.9 kg in 2030. Counted in 2030-10 at 78 months, they give none that year.
+   README.md warns of it, but the reports don't, and a sorting is when a farm would count its fish. It comes
+   from the same rule as gap 3 above.
+4. **On a large farm, `moves` is too splintered to work from.** The steady plan of examples/farm.json has 147
+   rows for 2040. With ten times the tanks and the fish, it has 6,156, and 3,259 of them are for a single fish.
