@@ -1,6 +1,6 @@
 import ./farm { ReadAs }
 import ./history { Amount }
-import ./samples { counted, example_farm, plain_farm, stocktake_in }
+import ./samples { buy, counted, example_farm, plain_farm, still_farm, stocktake_in }
 import ./stock { Census, Kg, Place }
 
 fn months_of(farm: Farm, plan: Size = 0, seed: Int = 1) -> List<MonthLog> {
@@ -275,6 +275,75 @@ test "a busy farm's weights, feed, caviar and deliveries agree with a plain acco
     expect log.total(batch => batch.action == :delivery and batch.to is :tank(_)).kg == bought_kg
     expect log.total(batch => batch.action == :delivery).kg
       == due.sum(purchase => F64(purchase.fish) * F64(purchase.kg_each))
+  }
+}
+
+type Milligrams = Int where 1 <= it <= 20_000_000
+type Sixtieths = Int where 0 <= it <= 60
+
+// One straight piece of a growth curve.
+data Stretch { months: Few, gain: Milligrams }
+
+fn curve_of(stretches: [Stretch]) -> farm.GrowthCurve {
+  var points: List<(F64, F64)> = [(0.0, 0.0)], months = 0, milligrams = 0
+  for stretch in stretches {
+    months += stretch.months
+    milligrams += stretch.gain
+    points.push((F64(months), F64(milligrams) / 1e6))
+  }
+
+  points
+}
+
+// Whether a gain is within half a milligram of the curve's, between two ages in sixtieths of a
+// month. It's worked out in whole numbers, by splitting a milligram into enough parts.
+fn is_nearest_to_curve(gain: Kg, stretches: [Stretch], from: Int, to: Int) -> Bool {
+  var parts = 60, exact = 0, start = 0
+  for stretch in stretches { parts *= stretch.months }
+  for stretch in stretches {
+    length = 60 * stretch.months
+    lived = max(0, min(to, start + length) - max(from, start))
+    exact += stretch.gain * lived * (parts / length)
+    start += length
+  }
+
+  2 * (gain.units * parts - exact).abs() <= parts
+}
+
+// A bought fish has the nursery to itself, and a counted one the growing tank. Neither ever leaves.
+test "with no spread, a fish weighs what it came with plus its curve's gain, to the milligram" (
+  stretches: [Stretch; 4],
+  paces: [Sixtieths; 12],
+  first_weight: Milligrams,
+  age: Few,
+  is_female: Bool,
+) {
+  kg_each = Kg.units(first_weight)
+  var farm = still_farm([], [buy(1, 1, kg_each, age)])
+  farm.last_year = 2069
+  farm.stocktake = stocktake_in(1, [
+    FishGroup { ..counted("G", 1, kg_each, 0, :unchecked), development_months: age },
+  ])
+  farm.rules.check_eggs_from_months = 1200
+  farm.rules.give_up_at_months = 1200
+  farm.species.pace_by_celsius = [(0.0, 0.0), (30.0, 1.0)]
+  for edit tank in farm.tanks {
+    tank.water_celsius = paces.map(pace => farm.Celsius(F64(pace) / 2.0))
+  }
+
+  if is_female {
+    farm.species.female_kg_by_month = curve_of(stretches)
+  } else {
+    farm.species.female_percent = 0.0
+    farm.species.male_kg_by_month = curve_of(stretches)
+  }
+
+  var development = 60 * age
+  for log in months_of(farm) {
+    development += paces[log.month.month - 1]
+    for weight in log.loads[..2] {
+      expect is_nearest_to_curve(weight - kg_each, stretches, 60 * age, development)
+    }
   }
 }
 
