@@ -58,6 +58,7 @@
   ripe female who's refused cooling needs a fresh egg check, and can still be sold as too old.
 - Thinning reports a shortage only for the fish that put a tank over its limit, taking the heaviest
   first. That stands even if lighter fish then leave, and bring the tank within its limit.
-- A tank that's exactly at its limit isn't overcrowded. Fullness is printed rounded up.
+- Limits and sorting weights are exact to the milligram, with no tolerance. A tank that's exactly at its
+  limit isn't overcrowded. Fullness is printed rounded up.
 - A fish's weight is printed to the nearest 10 g, so fry under 5 g are listed as 0.00 kg.
 - A file is refused if one of its cooling tanks could never finish the cooling period.

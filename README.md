@@ -6,7 +6,7 @@ It shows whether a stocking plan will overcrowd the farm, years before the plan 
 Build it with `stet build`, which writes tmp/main. Then:
 
     tmp/main compare examples/farm.json
-    tmp/main years examples/farm.json ambitious --seed 14
+    tmp/main years examples/farm.json ambitious --seed 18
     tmp/main moves examples/farm.json ambitious --year 2034
 
 - **compare** tries each plan 20 times (`--runs`), and sets the plans side by side by feed, crowding
@@ -14,7 +14,7 @@ Build it with `stet build`, which writes tmp/main. Then:
   mean, so lower is steadier. It ends with a verdict on each plan:
 
       ambitious runs out of space.
-        Overcrowded in 20 of 20 runs, from as early as 2032-03 (tank G3, seed 14).
+        Overcrowded in 20 of 20 runs, from as early as 2032-03 (tank G1, seed 18).
         Moves refused in 20 of 20 runs, from as early as 2033-10 (maturing tanks, seed 1).
         First caviar in 2032-03 at the earliest.
 
@@ -46,7 +46,7 @@ level beyond its ends.
 | **`species`** | |
 | `female_percent` | The share of females (50 by default). |
 | `pace_by_celsius` | How many months of development a fish gains in a month at each temperature. The species' curves by month and its `eggs` count months of development. |
-| `female_kg_by_month`, `male_kg_by_month` | The growth curves. A fish gains what its curve gains, on top of the weight that it came with. |
+| `female_kg_by_month`, `male_kg_by_month` | The growth curves. A fish gains what its curve gains, on top of the weight that it came with. With no spread, it weighs just that, to the nearest milligram, however many months have passed. |
 | `growth_spread_percent` | The standard deviation of growth from fish to fish, for life, and again from month to month. |
 | `feed_per_kg_gained_by_kg`, `monthly_upkeep_feed_percent` | Feed for growth, by body weight, and feed to stay alive, as a share of body weight in each month of development. |
 | `yearly_death_percent_by_kg` | Deaths, by body weight. |

@@ -12,6 +12,7 @@ pub type Body {
   vigor: F64,        // How fast it grows, where the average fish has 1.
   development: F64,  // Its age in months, each counted at the pace of the water that it was in.
   first_ripe_at: F64,
+  gained_kg: F64 = 0.0,  // Since it came, and never rounded.
   luck: Rng,
 }
 
@@ -123,10 +124,19 @@ pub fn Body.live_month(edit self, species: Species, weight: Weight, celsius: F64
 
   gain = usual_gain * @vigor * vary(edit @luck, species.growth_spread_percent)
   upkeep = kg * pace * species.monthly_upkeep_feed_percent / 100.0
+
+  // The total is rounded, and not the month's gain, so that rounding errors can't add up.
+  recorded = nearest_milligram(@gained_kg)
+  @gained_kg += gain
   Growth {
-    gain: Kg.from_float(gain, :half_even) else panic("a growth curve has a range"),
+    gain: nearest_milligram(@gained_kg) - recorded,
     feed_kg: gain * value_at(species.feed_per_kg_gained_by_kg, kg) + upkeep,
   }
+}
+
+// This is quicker than `Kg.from_float`, and it's needed for every fish in every month.
+fn nearest_milligram(kg: F64) -> Kg {
+  Kg.units((kg * 1e6).round().to_int() else panic("a growth curve has a range"))
 }
 
 // What the claims mean by ripe: a female who is in the ripe months that begin each of her cycles.
