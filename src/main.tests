@@ -129,7 +129,7 @@ test "compare sets the plans side by side" with scenarios {
     2030  10.0    15.0
     2031   0.0     6.5
 
-    ten fits the farm.
+    ten fits the farm through 2031, in 2 of 2 runs.
       First caviar in 2030-12 at the earliest.
     twenty runs out of space.
       Moves refused in 2 of 2 runs, from as early as 2030-10 (cooling tanks, seed 1).
@@ -151,7 +151,9 @@ test "a plan that buys nothing has no ratios" with scenarios {
     report = run_command("compare idle.json --runs 1").stdout
     lines = report.lines().map(line => line.words().list().join(" "))
     expect lines.has("ten 0 0 0.0 -") and lines.has("ten 0.0 0.0 0.0 -")
-    expect report.ends_with("twenty fits the farm.\n  No caviar in these years.\n")
+    expect report.ends_with(
+      "twenty fits the farm through 2031, in 1 of 1 run.\n  No caviar in these years.\n"
+    )
   })
 }
 
@@ -253,7 +255,7 @@ test "young and old fish share the tanks, and then both tanks fit" with scenario
       "2030-04 move grown N G2 8 14.0 1.00 7.00",
     ]
 
-    expect rows_of("compare farm.json --runs 1").has("p fits the farm.")
+    expect rows_of("compare farm.json --runs 1").has("p fits the farm through 2030, in 1 of 1 run.")
   })
 }
 
@@ -627,9 +629,9 @@ test "compare starts every plan from the stocktake, and names its month" with sc
     2030   4.0  4.0
     2031   0.0  0.0
 
-    wait fits the farm.
+    wait fits the farm through 2031, in 1 of 1 run.
       First caviar in 2030-12 at the earliest.
-    buy fits the farm.
+    buy fits the farm through 2031, in 1 of 1 run.
       First caviar in 2030-12 at the earliest.
 
     """
@@ -643,7 +645,7 @@ test "the working example has caviar from its first month, and room to carry on"
     write_file("working.json", working_example_file.replace("2044", "2031"))
     rows = rows_of("compare working.json --runs 1")
     expect rows[0] == "2030-07 to 2031, with 1 run of each plan"
-    expect rows.has("carry-on fits the farm.")
+    expect rows.has("carry-on fits the farm through 2031, in 1 of 1 run.")
       and rows.has("First caviar in 2030-07 at the earliest.")
   })
 }
@@ -784,9 +786,9 @@ test "a bought fish's development is its age, in whichever tank it arrives" with
     Year    p    q
     2030  8.3  8.3
 
-    p fits the farm.
+    p fits the farm through 2030, in 1 of 1 run.
       First caviar in 2030-06 at the earliest.
-    q fits the farm.
+    q fits the farm through 2030, in 1 of 1 run.
       First caviar in 2030-06 at the earliest.
 
     """
@@ -877,5 +879,27 @@ test "with no growth spread, the example's fish weigh 1 kg at a year old, and mo
     expect first.starts_with("2028-01 move grown") and first.ends_with(" 1.00 1.00")
     expect rows_of("years farm.json steady").last_items(2)
       == ["No tank is ever over its limit.", "No move is refused."]
+  })
+}
+
+// The late fish would outgrow the nursery in 2032.
+test "a plan is said to fit only through last_year, and in the runs that were tried"
+    with scenarios {
+  var farm = still_farm([one_tank("N", :nursery, 100.0)], [])
+  farm.last_year = 2031
+  farm.species.female_kg_by_month = [(0.0, 0.0), (120.0, 60.0)]
+  farm.plans = [("late", 7), ("early", 1)].map(((name, month)) => {
+    first = time.YearMonth { year: 2031, month }
+    Plan { name, purchases: [farm.Purchase { ..buy(1, 20, 1, age_months: 0), first }] }
+  })
+
+  with_farms(() => {
+    expect run_on(farm, "compare farm.json --runs 3").stdout.lines().last_items(5) == [
+      "late fits the farm through 2031, in 3 of 3 runs.",
+      "  No caviar in these years.",
+      "early runs out of space.",
+      "  Overcrowded in 3 of 3 runs, from as early as 2031-09 (tank N, seed 1).",
+      "  No caviar in these years.",
+    ]
   })
 }
