@@ -66,3 +66,40 @@ test "one run's overload or shortage is enough to say that a plan doesn't fit" {
   expect verdict(plain_farm().list_tanks(), Trial { plan: "close", runs: [quiet_run(1), run] })
     .starts_with("close runs out of space.")
 }
+
+type Year = Int where 2031 <= it <= 2200
+
+// The months of 2031 in which a run's troubles begin.
+data Troubles { overload: farm.CalendarMonth?, shortage: farm.CalendarMonth? }
+
+fn run_with(seed: Int, troubles: Troubles) -> Run {
+  Run {
+    ..quiet_run(seed),
+    first_overload: troubles.overload.map(month => {
+      Overload { month: in_2031(month), tank: seed % 5, fullness: 1.01 }
+    }),
+    first_shortage: troubles.shortage.map(month => {
+      Shortage { month: in_2031(month), stage: :growing, fish: 1, kg: 1.0 }
+    }),
+  }
+}
+
+type Few = Int where 1 <= it <= 30
+
+test "a plan fits only if every run did, and the verdict says how far and how often it was tried" (
+  last_year: Year,
+  quiet_runs: Few,
+  others: List<Troubles>,
+) {
+  all = List.filled(quiet_runs, Troubles { overload: none, shortage: none }) + others
+  runs = List.filled_by(all.size, at => {
+    Run { ..run_with(at, all[at]), caviar_kg_by_year: List.filled(last_year - 2029, 0.0) }
+  })
+
+  report = render(Farm { ..plain_farm(), last_year }, [Trial { plan: "p", runs }])
+  fits = all.all(troubles => troubles.overload is none and troubles.shortage is none)
+  tried = if all.size == 1 { "1 of 1 run" } else { "{all.size} of {all.size} runs" }
+  expect report.lines().filter(line => line.starts_with("p ") and line.ends_with(".")) == [
+    if fits { "p fits the farm through {last_year}, in {tried}." } else { "p runs out of space." },
+  ]
+}
