@@ -13,11 +13,16 @@ Build it with `stet build`, which writes tmp/main. Then:
   and steadiness of yearly caviar. Variation is the standard deviation of the yearly output over its
   mean, so lower is steadier. It ends with a verdict on each plan:
 
+      steady fits the farm through 2046, in 20 of 20 runs.
+        First caviar in 2032-03 at the earliest.
       ambitious runs out of space.
         Overcrowded in 20 of 20 runs, from as early as 2032-03 (tank G1, seed 18).
         Moves refused in 20 of 20 runs, from as early as 2033-10 (maturing tanks, seed 1).
         First caviar in 2032-03 at the earliest.
 
+  **A verdict covers only what was tried.** Years after `last_year` aren't judged, so the ambitious plan
+  fits too if the years end in 2030. Rare trouble can miss every run, so a plan that's near the farm's
+  limit needs more `--runs`.
 - **years** shows one run: where the fish went, the output, how full each tank got, and which stages
   were short of space. "No eggs" counts the harvested females who had lost theirs.
 - **moves** lists that run's deliveries, moves, sales and harvests, and each move that was refused.

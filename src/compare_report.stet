@@ -14,7 +14,7 @@ pub fn render(farm: Farm, trials: [Trial]) -> Text {
     "Steadiness of yearly caviar (from {farm.steady_from_year}, in all runs)\n"
       + steadiness_table(farm, trials),
     "Caviar kg by year (mean of the runs)\n{yearly_table(farm, trials)}",
-    trials.map(trial => verdict(tanks, trial)).join(""),
+    trials.map(trial => verdict(tanks, farm.last_year, trial)).join(""),
   ]
   sections.join("\n")
 }
@@ -79,12 +79,16 @@ fn yearly_table(farm: Farm, trials: [Trial]) -> Text {
 }
 
 // Names the seed of each earliest trouble, so that the other commands can show that run.
-fn verdict(tanks: [Tank], trial: Trial) -> Text {
+fn verdict(tanks: [Tank], last_year: Int, trial: Trial) -> Text {
   overloads = trial.runs.filter_map(run => (try run.first_overload, run.seed))
   shortages = trial.runs.filter_map(run => (try run.first_shortage, run.seed))
   runs = trial.runs.size.with_noun("run", "runs")
-  fits = overloads.is_empty() and shortages.is_empty()
-  var text = "{trial.plan} {if fits { "fits the farm" } else { "runs out of space" }}.\n"
+  var text = if overloads.is_empty() and shortages.is_empty() {
+    "{trial.plan} fits the farm through {last_year}, in {trial.runs.size} of {runs}.\n"
+  } else {
+    "{trial.plan} runs out of space.\n"
+  }
+
   if overloads.min_by(((overload, _)) => overload.month) is some((first, seed)) {
     text.add("  Overcrowded in {overloads.size} of {runs}, ")
     text.add("from as early as {first.month} (tank {tanks[first.tank].name}, seed {seed}).\n")

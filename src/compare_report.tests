@@ -63,8 +63,10 @@ test "runs that differ are averaged, and the earliest and worst troubles are nam
 test "one run's overload or shortage is enough to say that a plan doesn't fit" {
   troubled = troubled_run(2, 5, 1.5)
   run = each(Run { ..troubled, first_overload: none }, Run { ..troubled, first_shortage: none })
-  expect verdict(plain_farm().list_tanks(), Trial { plan: "close", runs: [quiet_run(1), run] })
-    .starts_with("close runs out of space.")
+  expect verdict(plain_farm().list_tanks(), 2031, Trial {
+    plan: "close",
+    runs: [quiet_run(1), run],
+  }).starts_with("close runs out of space.")
 }
 
 type Year = Int where 2031 <= it <= 2200
