@@ -816,10 +816,11 @@ test "fish that their named tank can't hold go to others of its stage, until tha
 
     years = rows_of("years farm.json p")
     expect years[2] == "2030 30 0 0 0 30 0 0 0.0 0"
-    expect years.last_items(2) == [
+    expect years.last_items(3) == [
       "No tank is ever over its limit.",
       "Shortage of growing space in 1 month: first in 2030-02, "
         + "and at worst 3 fish (6 kg) refused in 2030-02.",
+      "Diverted for lack of room: 12 fish, first from G2 in 2030-01.",
     ]
 
     expect rows_of("compare farm.json --runs 1")
@@ -899,6 +900,67 @@ test "a plan is said to fit only through last_year, and in the runs that were tr
       "  No caviar in these years.",
       "early runs out of space.",
       "  Overcrowded in 3 of 3 runs, from as early as 2031-09 (tank N, seed 1).",
+      "  No caviar in these years.",
+    ]
+  })
+}
+
+fn small_tanks() -> List<TankGroup> {
+  [two_tanks("G", :growing, 20.0), two_tanks("M", :maturing, 30.0)]
+}
+
+// M2 comes after G2 on the farm, but its delivery comes first. Three of June's fish fit nowhere.
+test "years ends with the fish that were diverted, and not those that were turned away"
+    with scenarios {
+  farm = still_farm(small_tanks(), [
+    buy(2, 12, 3, age_months: 0, tank: "M2"),
+    buy(2, 13, 2, age_months: 0, tank: "G2"),
+    buy(6, 10, 2, age_months: 0, tank: "G2"),
+  ])
+  expected = """
+    Fish and output
+    Year  Bought  Sold  Harvested  Died  In tanks  Feed kg  Sold kg  Caviar kg  No eggs
+    2030      32     0          0     0        32        0        0        0.0        0
+
+    Each tank at its fullest (! is over its limit)
+    Tank  Stage     2030
+    G1    growing   100%
+    G2    growing   100%
+    M1    maturing   20%
+    M2    maturing  100%
+    N     nursery     0%
+    C     cooling     0%
+
+    No tank is ever over its limit.
+    Shortage of growing space in 1 month: first in 2030-06, and at worst 3 fish (6 kg) refused in 2030-06.
+    Diverted for lack of room: 12 fish, first from M2 in 2030-02.
+
+    """
+  with_farms(() => {
+    expect run_on(farm, "years farm.json p") == CommandResult { stdout: expected }
+  })
+}
+
+test "compare mentions diverted deliveries, and such a plan can still fit" with scenarios {
+  var farm = still_farm(small_tanks(), [])
+  farm.plans = [
+    Plan { name: "whole", purchases: [buy(2, 10, 2, age_months: 0, tank: "G2")] },
+    Plan { name: "split", purchases: [buy(2, 13, 2, age_months: 0, tank: "G2")] },
+    Plan { name: "too-many", purchases: [buy(3, 23, 2, age_months: 0, tank: "G1")] },
+  ]
+  with_farms(() => {
+    report = run_on(farm, "compare farm.json --runs 2").stdout
+    expect squeezed(report).has("split 100% 0.0 0.0")
+      and squeezed(report).has("too-many 100% 0.0 3.0")
+    expect report.lines().last_items(9) == [
+      "whole fits the farm through 2030, in 2 of 2 runs.",
+      "  No caviar in these years.",
+      "split fits the farm through 2030, in 2 of 2 runs.",
+      "  Deliveries diverted in 2 of 2 runs, from as early as 2030-02 (tank G2, seed 1).",
+      "  No caviar in these years.",
+      "too-many runs out of space.",
+      "  Moves refused in 2 of 2 runs, from as early as 2030-03 (growing tanks, seed 1).",
+      "  Deliveries diverted in 2 of 2 runs, from as early as 2030-03 (tank G1, seed 1).",
       "  No caviar in these years.",
     ]
   })
