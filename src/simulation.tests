@@ -1,7 +1,10 @@
+import ./compare_report
+import ./comparison { Trial }
 import ./farm { ReadAs }
 import ./history { Amount }
 import ./samples { buy, counted, example_farm, plain_farm, still_farm, stocktake_in }
 import ./stock { Census, Kg, Place }
+import ./years_report
 
 fn months_of(farm: Farm, plan: Size = 0, seed: Int = 1) -> List<MonthLog> {
   run(farm, farm.plans[plan], seed).flat_map(year => year.months)
@@ -275,6 +278,44 @@ test "a busy farm's weights, feed, caviar and deliveries agree with a plain acco
     expect log.total(batch => batch.action == :delivery and batch.to is :tank(_)).kg == bought_kg
     expect log.total(batch => batch.action == :delivery).kg
       == due.sum(purchase => F64(purchase.fish) * F64(purchase.kg_each))
+  }
+}
+
+// Each purchase's fish are marked by their odd milligrams. None dies, so the Stock shows where each
+// was delivered.
+test "the reports count as diverted just the fish that arrive in another tank than was named" (
+  tanks: [(Small, Tens, Warmth); 4],
+  orders: [Order; 3],
+  seed: Int,
+) {
+  var farm = busy_farm(tanks, orders)
+  farm.species.yearly_death_percent_by_kg = [(0.0, 0.0)]
+  for at, edit purchase in farm.plans[0].purchases { purchase.kg_each += Kg.units(at) }
+  plan = farm.plans[0]
+  years = run(farm, plan, seed)
+
+  var simulation = Simulation(farm, plan, seed), strays = List<(Text, time.YearMonth)>()
+  for log in history.all_months(years) {
+    first_tag = simulation.stock.fish.size
+    _ = simulation.run_month(log.month)
+    for tag in first_tag..simulation.stock.fish.size {
+      named = plan.purchases[simulation.stock.fish[tag].weight.units % 10].tank else continue
+      if simulation.tanks[simulation.stock.tank_of(tag)].name != named {
+        strays.push((named, log.month))
+      }
+    }
+  }
+
+  yearly = years_report.render(farm, years)
+  trial = Trial { plan: "p", runs: [comparison.try_plan(farm, plan, seed)] }
+  compared = compare_report.render(farm, [trial])
+  if strays.first() is some((named, month)) {
+    expect yearly.lines().last()
+      == "Diverted for lack of room: {strays.size} fish, first from {named} in {month}."
+    expect compared.lines().last_items(2)[0]
+      == "  Deliveries diverted in 1 of 1 run, from as early as {month} (tank {named}, seed {seed})."
+  } else {
+    expect not yearly.contains("Diverted") and not compared.contains("diverted")
   }
 }
 
