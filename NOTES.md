@@ -1,11 +1,7 @@
 # Notes
 
 ## Open questions about the spec
-- **What if a purchase's fish don't all fit in the tank that it names?** The ticket delivers them all
-  there, but rule 2 forbids overloading it, and rule 3 forbids a shortage while its stage has room. So
-  the named tank takes as many as fit, and the rest go to the other tanks of its stage, as any fish
-  would. Only those that fit in none are turned away, as a shortage of that stage's space. That splits
-  the batch. To turn the rest away at once, rule 3 would need an exception.
+None.
 
 ## Rules that must always hold
 1. Every fish is in exactly one tank, or is recorded as sold, harvested or dead. One that has left
@@ -21,6 +17,7 @@
 8. A fish in which eggs have been found is never sold as a male.
 9. With one seed, every plan starts from the very same counted fish.
 10. No bought fish is ever delivered to a cooling tank.
+11. Every fish delivered to a tank other than its named one is counted as diverted, and no other fish is.
 
 ## Other rules
 - Each month begins with the harvest, then the sorting if one is due, then the deliveries. The fish
@@ -35,9 +32,11 @@
 - A tank's limit goes by what its fish weigh. The farm weighs them exactly on each day that it moves any.
 - Crowding neither slows nor kills fish. The reports show the load that a plan asks of the tanks, and
   the output that it would give if the fish bore that load.
-- A delivery is a move, to the tank that its purchase names, or else to the nursery. Fish that fit nowhere
-  in that stage are turned away and reported as a shortage. They're never counted as bought, or
-  delivered later.
+- A delivery is a move, to the tank that its purchase names, or else to the nursery. The named tank takes
+  what fits, and the rest go to its stage. Fish that fit nowhere in that stage are turned away and
+  reported as a shortage. They're never counted as bought or diverted, or delivered later.
+- Of a month's diverted deliveries, the first is the first in the file. Of the runs that first divert
+  fish in the same month, `compare` names the lowest seed.
 - A month's deliveries come in the file's order, whatever their fish weigh, and whether or not they name
   a tank. No room is kept for a later one.
 - A fish's first clear sex reading is trusted for life. An egg check never finds eggs that aren't

@@ -78,6 +78,13 @@ tank, or a name that no tank has, is a mistake in the file. `G` is one where the
 the rest go to the other tanks of its stage, as **moves** shows. Those that fit in none are turned away,
 as a shortage of that stage's space.
 
+A fish that's delivered to another tank than the one named is **diverted**. That's no shortage, so the
+plan can still fit. **years** ends with the run's total and the first such delivery, and **compare** adds
+a line to the verdict:
+
+    Diverted for lack of room: 476 fish, first from G3 in 2030-08.
+      Deliveries diverted in 20 of 20 runs, from as early as 2030-08 (tank G3, seed 1).
+
 The name only counts on arrival, which is after the month's sorting. The fish arrive unchecked, even in
 a maturing tank, and their development is their age. From the next sorting on, they're checked, sold,
 moved and thinned like the other fish in their tank.

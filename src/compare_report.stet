@@ -82,6 +82,7 @@ fn yearly_table(farm: Farm, trials: [Trial]) -> Text {
 fn verdict(tanks: [Tank], last_year: Int, trial: Trial) -> Text {
   overloads = trial.runs.filter_map(run => (try run.first_overload, run.seed))
   shortages = trial.runs.filter_map(run => (try run.first_shortage, run.seed))
+  diversions = trial.runs.filter_map(run => (try run.first_diversion, run.seed))
   runs = trial.runs.size.with_noun("run", "runs")
   var text = if overloads.is_empty() and shortages.is_empty() {
     "{trial.plan} fits the farm through {last_year}, in {trial.runs.size} of {runs}.\n"
@@ -97,6 +98,11 @@ fn verdict(tanks: [Tank], last_year: Int, trial: Trial) -> Text {
   if shortages.min_by(((shortage, _)) => shortage.month) is some((first, seed)) {
     text.add("  Moves refused in {shortages.size} of {runs}, ")
     text.add("from as early as {first.month} ({first.stage.name} tanks, seed {seed}).\n")
+  }
+
+  if diversions.min_by(((diversion, _)) => diversion.month) is some((first, seed)) {
+    text.add("  Deliveries diverted in {diversions.size} of {runs}, ")
+    text.add("from as early as {first.month} (tank {tanks[first.named].name}, seed {seed}).\n")
   }
 
   text + match trial.runs.filter_map(run => run.first_caviar).min_by(month => month) {

@@ -1,7 +1,9 @@
 import time
 import ./comparison { Run }
 import ./crowding { Overload, Shortage }
+import ./history { Diversion }
 import ./samples { plain_farm, squeezed }
+import ./stock
 
 fn in_2031(month: farm.CalendarMonth) -> time.YearMonth { time.YearMonth { year: 2031, month } }
 
@@ -17,6 +19,7 @@ fn quiet_run(seed: Int) -> Run {
     peak_fullness: 0.5,
     first_shortage: none,
     refused_moves: 0,
+    first_diversion: none,
   }
 }
 
@@ -33,6 +36,7 @@ fn troubled_run(seed: Int, month: farm.CalendarMonth, peak_fullness: F64) -> Run
     peak_fullness,
     first_shortage: Shortage { month: in_2031(month), stage: :growing, fish: 1, kg: 1.0 },
     refused_moves: 6,
+    first_diversion: none,
   }
 }
 
@@ -67,6 +71,24 @@ test "one run's overload or shortage is enough to say that a plan doesn't fit" {
     plan: "close",
     runs: [quiet_run(1), run],
   }).starts_with("close runs out of space.")
+}
+
+fn diverted_run(seed: Int, month: farm.CalendarMonth, named: stock.TankId) -> Run {
+  Run { ..quiet_run(seed), first_diversion: Diversion { month: in_2031(month), named, fish: 1 } }
+}
+
+test "the earliest diversion is named, with the lowest seed on a tie" {
+  runs: comparison.Runs = [
+    diverted_run(1, 5, 0),
+    quiet_run(2),
+    diverted_run(3, 2, 2),
+    diverted_run(4, 2, 1),
+  ]
+  expect verdict(plain_farm().list_tanks(), 2031, Trial { plan: "split", runs }).lines() == [
+    "split fits the farm through 2031, in 4 of 4 runs.",
+    "  Deliveries diverted in 3 of 4 runs, from as early as 2031-02 (tank G2, seed 3).",
+    "  No caviar in these years.",
+  ]
 }
 
 type Year = Int where 2031 <= it <= 2200

@@ -2,7 +2,7 @@
 import time
 import ./crowding { Overload, Shortage }
 import ./farm { Farm, Plan }
-import ./history { YearLog }
+import ./history { Diversion, YearLog }
 import ./simulation
 
 // What's kept of one run.
@@ -17,6 +17,7 @@ pub data Run {
   peak_fullness: F64,
   first_shortage: Shortage?,
   refused_moves: Int,  // A fish counts each time that it's refused.
+  first_diversion: Diversion?,
 }
 
 pub fn try_plan(farm: Farm, plan: Plan, seed: Int) -> Run {
@@ -41,6 +42,7 @@ pub fn try_plan(farm: Farm, plan: Plan, seed: Int) -> Run {
     peak_fullness,
     first_shortage: shortages.first(),
     refused_moves: shortages.sum(shortage => shortage.fish),
+    first_diversion: history.all_diversions(months).first(),
   }
 }
 

@@ -23,6 +23,7 @@ test "a run is reduced to its totals and its first troubles" {
       kg: 50.0,
     },
     refused_moves: 5,
+    first_diversion: none,
   }
 }
 

@@ -12,9 +12,13 @@ pub type Destination = tank(TankId) | no_room(Stage) | off_farm
 pub data Batch { action: Action, from: TankId?, to: Destination }
 pub data Amount { fish: Int = 0, kg: F64 = 0.0, lightest: Kg, heaviest: Kg }
 
+// The fish of one delivery that went to other tanks, since the one that it named had no room.
+pub data Diversion { month: time.YearMonth, named: TankId, fish: Int }
+
 pub data MonthLog {
   month: time.YearMonth,
   batches: Map<Batch, Amount> = Map(),
+  diversions: List<Diversion> = [],
   feed_kg: F64 = 0.0,
   caviar_kg: F64 = 0.0,
   empty_harvests: Int = 0,  // Females whose eggs were lost before their harvest.
@@ -58,6 +62,10 @@ pub fn MonthLog.record(edit self, batch: Batch, weight: Kg, fish: Int = 1) {
   amount.heaviest = max(amount.heaviest, weight)
 }
 
+pub fn MonthLog.record_diversion(edit self, named: TankId, fish: Int) {
+  @diversions.push(Diversion { month: @month, named, fish })
+}
+
 pub data Total { fish: Int = 0, kg: F64 = 0.0 }
 
 pub fn MonthLog.total(self, is_counted: fn(Batch) -> Bool) -> Total {
@@ -84,3 +92,8 @@ pub fn YearLog.sold_kg(self) -> F64 {
 }
 
 pub fn all_months(years: [YearLog]) -> List<MonthLog> { years.flat_map(year => year.months) }
+
+// In the order of their deliveries.
+pub fn all_diversions(months: [MonthLog]) -> List<Diversion> {
+  months.flat_map(log => log.diversions)
+}

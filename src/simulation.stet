@@ -589,6 +589,11 @@ fn Simulation.deliver(edit self, purchase: Purchase, edit log: MonthLog) {
     refused = Batch { action: :delivery, from: none, to: :no_room(stage) }
     log.record(refused, purchase.kg_each, turned_away)
   }
+
+  if named is some(id) {
+    diverted = places.count(tank => tank != id)
+    if diverted > 0 { log.record_diversion(id, diverted) }
+  }
 }
 
 spec fn has_lived(was: Fish, fish: Fish, tank: Tank, month: Int, rules: Rules) -> Bool {

@@ -13,7 +13,9 @@ pub fn render(farm: Farm, years: [YearLog]) -> Text {
   var sections: List<Text> = [
     "Fish and output\n{output_table(years)}",
     "Each tank at its fullest (! is over its limit)\n{tank_tables(tanks, years)}",
-    describe_overloads(tanks, months) + describe_shortages(months),
+    describe_overloads(tanks, months)
+      + describe_shortages(months)
+      + describe_diversions(tanks, months),
   ]
   if farm.stocktake is some(stocktake) { sections.insert(0, describe_stocktake(tanks, stocktake)) }
   sections.join("\n")
@@ -122,4 +124,12 @@ fn describe_shortages(months: [MonthLog]) -> Text {
   }
 
   text
+}
+
+fn describe_diversions(tanks: [Tank], months: [MonthLog]) -> Text {
+  diversions = history.all_diversions(months)
+  first = diversions.first() else return ""
+  total = diversions.sum(diversion => diversion.fish)
+  "Diverted for lack of room: {total.with_commas()} fish, "
+    + "first from {tanks[first.named].name} in {first.month}.\n"
 }

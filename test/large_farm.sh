@@ -68,4 +68,6 @@ sed 's/"last_year": 2039/"last_year": 2030/; s/"steady_from_year": 2037/"steady_
 "$PROGRAM" moves named.json large | grep ' deliver ' > named.txt
 expect_same "named tank" "G70 10,000" "$(awk 'NR == 1 { print $4, $5 }' named.txt)"
 expect_same "its stage" 700000 "$(grep ' G[0-9]' named.txt | fish_in_moves)"
+expect_same diverted "Diverted for lack of room: 690,000 fish, first from G70 in 2030-04." \
+  "$("$PROGRAM" years named.json large | tail -n 1)"
 expect_same "turned away" 999300000 "$(grep 'shortage of growing' named.txt | fish_in_moves)"
