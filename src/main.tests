@@ -965,3 +965,49 @@ test "compare mentions diverted deliveries, and such a plan can still fit" with 
     ]
   })
 }
+
+// A still farm that sorts in January, just after a stocktake of these groups.
+fn counted_farm(tanks: TankGroup, groups: farm.FishGroups) -> Farm {
+  var farm = Farm { ..still_farm([tanks], []), stocktake: stocktake_in(1, groups) }
+  farm.rules.sorting_months = [1]
+  farm
+}
+
+// The stage as a whole is fuller than C1, which is 2 kg over its limit. C3 has room for 10 kg.
+test "a lighter fish leaves an overloaded cooling tank, however full the stage is" with scenarios {
+  farm = counted_farm(TankGroup { ..one_tank("C", :cooling, 100.0, [8.0]), count: 3 }, [
+    counted("C1", 1, 14, 78, :female),
+    counted("C1", 11, 8, 78, :female),
+    counted("C2", 9, 14, 78, :female),
+    counted("C3", 9, 10, 78, :female),
+  ])
+  with_farms(() => {
+    expect moves_on(farm) == [
+      "2030-01 thin C1 REFUSED: shortage of cooling space 1 14.0 14.00 14.00",
+      "2030-01 thin C1 C3 1 8.0 8.00 8.00",
+      "2030-01 thin C2 REFUSED: shortage of cooling space 2 28.0 14.00 14.00",
+      "2030-03 harvest C1 - 11 94.0 8.00 14.00",
+      "2030-03 harvest C3 - 10 98.0 8.00 10.00",
+      "2030-03 harvest C2 - 9 126.0 14.00 14.00",
+    ]
+  })
+}
+
+// The fish of 12 kg fits nowhere either, but isn't among those that put G1 over its limit.
+test "fish that fit nowhere are passed over, and lighter ones relieve a growing tank"
+    with scenarios {
+  farm = counted_farm(TankGroup { ..one_tank("G", :growing, 100.0), count: 3 }, [
+    counted("G1", 1, 15, 30, :unchecked),
+    counted("G1", 1, 12, 30, :unchecked),
+    counted("G1", 26, 3, 30, :unchecked),
+    counted("G2", 9, 15, 30, :unchecked),
+    counted("G3", 9, 10, 30, :unchecked),
+  ])
+  with_farms(() => {
+    expect moves_on(farm) == [
+      "2030-01 thin G1 REFUSED: shortage of growing space 1 15.0 15.00 15.00",
+      "2030-01 thin G1 G3 2 6.0 3.00 3.00",
+      "2030-01 thin G2 REFUSED: shortage of growing space 3 45.0 15.00 15.00",
+    ]
+  })
+}
