@@ -411,6 +411,13 @@ fn Draft.thin_stage(edit self, stage: Stage) {
 fn Draft.thin(edit self, from: TankId, level: F64) {
   claim (old @orders.moves).is_prefix_of(@orders.moves)
 
+  // A tank is left over its limit only if none of the fish that it keeps fits in its stage.
+  claim if @layout.loads[from] > @layout.tanks[from].limit {
+    every card in (old @staying)[from] {
+      has_moved(@orders.moves, card) or @layout.allows(@layout.tanks[from].stage, card.weight, none)
+    }
+  }
+
   cards = heaviest_first(@staying[from])
   @staying[from].clear()
   Tank { stage, limit, .. } = @layout.tanks[from]

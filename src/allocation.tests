@@ -334,6 +334,44 @@ test "a crowded tank is thinned to its stage's average, or until no move would e
   }
 }
 
+type NearlyFull = Int where 70 <= it <= 130
+
+// The stage's tanks hold 100 kg each, and are often overloaded as a whole. Each has its turn in the
+// file's order, and none of the fish is due to move on.
+test "while a tank is over its limit, each fish that fits elsewhere leaves it, heaviest first" (
+  stage: Stage,
+  kg: [NearlyFull; 4],
+  heaviest: SomeKg,
+) {
+  tanks = List.filled(4, three_tanks(stage)[0])
+  rules = Rules { ..plain_farm().rules, leave_nursery_kg: 100 }
+  var loads: List<Kg> = kg.map(count => kilograms(count))
+  cards = cards_for(loads, heaviest)
+  moves = plan_sorting_day(tanks, loads, rules, april, cards).moves
+  for from, tank in tanks {
+    made = moves.filter(move => move.card.tank == from)
+    var done = 0, excess = loads[from] - tank.limit
+    for card in cards.filter(each => each.tank == from).sorted_by(each => -each.weight.units) {
+      if loads[from] <= tank.limit { break }
+      to = least_full(tanks_with_room(tanks, loads, stage, card.weight), tanks, loads, card.weight)
+      if to is none and excess <= 0 { continue }
+      expect made.get(done) == Move { card, reason: :thinning, stage, to }
+      done += 1
+      excess -= card.weight
+      id = to else continue
+      loads[from] -= card.weight
+      loads[id] += card.weight
+    }
+
+    // Any further move only evens the tanks out.
+    for move in made[done..] {
+      expect loads[from] <= tank.limit and move.to is not none
+      loads[from] -= move.card.weight
+      loads[move.to else from] += move.card.weight
+    }
+  }
+}
+
 type PerMille = Int where 1 <= it <= 1000
 
 test "a tank is thinned from one milligram above the threshold, whatever that is" (
