@@ -43,12 +43,13 @@ None.
   there, and doesn't reveal a male, so a male that's read as female stays until he's too old.
 - At a sorting, sales come first, then the moves to cooling, maturing and growing tanks, and then
   thinning. Heavier fish go first.
+- In every stage, while a tank that's being thinned is over its limit, each of its fish that fits in
+  another tank of the stage leaves, heaviest first, however full the stage is, and even if that puts off
+  her harvest. Those that fit nowhere are passed over. A stage's tanks take their turns in the file's order.
 - A stage's crowded tanks are all thinned toward the level that they and the emptier ones would share.
   From a tank that's within its limit, a fish moves only if that evens the two tanks out.
 - Thinning never uses a second-best cooling tank. If a fish's soonest tank has room but wouldn't even
   anything out, she stays, with no shortage, even where a warmer tank would.
-- If an overloaded cooling tank's heaviest fish fits nowhere, she's a shortage, and lighter fish leave
-  until the tank is within its limit, even if that puts off their harvest.
 - A fish never goes to a tank of another stage for lack of room.
 - Room is judged when a fish's turn comes, so a refusal stands even if thinning makes room later that day.
 - "Fish moves refused" counts refusals. A fish counts again at each sorting, and twice in a day if it

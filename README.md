@@ -64,7 +64,7 @@ level beyond its ends.
 | `leave_nursery_kg` | From this weight, a fish goes to a growing tank. |
 | `check_sex_from_kg`, `sell_males_from_kg` | From the first weight, a fish is checked at each sorting until there's an answer. One that's read as female goes to a maturing tank. One that's read as male is sold at the second weight. |
 | `check_eggs_from_months`, `give_up_at_months` | From the first age, a fish that wasn't read as male is checked at each sorting, and goes to a cooling tank if it's found ripe. From the second, any fish that isn't cooling or found ripe is sold. Finding eggs counts as a clear female reading. |
-| `thin_above_percent` | At a sorting, a tank that's fuller than this gives its heaviest fish to the emptier tanks of its stage. |
+| `thin_above_percent` | At a sorting, a tank that's fuller than this gives its heaviest fish to the emptier tanks of its stage. While it's over its limit, each fish that fits in another of them leaves, heaviest first. |
 | `cooling_months`, `cooling_max_celsius` | A fish is harvested after this many months in a row in a cooling tank that's no warmer than this. |
 
 ## Buying fish for one tank

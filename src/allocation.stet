@@ -405,9 +405,9 @@ fn Draft.thin_stage(edit self, stage: Stage) {
   for id in crowded { @thin(id, level) }
 }
 
-// Takes fish out of a tank until it's no fuller than `level`. Those that put it over its limit have
-// to leave, so they're asked for even if there's no room. The others only move if that's
-// worthwhile.
+// Takes fish out of a tank until it's within its limit, and no fuller than `level`. While it's over
+// its limit, any fish that fits elsewhere leaves. After that, one only moves if that's worthwhile.
+// Of those that fit nowhere, just the ones that put it over its limit are shortages.
 fn Draft.thin(edit self, from: TankId, level: F64) {
   claim (old @orders.moves).is_prefix_of(@orders.moves)
 
@@ -426,22 +426,25 @@ fn Draft.thin(edit self, from: TankId, level: F64) {
     invariant every each in cards[at..] { @is_undecided(each) }
     invariant excess <= @layout.loads[from] - limit
 
-    must_leave = excess > 0
-    if not must_leave and @layout.fullness(from) <= level { break }
+    is_overloaded = @layout.loads[from] > limit
+    if not is_overloaded and @layout.fullness(from) <= level { break }
 
     // Only her best tank is tried. Any other would be no emptier, or would have her wait longer.
     to = @choose_tank(stage, card)
-    if must_leave or (to is some(id) and @is_worth_thinning(card, id)) {
+    is_ordered = match to {
+      some(id) => is_overloaded or @is_worth_thinning(card, id)
+      none => excess > 0
+    }
+
+    if is_ordered {
       @add_move(Move { card, reason: :thinning, stage, to })
       excess -= card.weight
     }
   }
 }
 
-// Whether a move evens two tanks out, and either relieves an overload or doesn't put off a harvest.
+// Whether a move evens two tanks out, and doesn't put off a harvest.
 fn Draft.is_worth_thinning(self, card: Card, to: TankId) -> Bool {
   own = @layout.tanks[card.tank]
-  is_overloaded = @layout.loads[card.tank] > own.limit
-  @layout.evens_out(card, to)
-    and (is_overloaded or @wait_in(@layout.tanks[to], card) <= @wait_in(own, card))
+  @layout.evens_out(card, to) and @wait_in(@layout.tanks[to], card) <= @wait_in(own, card)
 }
