@@ -584,7 +584,8 @@ test "a stocktake may find a tank over its limit, and its fish take up room" wit
     // If it's thinned before the month ends, it was never overcrowded.
     var prompt = copy farm
     prompt.rules.sorting_months = [1]
-    expect run_on(prompt, "years farm.json p").stdout.contains("No tank is ever over its limit.")
+    expect run_on(prompt, "years farm.json p").stdout
+      .contains("No tank ends a month over its limit, though the stocktake finds G1 at 120%.")
   })
 }
 
@@ -1009,5 +1010,40 @@ test "fish that fit nowhere are passed over, and lighter ones relieve a growing 
       "2030-01 thin G1 G3 2 6.0 3.00 3.00",
       "2030-01 thin G2 REFUSED: shortage of growing space 3 45.0 15.00 15.00",
     ]
+  })
+}
+
+test "years names the fullest counted tank, if it's only the stocktake that finds any over"
+    with scenarios {
+  farm = counted_farm(TankGroup { ..one_tank("G", :growing, 100.0), count: 3 }, [
+    counted("G1", 26, 4, 30, :unchecked),
+    counted("G2", 28, 4, 30, :unchecked),
+  ])
+  expected = """
+    On hand at the start of 2030-01: 54 fish
+    Tank  Stage    Fish     Kg   Full
+    G1    growing    26  104.0  !104%
+    G2    growing    28  112.0  !112%
+
+    Fish and output
+    Year  Bought  Sold  Harvested  Died  In tanks  Feed kg  Sold kg  Caviar kg  No eggs
+    2030       0     0          0     0        54        0        0        0.0        0
+
+    Each tank at its fullest (! is over its limit)
+    Tank  Stage     2030
+    G1    growing    72%
+    G2    growing    72%
+    G3    growing    72%
+    N     nursery     0%
+    M     maturing    0%
+    C     cooling     0%
+
+    No tank ends a month over its limit, though the stocktake finds G2 at 112%.
+    No move is refused.
+
+    """
+  with_farms(() => {
+    expect run_on(farm, "years farm.json p") == CommandResult { stdout: expected }
+    expect rows_of("compare farm.json --runs 1").has("p fits the farm through 2030, in 1 of 1 run.")
   })
 }
