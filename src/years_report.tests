@@ -58,3 +58,39 @@ test "counted fish that fill a tank exactly aren't marked, and with a milligram 
     "G2 growing 1,001 100.0 !101%",
   ]
 }
+
+type Hundreds = Int where 1 <= it <= 12  // A tank's limit, in hundreds of grams.
+type Tenths = Int where 8 <= it <= 12    // How full it's counted.
+
+// The plain farm's groups get one tank each, and are counted in reverse, in two groups to a tank.
+// Many are just as full as another, though floats may not say so.
+test "the line on crowding agrees with the tables above it, and names the fullest counted tank" (
+  counts: [(Hundreds, Tenths); 4],
+  ends_over: Bool,
+) {
+  var farm = plain_farm(), groups = List<farm.FishGroup>()
+  for at, (hundreds, tenths) in counts {
+    edit tank = farm.tanks[at]
+    tank = samples.one_tank(tank.name, tank.stage, F64(hundreds) / 10.0)
+    half = counted(tank.name, tenths, Kg.units(hundreds * 5_000), 1, :female)
+    groups = [half] + groups + [half]
+  }
+
+  farm.stocktake = stocktake_in(1, groups)
+  report = render(farm, [year_with(2030, if ends_over { 2 } else { 0 })])
+  most = counts.map(count => count.1).max() else panic("there are four")
+  fullest = counts.find_where(count => count.1 == most) else panic("one is the fullest")
+  expected: Text = if ends_over {
+    "Overcrowded: first N in 2030-01,"
+  } else if most > 10 {
+    "No tank ends a month over its limit, "
+      + "though the stocktake finds {farm.tanks[fullest].name} at {most}0%."
+  } else {
+    "No tank is ever over its limit."
+  }
+
+  expect report.lines().last_items(2)[0].starts_with(expected)
+
+  has_mark = report.words().any(word => word.starts_with("!"))
+  expect report.contains("No tank is ever over its limit.") != has_mark
+}
