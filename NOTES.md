@@ -24,7 +24,8 @@ None.
   then grow or die, and crowding is measured at the month's end.
 - A harvest takes place in any month, and kills the fish. Eggs aren't checked again in a cooling tank.
 - A stocktake is a fact, and no move. A tank that it finds over its limit is only called overcrowded if
-  it's still over at a month's end.
+  it's still over at a month's end. If no tank is, `years` names the fullest that was counted over its
+  limit, or the farm's first on an exact tie.
 - A counted fish in a cooling tank has all her ripe months ahead, however long she has cooled.
 - A counted female is ripe from the stocktake if "practically none" of her ripening times are left:
   fewer than one female in a million would first ripen later than her development.

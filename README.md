@@ -98,6 +98,11 @@ That month's harvest, sorting and deliveries follow as usual. With one seed, eve
 the very same fish. They're never refused, even in a tank that's over its limit. **years** lists them
 first, tank by tank. They aren't "Bought", and **moves** shows no arrival for them.
 
+Crowding is judged at each month's end. So if a tank that's counted over its limit is relieved within
+the month, **compare** can say that the plan fits. If no tank ends a month over, **years** says:
+
+    No tank ends a month over its limit, though the stocktake finds G2 at 112%.
+
 | A group's field | Meaning |
 |-|-|
 | `tank` | One tank's name, such as `M2`. Groups may share a tank. |

@@ -3,20 +3,13 @@
 // Fish are handled heaviest first, and each goes to the tank that would be least full with it. That
 // keeps a stage's tanks about equally full, and spreads the young, fast-growing fish among them.
 // Among cooling tanks, an earlier harvest comes before that, and in a delivery, a named tank does.
-import ./farm { CalendarMonth, Rules, Stage, Tank }
+import ./farm { CalendarMonth, Fill, Rules, Stage, Tank }
 import ./sorting { Card, months_to_harvest }
 import ./sorting_orders {
   Move, Orders, Sale, cools_soonest, goes_by_room, has_room, is_called_for, is_open_to, load_after,
   moves_each_once, sends_on, step_for,
 }
 import ./stock { Kg, TankId, Weight }
-
-// How full a tank is. It's kept as a fraction, since floats would break a tie by their rounding.
-data Fill { load: Kg, limit: Kg }
-
-fn Fill.is_below(self, other: Fill) -> Bool {
-  i128(@load.units) * other.limit.units < i128(other.load.units) * @limit.units
-}
 
 // What the tanks will hold once the orders so far have been carried out.
 type Layout { tanks: [Tank], loads: List<Kg> }

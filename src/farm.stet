@@ -176,6 +176,13 @@ pub fn Tank.celsius(self, month: CalendarMonth) -> F64 {
 // A tank that's at its limit has a fullness of 1.
 pub fn Tank.fullness(self, load: Kg) -> F64 { F64(load) / F64(@limit) }
 
+// How full a tank is. It's kept as a fraction, since floats would break a tie by their rounding.
+pub data Fill { load: Kg, limit: Kg }
+
+pub fn Fill.is_below(self, other: Fill) -> Bool {
+  i128(@load.units) * other.limit.units < i128(other.load.units) * @limit.units
+}
+
 // The load that makes a tank this full. Loads compare exactly, where fullnesses may not.
 pub fn Tank.load_at(self, percent: Percent) -> Kg {
   Kg.from_float(F64(@limit) * percent / 100.0, :half_even) else panic("a limit has a range")

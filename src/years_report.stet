@@ -1,6 +1,6 @@
 // Shows one run year by year: its fish, its output and its tanks.
 import ./crowding
-import ./farm { Farm, Stage, Stocktake, Tank }
+import ./farm { Farm, Fill, FishGroup, Stage, Stocktake, Tank }
 import ./figures { format_rows, percent_full, tenths, whole }
 import ./history { MonthLog, YearLog }
 import ./stock { Census, Kg }
@@ -13,7 +13,7 @@ pub fn render(farm: Farm, years: [YearLog]) -> Text {
   var sections: List<Text> = [
     "Fish and output\n{output_table(years)}",
     "Each tank at its fullest (! is over its limit)\n{tank_tables(tanks, years)}",
-    describe_overloads(tanks, months)
+    describe_overloads(tanks, farm.stocktake, months)
       + describe_shortages(months)
       + describe_diversions(tanks, months),
   ]
@@ -23,14 +23,20 @@ pub fn render(farm: Farm, years: [YearLog]) -> Text {
 
 data OnHand { fish: Int = 0, load: Kg = 0 }
 
-fn describe_stocktake(tanks: [Tank], stocktake: Stocktake) -> Text {
-  var by_tank = Map<Text, OnHand>(), rows = List<List<Text>>()
-  for group in stocktake.groups {
+fn count_by_tank(groups: [FishGroup]) -> Map<Text, OnHand> {
+  var by_tank = Map<Text, OnHand>()
+  for group in groups {
     edit on_hand = by_tank.get_or_insert(group.tank, OnHand {})
     on_hand.fish += group.fish
     on_hand.load += group.kg_each * group.fish
   }
 
+  by_tank
+}
+
+fn describe_stocktake(tanks: [Tank], stocktake: Stocktake) -> Text {
+  by_tank = count_by_tank(stocktake.groups)
+  var rows = List<List<Text>>()
   for tank in tanks {
     OnHand { fish, load } = by_tank.get(tank.name) else continue
     rows.push([
@@ -102,12 +108,37 @@ fn tank_tables(tanks: [Tank], years: [YearLog]) -> Text {
   blocks.join("\n")
 }
 
-fn describe_overloads(tanks: [Tank], months: [MonthLog]) -> Text {
+fn describe_overloads(tanks: [Tank], stocktake: Stocktake?, months: [MonthLog]) -> Text {
   overloads = crowding.find_overloads(tanks, months)
-  first = overloads.first() else return "No tank is ever over its limit.\n"
+  first = overloads.first() else return describe_no_overloads(tanks, stocktake)
   worst = overloads.max_by(overload => overload.fullness) else panic("there's a first")
   "Overcrowded: first {tanks[first.tank].name} in {first.month}, "
     + "and at worst {tanks[worst.tank].name} at {percent_full(worst.fullness)} in {worst.month}.\n"
+}
+
+// No tank ends a month over its limit, but one may have been counted over it.
+fn describe_no_overloads(tanks: [Tank], stocktake: Stocktake?) -> Text {
+  if stocktake is some(counted) and fullest_overloaded(tanks, counted) is some((tank, load)) {
+    return "No tank ends a month over its limit, "
+      + "though the stocktake finds {tank.name} at {percent_full(tank.fullness(load))}.\n"
+  }
+
+  "No tank is ever over its limit.\n"
+}
+
+// Of the tanks that are counted over their limits, the fullest and its load, or the first on a tie.
+fn fullest_overloaded(tanks: [Tank], stocktake: Stocktake) -> (Tank, Kg)? {
+  by_tank = count_by_tank(stocktake.groups)
+  var fullest: (Tank, Kg)? = none, to_beat = Fill { load: 1, limit: 1 }
+  for tank in tanks {
+    OnHand { load, .. } = by_tank.get(tank.name) else continue
+    fill = Fill { load, limit: tank.limit }
+    if not to_beat.is_below(fill) { continue }
+    fullest = (tank, load)
+    to_beat = fill
+  }
+
+  fullest
 }
 
 fn describe_shortages(months: [MonthLog]) -> Text {

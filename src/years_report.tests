@@ -94,3 +94,14 @@ test "the line on crowding agrees with the tables above it, and names the fulles
   has_mark = report.words().any(word => word.starts_with("!"))
   expect report.contains("No tank is ever over its limit.") != has_mark
 }
+
+// As floats, 3.3 / 3 is a little less than 1.1 / 1.
+test "counted tanks that are equally overloaded tie, and a milligram settles it" {
+  tanks = plain_farm().list_tanks()
+  pair = [Tank { ..tanks[1], limit: 3 }, Tank { ..tanks[2], limit: 1 }]
+  groups = [counted("G2", 1, 1.1, 1, :male), counted("G1", 1, 3.3, 1, :male)]
+  expect describe_no_overloads(pair, stocktake_in(1, groups)).ends_with("finds G1 at 110%.\n")
+
+  heavier = stocktake_in(1, groups + [counted("G2", 1, 0.000001, 1, :male)])
+  expect describe_no_overloads(pair, heavier).ends_with("finds G2 at 111%.\n")
+}
