@@ -166,6 +166,9 @@ things that they all rest on are only tested:
   and is never delivered to another stage. Without a name, it's delivered to the nursery. That each
   delivery is given its own purchase's tank and weight is only tested. So is the order of a month's
   deliveries: after its sorting, and as in the file.
+- **Just the fish that miss their named tank are diverted.** A month's log counts each fish that's
+  delivered to another tank than its purchase names, with the tank that was named, and counts no other.
+  Adding those up for the reports is only tested.
 - **No bought fish is delivered to a cooling tank.** A file is accepted only if each tank that its
   purchases name exists and isn't a cooling tank, and no run of its plans delivers to one.
 - **Sorting goes by what was measured.** Of the fish, it knows only the tanks' loads, and each one's tank,
@@ -180,6 +183,9 @@ things that they all rest on are only tested:
   too old, and never if it's cooling or was found ripe that day. The other decisions are only tested: that
   males and old fish do get sold, which fish go on to growing and maturing tanks, which are thinned, and
   that each goes to the least full tank.
+- **Thinning uses the room that there is.** If a tank is still over its limit when its thinning ends, none
+  of the fish that thinning left there fits in another tank of its stage at that moment. That each overloaded
+  tank is thinned, with all its remaining fish to choose from and heaviest first, is only tested.
 - **A ripe female goes where her forecast wait is shortest.** She's never sent to a cooling tank if
   another with room has a shorter wait. From a tank that's within its limit, she's never thinned into
   one with a longer wait. That the forecast matches the wait that she then has is only tested.
@@ -201,7 +207,7 @@ but its seed's.
 **Checked as the program runs:** a fish that has left is never moved, grown or removed again, and no
 fish is moved to the tank that it's in. Either would stop the program.
 
-**Only tested,** besides the above: growth, feed, deaths and ripening; a bought fish's age and development;
+**Only tested,** besides the above: growth to the milligram, feed, deaths and ripening; a bought fish's age and development;
 that a run takes its months in order, from the right one; that every command follows its seed; what the log
 says of deliveries, sales, harvests and weights; and the rest of reading the farm file. The model hasn't
 been compared with a real farm.

@@ -418,6 +418,11 @@ fn Draft.thin(edit self, from: TankId, level: F64) {
   for at, card in cards {
     invariant every each in cards[at..] { @is_undecided(each) }
     invariant excess <= @layout.loads[from] - limit
+    invariant if @layout.loads[from] > limit {
+      every each in cards[..at] {
+        has_moved(@orders.moves, each) or @layout.allows(stage, each.weight, none)
+      }
+    }
 
     is_overloaded = @layout.loads[from] > limit
     if not is_overloaded and @layout.fullness(from) <= level { break }

@@ -62,10 +62,6 @@ pub fn MonthLog.record(edit self, batch: Batch, weight: Kg, fish: Int = 1) {
   amount.heaviest = max(amount.heaviest, weight)
 }
 
-pub fn MonthLog.record_diversion(edit self, named: TankId, fish: Int) {
-  @diversions.push(Diversion { month: @month, named, fish })
-}
-
 pub data Total { fish: Int = 0, kg: F64 = 0.0 }
 
 pub fn MonthLog.total(self, is_counted: fn(Batch) -> Bool) -> Total {

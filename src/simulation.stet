@@ -6,7 +6,7 @@ import ./allocation
 import ./biology { Body }
 import ./farm { CalendarMonth, Farm, FishGroup, Plan, Purchase, Rules, Stage, Tank, ids_by_name }
 import ./fish { Fish, is_cooling }
-import ./history { Action, Batch, Destination, MonthLog, YearLog }
+import ./history { Action, Batch, Destination, Diversion, MonthLog, YearLog }
 import ./sorting { Card }
 import ./sorting_orders { Move, Sale, has_room, load_after, step_for }
 import ./stock { Entry, Fate, Stock, Tag, TankId, Weight }
@@ -212,6 +212,9 @@ fn Simulation.run_month(edit self, month: time.YearMonth) -> MonthLog {
       result.refused(stage) == unplaced_so_far(stage) + due - arrived
     }
   }
+
+  // It has the diversions of the month's deliveries, in their order, and no others.
+  claim result.diversions == diversions_so_far()
 
   // There's a sorting in just the months that the farm names.
   claim Simulation.sort.calls.size
@@ -499,7 +502,14 @@ spec fn is_full(tanks: [Tank], stock: Stock, stage: Stage, weight: Weight) -> Bo
   }
 }
 
+// What the deliveries have diverted, during the current call.
+spec fn diversions_so_far() -> [Diversion] {
+  Simulation.deliver.calls.filter_map(call => call.result else none)
+}
+
 fn Simulation.deliver_due(edit self, month: time.YearMonth, edit log: MonthLog) {
+  claim log.diversions == (old log).diversions + diversions_so_far()
+
   spec first_tag = (old @stock).fish.size
   claim every stage: Stage {
     due = count_due(stage, @tanks, @plan.purchases, month)
@@ -518,7 +528,7 @@ fn Simulation.deliver_due(edit self, month: time.YearMonth, edit log: MonthLog) 
 
     if not purchase.is_due(month) { continue }
     spec earlier = @stock.fish
-    @deliver(purchase, edit log)
+    if @deliver(purchase, edit log) is some(diversion) { log.diversions.push(diversion) }
     spec added = @stock.fish[earlier.size..]
     prove @stock.fish[first_tag..] == earlier[first_tag..] + added
     prove every stage: Stage {
@@ -528,7 +538,8 @@ fn Simulation.deliver_due(edit self, month: time.YearMonth, edit log: MonthLog) 
   }
 }
 
-fn Simulation.deliver(edit self, purchase: Purchase, edit log: MonthLog) {
+// Returns the fish that were diverted, if any were.
+fn Simulation.deliver(edit self, purchase: Purchase, edit log: MonthLog) -> Diversion? {
   // Each fish either goes into a tank of the stage that it's bought for, or is logged as a
   // shortage.
   spec wanted = purchase.stage_in(old @tanks)
@@ -554,6 +565,21 @@ fn Simulation.deliver(edit self, purchase: Purchase, edit log: MonthLog) {
         and every entry in @stock.fish[first_tag..] { entry.place == :tank(id) })
   }
 
+  // Each fish that arrives in another tank than the one named is diverted, and no other is.
+  claim if @tanks.find_where(tank => purchase.names(tank)) is some(id) {
+    strays = @stock.fish[first_tag..].count(entry => entry.place != :tank(id))
+    if result is some(diversion) {
+      strays > 0
+        and diversion.fish == strays
+        and diversion.named == id
+        and diversion.month == log.month
+    } else {
+      strays == 0
+    }
+  } else {
+    result is none
+  }
+
   // The shortage is real.
   claim if @stock.fish.size < end_tag { is_full(@tanks, @stock, wanted, purchase.kg_each) }
 
@@ -567,6 +593,11 @@ fn Simulation.deliver(edit self, purchase: Purchase, edit log: MonthLog) {
   var turned_away: Int = purchase.fish
   for at, tank in places {
     invariant turned_away == purchase.fish - at
+    invariant if named is some(id) {
+      @stock.fish[first_tag..].count(entry => entry.place != :tank(id))
+        == places[..at].count(place => place != id)
+    }
+
     invariant every id in 0..@tanks.size {
       @stock.loads[id].units == allocation.load_with(loads, places[..at], purchase.kg_each, id)
     }
@@ -590,10 +621,9 @@ fn Simulation.deliver(edit self, purchase: Purchase, edit log: MonthLog) {
     log.record(refused, purchase.kg_each, turned_away)
   }
 
-  if named is some(id) {
-    diverted = places.count(tank => tank != id)
-    if diverted > 0 { log.record_diversion(id, diverted) }
-  }
+  id = try named
+  diverted = places.count(tank => tank != id)
+  if diverted > 0 { Diversion { month: log.month, named: id, fish: diverted } } else { none }
 }
 
 spec fn has_lived(was: Fish, fish: Fish, tank: Tank, month: Int, rules: Rules) -> Bool {
