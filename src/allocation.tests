@@ -1,12 +1,6 @@
 import ./biology { Sex }
-import ./samples { plain_farm }
+import ./samples { PlainTank, growing_1, growing_2, kilograms, maturing, nursery, plain_farm }
 import ./stock { Tag }
-
-// The plain farm's tanks. They hold 100 kg each, but for 200 kg in maturing and 150 kg in cooling.
-const nursery = 0
-const growing_1 = 1
-const growing_2 = 2
-const maturing = 3
 
 const april = 4
 
@@ -145,15 +139,14 @@ test "a fish goes to the emptiest of like tanks" {
   expect Layout(tanks, [70, 50, 60]).choose_tank(:growing, 5, _ => 0) == 1
 }
 
-type SomeTank = Int where 0 <= it <= 4
 type SomeKg = Int where 1 <= it <= 70
 
 test "orders fit, name each fish once, and lack a tank only if none has room" (
-  fish: List<(SomeTank, SomeKg, Sex?, Bool)>,
+  fish: List<(PlainTank, SomeKg, Sex?, Bool)>,
 ) {
   tanks = plain_farm().list_tanks()
   var cards = fish.map(((tank, kg, sex, eggs_found)) => {
-    Card { ..young(tank, Kg.units(kg * 1_000_000), sex), eggs_found }
+    Card { ..young(tank, kilograms(kg), sex), eggs_found }
   })
 
   orders = orders_for(cards)
@@ -181,10 +174,10 @@ test "orders fit, name each fish once, and lack a tank only if none has room" (
 }
 
 test "an overloaded tank's excess leaves or is reported, and no other thinning is a shortage" (
-  fish: List<(SomeTank, SomeKg, Sex?, Bool)>,
+  fish: List<(PlainTank, SomeKg, Sex?, Bool)>,
 ) {
   cards = fish.map(((tank, kg, sex, eggs_found)) => {
-    Card { ..young(tank, Kg.units(kg * 1_000_000), sex), eggs_found }
+    Card { ..young(tank, kilograms(kg), sex), eggs_found }
   })
 
   // What each tank would hold if even the refused thinnings were made.
@@ -207,15 +200,13 @@ test "an overloaded tank's excess leaves or is reported, and no other thinning i
   for id, tank in tanks { expect loads[id] <= tank.limit }
 }
 
-type Tens = Int where 1 <= it <= 20
+type UpTo20 = Int where 1 <= it <= 20
 type Tenths = Int where 0 <= it <= 13
-type Few = Int where 1 <= it <= 150
-type Light = Int where 1 <= it <= 5
+type UpTo150 = Int where 1 <= it <= 150
+type UpTo5 = Int where 1 <= it <= 5
 
 // A tank's limit in tens of kilograms, and how many tenths of that it holds.
-data Sketch { tens: Tens, tenths: Tenths }
-
-fn kilograms(count: Size) -> Weight { Kg.units(count * 1_000_000) }
+data Sketch { tens: UpTo20, tenths: Tenths }
 
 fn sketched_tanks(sketches: [Sketch], stage: Stage) -> List<Tank> {
   sketches.map(sketch => Tank { ..three_tanks(stage)[0], limit: kilograms(10 * sketch.tens) })
@@ -237,8 +228,8 @@ fn room_below(fullness: F64, tanks: [Tank], loads: [Kg], fish: Weight) -> F64 {
 
 test "a delivered fish never goes to a tank so full that the whole delivery would fit lower down" (
   sketches: [Sketch; 5],
-  fish: Few,
-  kg_each: Light,
+  fish: UpTo150,
+  kg_each: UpTo5,
 ) {
   tanks = sketched_tanks(sketches, :nursery)
   morning = sketched_loads(sketches)
@@ -253,8 +244,8 @@ test "a delivered fish never goes to a tank so full that the whole delivery woul
 // The fish come from a sixth tank, the nursery.
 test "a fish never moves on to a tank so full that all who move would fit lower down" (
   sketches: [Sketch; 5],
-  fish: Few,
-  heaviest: Light,
+  fish: UpTo150,
+  heaviest: UpTo5,
 ) {
   tanks = sketched_tanks(sketches, :growing) + three_tanks(:nursery)[..1]
   morning = sketched_loads(sketches)
@@ -286,7 +277,7 @@ fn cards_for(loads: [Kg], heaviest: SomeKg) -> List<Card> {
 // The plain farm thins the tanks that are over eight tenths full. Any of their fish may move.
 test "a thinned fish never goes to a tank so full that all who may move would fit lower down" (
   sketches: [Sketch; 5],
-  heaviest: Light,
+  heaviest: UpTo5,
 ) {
   tanks = sketched_tanks(sketches, :growing)
   var loads = sketched_loads(sketches)
@@ -375,7 +366,7 @@ test "while a tank is over its limit, each fish that fits elsewhere leaves it, h
 type PerMille = Int where 1 <= it <= 1000
 
 test "a tank is thinned from one milligram above the threshold, whatever that is" (
-  tens: Tens,
+  tens: UpTo20,
   per_mille: PerMille,
   is_above: Bool,
 ) {
@@ -412,8 +403,8 @@ test "an exact tie goes to the first tank, however floats would round it" {
 
 test "each delivered fish goes to the tank that would be least full with it" (
   sketches: [Sketch; 5],
-  fish: Few,
-  tenths_each: Few,
+  fish: UpTo150,
+  tenths_each: UpTo150,
 ) {
   tanks = sketched_tanks(sketches, :nursery)
   weight = Kg.units(tenths_each * 100_000)
@@ -432,13 +423,15 @@ test "a delivery may fill its named tank exactly, and a milligram more goes else
   expect place_delivery(tanks, [0, 98.000001, 0], 2, 1, named: 1) == [1, 0]
 }
 
+type SketchedTank = Int where 0 <= it <= 4
+
 // Some of the tanks are over their limits already.
 test "a delivered fish goes to its named tank, or if that's full, to the least full of that stage" (
   nurseries: [Sketch; 2],
   growers: [Sketch; 3],
-  named: SomeTank,
-  fish: Few,
-  tenths_each: Few,
+  named: SketchedTank,
+  fish: UpTo150,
+  tenths_each: UpTo150,
 ) {
   tanks = sketched_tanks(nurseries, :nursery) + sketched_tanks(growers, :growing)
   weight = Kg.units(tenths_each * 100_000)
@@ -475,7 +468,7 @@ test "each fish that's moved or thinned goes to the tank that would be least ful
   }
 }
 
-type Period = Int where 1 <= it <= 4
+type UpTo4 = Int where 1 <= it <= 4
 
 // A cooling tank that's cool until April, and after that in just the months that are marked.
 fn seasonal(tank: Tank, from_may: [Bool]) -> Tank {
@@ -491,7 +484,7 @@ test "a ripe female goes where she'd be harvested soonest, and thinning needn't 
   sketches: [Sketch; 5],
   seasons: [[Bool; 8]; 4],
   month: CalendarMonth,
-  cooling_months: Period,
+  cooling_months: UpTo4,
   heaviest: SomeKg,
 ) {
   var tanks = sketched_tanks(sketches, :cooling), loads = sketched_loads(sketches)

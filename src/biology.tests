@@ -1,4 +1,4 @@
-import ./samples { plain_farm }
+import ./samples { UpTo12, is_near, plain_farm }
 
 fn newborns(species: Species) -> List<Body> {
   List.filled_by(4000, number => Body(species, 0, random.stream(1, number)))
@@ -12,8 +12,6 @@ fn percent_of(bodies: [Body], holds: fn(edit Body) -> Bool) -> F64 {
 
   100.0 * F64(count) / F64(bodies.size)
 }
-
-fn is_near(value: F64, wanted: F64, margin: F64) -> Bool { (value - wanted).abs() <= margin }
 
 test "a fish follows its curve at the water's pace, and eats for gain and upkeep" {
   species = Species { ..plain_farm().species, monthly_upkeep_feed_percent: 10.0 }
@@ -48,16 +46,14 @@ test "a female is ripe in the month that her development adds up to the ripening
   expect body.caviar_kg(species, 20) == 2.0
 }
 
-type FewMonths = Int where 1 <= it <= 12
-
-type Sixtieths = Int where 1 <= it <= 60
+type UpTo60 = Int where 1 <= it <= 60
 
 // The model counts down to each change, in whole sixtieths of a month.
 test "caviar and perfect checks follow a female through any cycle, at any pace" (
-  ripe_at_months: FewMonths,
-  stay_ripe_months: FewMonths,
-  ripe_again_after_months: FewMonths,
-  pace: Sixtieths,
+  ripe_at_months: UpTo12,
+  stay_ripe_months: UpTo12,
+  ripe_again_after_months: UpTo12,
+  pace: UpTo60,
 ) {
   plain = plain_farm()
   eggs = Eggs { ..plain.species.eggs, ripe_at_months, stay_ripe_months, ripe_again_after_months }
@@ -276,7 +272,7 @@ test "no counted fish has been ripe before, for any species and development" (
   checks: Checks,
   reading: Sex?,
   age: Age,
-  pace: Sixtieths,
+  pace: UpTo60,
   seed: Int,
 ) {
   development = F64(age * pace) / 6.0

@@ -2,7 +2,7 @@ import time
 import ./comparison { Run }
 import ./crowding { Overload, Shortage }
 import ./history { Diversion }
-import ./samples { plain_farm, squeezed }
+import ./samples { growing_1, growing_2, nursery, plain_farm, squeezed }
 import ./stock
 
 fn in_2031(month: farm.CalendarMonth) -> time.YearMonth { time.YearMonth { year: 2031, month } }
@@ -79,10 +79,10 @@ fn diverted_run(seed: Int, month: farm.CalendarMonth, named: stock.TankId) -> Ru
 
 test "the earliest diversion is named, with the lowest seed on a tie" {
   runs: comparison.Runs = [
-    diverted_run(1, 5, 0),
+    diverted_run(1, 5, nursery),
     quiet_run(2),
-    diverted_run(3, 2, 2),
-    diverted_run(4, 2, 1),
+    diverted_run(3, 2, growing_2),
+    diverted_run(4, 2, growing_1),
   ]
   expect verdict(plain_farm().list_tanks(), 2031, Trial { plan: "split", runs }).lines() == [
     "split fits the farm through 2031, in 4 of 4 runs.",
@@ -108,11 +108,11 @@ fn run_with(seed: Int, troubles: Troubles) -> Run {
   }
 }
 
-type Few = Int where 1 <= it <= 30
+type UpTo30 = Int where 1 <= it <= 30
 
 test "a plan fits only if every run did, and the verdict says how far and how often it was tried" (
   last_year: Year,
-  quiet_runs: Few,
+  quiet_runs: UpTo30,
   others: List<Troubles>,
 ) {
   all = List.filled(quiet_runs, Troubles { overload: none, shortage: none }) + others

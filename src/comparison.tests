@@ -1,4 +1,4 @@
-import ./samples { plain_farm }
+import ./samples { nursery, plain_farm }
 
 fn plain_run(plan: Size) -> Run { try_plan(plain_farm(), plain_farm().plans[plan], 1) }
 
@@ -37,7 +37,7 @@ test "a run's sales and overloads cover all its years and tanks" {
   run = try_plan(males, males.plans[0], 1)
   expect run.sold_kg == 2000.0 and run.peak_fullness == 5.0
   expect run.first_overload
-    == Overload { month: time.YearMonth { year: 2030, month: 1 }, tank: 0, fullness: 2.0 }
+    == Overload { month: time.YearMonth { year: 2030, month: 1 }, tank: nursery, fullness: 2.0 }
 
   // The nursery is over its limit for nine months a year, and each growing tank for six.
   expect run.overloaded_tank_months == 2 * (9 + 6 + 6)

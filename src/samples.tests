@@ -4,6 +4,7 @@ import ./farm {
   Age, CalendarMonth, Farm, FishCount, FishGroup, FishGroups, FishWeight, Name, Plan, Purchase,
   ReadAs, Stage, Stocktake, TankGroup, Water,
 }
+import ./stock { Kg, Weight }
 
 pub const example_file: Str = embed "../examples/farm.json"
 pub const working_example_file: Str = embed "../examples/working_farm.json"
@@ -43,6 +44,20 @@ pub const plain_file = `
     ]
   }
   `
+
+// The plain farm's tanks. They hold 100 kg each, but for 200 kg in maturing and 150 kg in cooling.
+pub const nursery = 0
+pub const growing_1 = 1
+pub const growing_2 = 2
+pub const maturing = 3
+pub const cooling = 4
+
+// Positions in its file's `tanks`, where the two growing tanks are one group.
+pub const nursery_group = 0
+pub const cooling_group = 3
+
+pub type PlainTank = Int where nursery <= it <= cooling
+pub type UpTo12 = Int where 1 <= it <= 12
 
 pub fn plain_farm() -> Farm {
   farm.parse(plain_file) catch e { panic("{e.message}") }
@@ -122,3 +137,7 @@ pub fn still_farm(tanks: [TankGroup], purchases: [Purchase]) -> Farm {
 pub fn squeezed(report: Str) -> List<Text> {
   report.lines().map(line => line.words().list().join(" "))
 }
+
+pub fn kilograms(count: Size) -> Weight { Kg.units(count * 1_000_000) }
+
+pub fn is_near(value: F64, wanted: F64, margin: F64) -> Bool { (value - wanted).abs() < margin }

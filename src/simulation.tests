@@ -2,7 +2,10 @@ import ./compare_report
 import ./comparison { Trial }
 import ./farm { ReadAs }
 import ./history { Amount }
-import ./samples { buy, counted, example_farm, plain_farm, still_farm, stocktake_in }
+import ./samples {
+  PlainTank, buy, cooling, cooling_group, counted, example_farm, growing_1, growing_2, is_near,
+  kilograms, maturing, nursery, nursery_group, plain_farm, still_farm, stocktake_in,
+}
 import ./stock { Census, Kg, Place }
 import ./years_report
 
@@ -18,12 +21,12 @@ fn batches_of(farm: Farm) -> List<(Text, Action, Destination, Int)> {
 
 test "ten females go from delivery to caviar, as worked out by hand" {
   expect batches_of(plain_farm()) == [
-    ("2030-01", :delivery, :tank(0), 10),
-    ("2030-04", :move(:next_stage), :tank(1), 5),
-    ("2030-04", :move(:next_stage), :tank(2), 5),
-    ("2030-07", :move(:next_stage), :tank(3), 5),
-    ("2030-07", :move(:next_stage), :tank(3), 5),
-    ("2030-10", :move(:next_stage), :tank(4), 10),
+    ("2030-01", :delivery, :tank(nursery), 10),
+    ("2030-04", :move(:next_stage), :tank(growing_1), 5),
+    ("2030-04", :move(:next_stage), :tank(growing_2), 5),
+    ("2030-07", :move(:next_stage), :tank(maturing), 5),
+    ("2030-07", :move(:next_stage), :tank(maturing), 5),
+    ("2030-10", :move(:next_stage), :tank(cooling), 10),
     ("2030-12", :harvest, :off_farm, 10),
   ]
 
@@ -35,7 +38,7 @@ test "ripe females with no room to cool stay where they are, until there's room"
   months = months_of(plain_farm(), plan: 1)
   expect months[9].batches.get(Batch {
     action: :move(:next_stage),
-    from: 3,
+    from: maturing,
     to: :no_room(:cooling),
   }) == Amount { fish: 5, kg: 50.0, lightest: 10, heaviest: 10 }
 
@@ -47,7 +50,7 @@ test "young fish that don't fit are turned away, and never count as bought" {
   var farm = plain_farm()
   farm.plans[0].purchases[0].fish = 130
   expect batches_of(farm)[..2]
-    == [("2030-01", :delivery, :tank(0), 100), ("2030-01", :delivery, :no_room(:nursery), 30)]
+    == [("2030-01", :delivery, :tank(nursery), 100), ("2030-01", :delivery, :no_room(:nursery), 30)]
 
   census = run(farm, farm.plans[0], 1)[1].census
   expect census.in_tanks + census.sold + census.harvested + census.dead == 100
@@ -56,7 +59,7 @@ test "young fish that don't fit are turned away, and never count as bought" {
 // The first fish has grown to 91 kg by the second delivery.
 test "a delivery goes to the nursery tank that has room" {
   var farm = plain_farm()
-  farm.tanks[0].count = 2
+  farm.tanks[nursery_group].count = 2
   first = Purchase { ..farm.plans[0].purchases[0], fish: 1, kg_each: 90 }
   second = Purchase {
     ..first,
@@ -66,9 +69,10 @@ test "a delivery goes to the nursery tank that has room" {
   }
 
   farm.plans[0].purchases = [first, second]
+  second_nursery = nursery + 1
   expect batches_of(farm)[1..4] == [
-    ("2030-02", :delivery, :tank(1), 100),
-    ("2030-02", :delivery, :tank(0), 9),
+    ("2030-02", :delivery, :tank(second_nursery), 100),
+    ("2030-02", :delivery, :tank(nursery), 9),
     ("2030-02", :delivery, :no_room(:nursery), 11),
   ]
 }
@@ -118,7 +122,7 @@ test "a fish that's read as female is never sold as a male" (seed: Int) {
   var farm = plain_farm()
   farm.checks.sex_wrong_percent = 50.0
   for log in months_of(farm, seed: seed) {
-    expect log.total(batch => batch.action == :sale(:male) and batch.from == 3).fish == 0
+    expect log.total(batch => batch.action == :sale(:male) and batch.from == maturing).fish == 0
   }
 }
 
@@ -129,11 +133,11 @@ test "a seed repeats its run, and another seed doesn't" {
   expect months_of(farm, seed: 7) != months_of(farm, seed: 8)
 }
 
-type Few = Int where 1 <= it <= 40
-type Interval = Int where 1 <= it <= 6
+type UpTo40 = Int where 1 <= it <= 40
+type UpTo6 = Int where 1 <= it <= 6
 
 // The plain farm, with luck in everything and a cooling tank that's warm in summer.
-fn chancy_farm(fish: Few, every_months: Interval, cooling_months: Interval) -> Farm {
+fn chancy_farm(fish: UpTo40, every_months: UpTo6, cooling_months: UpTo6) -> Farm {
   var farm = plain_farm()
   farm.species.female_percent = 60.0
   farm.species.growth_spread_percent = 30.0
@@ -141,7 +145,9 @@ fn chancy_farm(fish: Few, every_months: Interval, cooling_months: Interval) -> F
   farm.species.yearly_death_percent_by_kg = [(0.0, 20.0)]
   farm.checks = example_farm().checks
   farm.rules.cooling_months = cooling_months
-  farm.tanks[3].water_celsius = [8.0, 8.0, 8.0, 8.0, 8.0, 15.0, 15.0, 8.0, 8.0, 8.0, 8.0, 8.0]
+  farm.tanks[cooling_group].water_celsius = [
+    8.0, 8.0, 8.0, 8.0, 8.0, 15.0, 15.0, 8.0, 8.0, 8.0, 8.0, 8.0,
+  ]
   farm.plans[0].purchases[0].fish = fish
   farm.plans[0].purchases[0].every_months = every_months
   farm
@@ -150,9 +156,9 @@ fn chancy_farm(fish: Few, every_months: Interval, cooling_months: Interval) -> F
 // Follows each fish in the Stock, and compares that with the month's log.
 test "the log accounts for every fish, and none is harvested before it has cooled" (
   seed: Int,
-  fish: Few,
-  every_months: Interval,
-  cooling_months: Interval,
+  fish: UpTo40,
+  every_months: UpTo6,
+  cooling_months: UpTo6,
 ) {
   farm = chancy_farm(fish, every_months, cooling_months)
   var simulation = Simulation(farm, farm.plans[0], seed), cooled = Map<Int, Int>()
@@ -188,22 +194,22 @@ test "the log accounts for every fish, and none is harvested before it has coole
     for tag, entry in before.fish {
       was_ready = entry.place is :tank(_) and (cooled.get(tag) else 0) >= cooling_months
       expect was_ready == (entry.place is :tank(_) and after.fish[tag].place == :gone(:harvested))
-      is_cool = after.fish[tag].place == :tank(4) and month.month is not 6 | 7
+      is_cool = after.fish[tag].place == :tank(cooling) and month.month is not 6 | 7
       cooled[tag] = if is_cool { (cooled.get(tag) else 0) + 1 } else { 0 }
     }
   }
 }
 
-type Small = Int where 1 <= it <= 3
+type UpTo3 = Int where 1 <= it <= 3
 type Warmth = Int where 0 <= it <= 2
-type Tens = Int where 1 <= it <= 10
+type UpTo10 = Int where 1 <= it <= 10
 
-data Order { month: Interval, fish: Few, kg_each: Small, every_months: Interval?, tank: u8? }
+data Order { month: UpTo6, fish: UpTo40, kg_each: UpTo3, every_months: UpTo6?, tank: u8? }
 
 // The plain farm with tanks of many sizes, water that changes each month, deaths, imperfect checks
 // and several orders, which may name a tank. Each fish's growth can still be worked out exactly: it
 // gains a month's development in kilograms, at a pace of 0.5, 0.75 or 1.
-fn busy_farm(tanks: [(Small, Tens, Warmth); 4], orders: [Order; 3]) -> Farm {
+fn busy_farm(tanks: [(UpTo3, UpTo10, Warmth); 4], orders: [Order; 3]) -> Farm {
   var farm = plain_farm()
   farm.species.pace_by_celsius = [(8.0, 0.5), (12.0, 1.0)]
   farm.species.monthly_upkeep_feed_percent = 25.0
@@ -228,7 +234,7 @@ fn busy_farm(tanks: [(Small, Tens, Warmth); 4], orders: [Order; 3]) -> Farm {
     first: time.YearMonth { year: 2030, month: order.month },
     every_months: order.every_months,
     fish: order.fish,
-    kg_each: Kg.units(order.kg_each * 1_000_000),
+    kg_each: kilograms(order.kg_each),
     age_months: 1,
     tank: order.tank.map(number => open_tanks[Int(number) % open_tanks.size].name),
   })
@@ -236,11 +242,9 @@ fn busy_farm(tanks: [(Small, Tens, Warmth); 4], orders: [Order; 3]) -> Farm {
   farm
 }
 
-fn is_near(value: F64, wanted: F64) -> Bool { (value - wanted).abs() < 1e-6 }
-
 // Keeps its own account of each fish, from where the Stock has it at the end of each month.
 test "a busy farm's weights, feed, caviar and deliveries agree with a plain account" (
-  tanks: [(Small, Tens, Warmth); 4],
+  tanks: [(UpTo3, UpTo10, Warmth); 4],
   orders: [Order; 3],
   seed: Int,
 ) {
@@ -271,7 +275,7 @@ test "a busy farm's weights, feed, caviar and deliveries agree with a plain acco
       }
     }
 
-    expect is_near(log.feed_kg, feed_kg) and is_near(log.caviar_kg, caviar_kg)
+    expect is_near(log.feed_kg, feed_kg, 1e-6) and is_near(log.caviar_kg, caviar_kg, 1e-6)
     expect log.empty_harvests == empty_harvests
 
     due = farm.plans[0].purchases.filter(purchase => purchase.is_due(log.month))
@@ -284,7 +288,7 @@ test "a busy farm's weights, feed, caviar and deliveries agree with a plain acco
 // Each purchase's fish are marked by their odd milligrams. None dies, so the Stock shows where each
 // was delivered.
 test "the reports count as diverted just the fish that arrive in another tank than was named" (
-  tanks: [(Small, Tens, Warmth); 4],
+  tanks: [(UpTo3, UpTo10, Warmth); 4],
   orders: [Order; 3],
   seed: Int,
 ) {
@@ -323,7 +327,7 @@ type Milligrams = Int where 1 <= it <= 20_000_000
 type Sixtieths = Int where 0 <= it <= 60
 
 // One straight piece of a growth curve.
-data Stretch { months: Few, gain: Milligrams }
+data Stretch { months: UpTo40, gain: Milligrams }
 
 fn curve_of(stretches: [Stretch]) -> farm.GrowthCurve {
   var points: List<(F64, F64)> = [(0.0, 0.0)], months = 0, milligrams = 0
@@ -356,7 +360,7 @@ test "with no spread, a fish weighs what it came with plus its curve's gain, to 
   stretches: [Stretch; 4],
   paces: [Sixtieths; 12],
   first_weight: Milligrams,
-  age: Few,
+  age: UpTo40,
   is_female: Bool,
 ) {
   kg_each = Kg.units(first_weight)
@@ -398,8 +402,8 @@ test "no two fish have the same luck" {
 
 test "a batch keeps the range of its weights" {
   var log = MonthLog { month: time.YearMonth { year: 2030, month: 1 } }
-  batch = Batch { action: :harvest, from: 4, to: :off_farm }
-  for weight in [5, 9, 2, 4] { log.record(batch, Kg.units(weight * 1_000_000)) }
+  batch = Batch { action: :harvest, from: cooling, to: :off_farm }
+  for weight in [5, 9, 2, 4] { log.record(batch, kilograms(weight)) }
   expect log.batches.get(batch) == Amount { fish: 4, kg: 20.0, lightest: 2, heaviest: 9 }
 }
 
@@ -425,9 +429,7 @@ test "the months from the stocktake on are run, and no earlier ones" (month: Cal
   expect years[0].months[0].loads == [0, 0, 0, 2, 0]
 }
 
-type PlainTank = Int where 0 <= it <= 4
-
-data Count { tank: PlainTank, fish: Few, kg_each: Tens, age_months: Few, read_as: ReadAs }
+data Count { tank: PlainTank, fish: UpTo40, kg_each: UpTo10, age_months: UpTo40, read_as: ReadAs }
 
 // A stocktake of the plain farm's tanks, which often finds some of them over their limits.
 fn stocktake_of(counts: [Count; 4]) -> farm.Stocktake {
@@ -435,7 +437,7 @@ fn stocktake_of(counts: [Count; 4]) -> farm.Stocktake {
   stocktake_in(1, counts.map(count => {
     tank = tanks[count.tank]
     read_as = if tank.stage == :cooling { ReadAs.female } else { count.read_as }
-    counted(tank.name, count.fish, Kg.units(count.kg_each * 1_000_000), count.age_months, read_as)
+    counted(tank.name, count.fish, kilograms(count.kg_each), count.age_months, read_as)
   }))
 }
 
@@ -445,10 +447,7 @@ test "every counted fish starts in its own tank, and is accounted for from then 
 ) {
   farm = Farm { ..chancy_farm(10, 6, 2), stocktake: stocktake_of(counts) }
   expect Simulation(farm, farm.plans[0], seed).stock.fish == counts.flat_map(count => {
-    List.filled(count.fish, Entry {
-      place: :tank(count.tank),
-      weight: Kg.units(count.kg_each * 1_000_000),
-    })
+    List.filled(count.fish, Entry { place: :tank(count.tank), weight: kilograms(count.kg_each) })
   })
 
   var total = counts.sum(count => count.fish)
@@ -531,5 +530,5 @@ test "counted fish that have finished cooling all give caviar at once, whatever 
     Farm { ..plain_farm(), species, checks, stocktake: stocktake_in(1, [group]) },
     seed: seed,
   )[0]
-  expect log.empty_harvests == 0 and is_near(log.caviar_kg, 2.0 * species.eggs.caviar_percent)
+  expect log.empty_harvests == 0 and is_near(log.caviar_kg, 2.0 * species.eggs.caviar_percent, 1e-6)
 }

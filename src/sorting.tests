@@ -1,4 +1,4 @@
-import ./samples { plain_farm }
+import ./samples { cooling, plain_farm }
 
 fn card(weight: Weight, sex_reading: Sex? = none, age_months: Int = 5) -> Card {
   Card { tag: 0, tank: 0, weight, age_months, sex_reading }
@@ -46,7 +46,7 @@ test "a warm month starts the cooling period again" {
 test "the wait for a harvest counts this month, and the cool months so far until a warm one" {
   rules = plain_farm().rules
   water_celsius: farm.Water = [8.0, 8.0, 8.0, 14.0, 14.0, 14.0, 14.0, 14.0, 14.0, 14.0, 14.0, 8.0]
-  tank = Tank { ..plain_farm().list_tanks()[4], water_celsius }
+  tank = Tank { ..plain_farm().list_tanks()[cooling], water_celsius }
   begun = Card { ..card(10), cool_months: 1 }
   expect months_to_harvest(card(10), tank, each(12, 1, 2), rules) == 2
   expect months_to_harvest(card(10), tank, 3, rules) == 11

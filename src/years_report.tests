@@ -1,6 +1,8 @@
 import time
 import ./history { Batch }
-import ./samples { counted, plain_farm, squeezed, stocktake_in }
+import ./samples {
+  counted, growing_1, growing_2, maturing, nursery, plain_farm, squeezed, stocktake_in,
+}
 
 // A year of one month, in which the 100 kg nursery holds this much.
 fn year_with(year: time.Year, load: stock.Kg = 0) -> YearLog {
@@ -19,8 +21,8 @@ test "each year shows its own departures, of any kind, and its empty harvests" {
   years[1].census = Census { in_tanks: 35, sold: 5, harvested: 7, dead: 9 }
   edit log = years[1].months[0]
   log.empty_harvests = 2
-  log.record(Batch { action: :sale(:male), from: 1, to: :off_farm }, 5, 3)
-  log.record(Batch { action: :sale(:too_old), from: 3, to: :off_farm }, 20)
+  log.record(Batch { action: :sale(:male), from: growing_1, to: :off_farm }, 5, 3)
+  log.record(Batch { action: :sale(:too_old), from: maturing, to: :off_farm }, 20)
   expect rows_for(years)[3] == "2031 0 4 5 6 35 0 35 0.0 2"
 }
 
@@ -35,7 +37,7 @@ test "a milligram over the limit is marked, even in the eleventh year" {
 
 test "each stage's shortages are shown, with the month that refused the most weight" {
   var years = List.filled_by(3, at => year_with(2030 + at))
-  refused = Batch { action: :move(:next_stage), from: 0, to: :no_room(:growing) }
+  refused = Batch { action: :move(:next_stage), from: nursery, to: :no_room(:growing) }
   years[0].months[0].record(refused, 1, 9)
   years[1].months[0].record(refused, 10, 2)
   years[2].months[0].record(refused, 5)
@@ -59,13 +61,13 @@ test "counted fish that fill a tank exactly aren't marked, and with a milligram 
   ]
 }
 
-type Hundreds = Int where 1 <= it <= 12  // A tank's limit, in hundreds of grams.
-type Tenths = Int where 8 <= it <= 12    // How full it's counted.
+type Hundreds = Int where 1 <= it <= 12         // A tank's limit, in hundreds of grams.
+type TenthsNearLimit = Int where 8 <= it <= 12  // How full it's counted.
 
 // The plain farm's groups get one tank each, and are counted in reverse, in two groups to a tank.
 // Many are just as full as another, though floats may not say so.
 test "the line on crowding agrees with the tables above it, and names the fullest counted tank" (
-  counts: [(Hundreds, Tenths); 4],
+  counts: [(Hundreds, TenthsNearLimit); 4],
   ends_over: Bool,
 ) {
   var farm = plain_farm(), groups = List<farm.FishGroup>()
@@ -98,7 +100,7 @@ test "the line on crowding agrees with the tables above it, and names the fulles
 // As floats, 3.3 / 3 is a little less than 1.1 / 1.
 test "counted tanks that are equally overloaded tie, and a milligram settles it" {
   tanks = plain_farm().list_tanks()
-  pair = [Tank { ..tanks[1], limit: 3 }, Tank { ..tanks[2], limit: 1 }]
+  pair = [Tank { ..tanks[growing_1], limit: 3 }, Tank { ..tanks[growing_2], limit: 1 }]
   groups = [counted("G2", 1, 1.1, 1, :male), counted("G1", 1, 3.3, 1, :male)]
   expect describe_no_overloads(pair, stocktake_in(1, groups)).ends_with("finds G1 at 110%.\n")
 
