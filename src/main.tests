@@ -1,67 +1,79 @@
 // These tests run the real main on a simulated machine.
 import json
 import time
-import server/scenarios { CommandResult, run_command, write_file }
+import server/scenarios { CommandResult, run_command }
 import ./farm { FishGroup, TankGroup }
 import ./samples {
-  buy, counted, example_file, one_tank, plain_farm, plain_file, squeezed, still_farm, stocktake_in,
-  working_example_file,
+  buy, counted, counted_farm, example_farm, like_tanks, one_tank, plain_farm, squeezed, still_farm,
+  stocktake_in, working_example_farm,
 }
 
-fn with_farms(scene: fn()) {
-  scenarios.run(
-    main,
-    autostart: false,
-    files: [("plain.json", plain_file), ("bad.json", "[]")],
-    scene,
-  )
+with scenarios
+
+// Runs a command that names farm.json, with these contents in that file.
+pub fn run_on_file(contents: Str, command: Str) -> CommandResult {
+  var outcome = CommandResult {}
+  scenarios.run(main, autostart: false, files: [("farm.json", contents)], () => {
+    outcome = run_command(command)
+  })
+
+  outcome
 }
 
-fn refusal(exit_code: u8, message: Str) -> CommandResult {
+pub fn run_on(farm: Farm, command: Str) -> CommandResult { run_on_file(json.encode(farm), command) }
+
+// The lines that a command prints, with single spaces between the columns. It has to succeed.
+pub fn rows_on(farm: Farm, command: Str) -> List<Text> {
+  outcome = run_on(farm, command)
+  expect outcome.exit_code == 0 and outcome.stderr == ""
+  squeezed(outcome.stdout)
+}
+
+// The moves of plan p, without their heading.
+pub fn moves_on(farm: Farm) -> List<Text> { copy rows_on(farm, "moves farm.json p")[1..] }
+
+pub fn refusal(exit_code: u8, message: Str) -> CommandResult {
   CommandResult { exit_code, stderr: "sturgeon: {message}\n" }
 }
 
-test "moves lists each batch, and each refusal" with scenarios {
-  with_farms(() => {
-    expect run_command("moves plain.json twenty") == CommandResult {
-      stdout: """
-        Month    Move          From  To                                  Fish     Kg  Lightest  Heaviest
-        2030-01  deliver       -     N                                     20   20.0      1.00      1.00
-        2030-04  move grown    N     G1                                    10   40.0      4.00      4.00
-        2030-04  move grown    N     G2                                    10   40.0      4.00      4.00
-        2030-07  move females  G1    M                                     10   70.0      7.00      7.00
-        2030-07  move females  G2    M                                     10   70.0      7.00      7.00
-        2030-10  cool ripe     M     C                                     15  150.0     10.00     10.00
-        2030-10  cool ripe     M     REFUSED: shortage of cooling space     5   50.0     10.00     10.00
-        2030-12  harvest       C     -                                     15  150.0     10.00     10.00
-        2031-01  cool ripe     M     C                                      5   65.0     13.00     13.00
-        2031-03  harvest       C     -                                      5   65.0     13.00     13.00
+const every_command = ["years farm.json p", "moves farm.json p", "compare farm.json"]
 
-        """,
-    }
-  })
+test "moves lists each batch, and each refusal" {
+  expect run_on(plain_farm(), "moves farm.json twenty") == CommandResult {
+    stdout: """
+      Month    Move          From  To                                  Fish     Kg  Lightest  Heaviest
+      2030-01  deliver       -     N                                     20   20.0      1.00      1.00
+      2030-04  move grown    N     G1                                    10   40.0      4.00      4.00
+      2030-04  move grown    N     G2                                    10   40.0      4.00      4.00
+      2030-07  move females  G1    M                                     10   70.0      7.00      7.00
+      2030-07  move females  G2    M                                     10   70.0      7.00      7.00
+      2030-10  cool ripe     M     C                                     15  150.0     10.00     10.00
+      2030-10  cool ripe     M     REFUSED: shortage of cooling space     5   50.0     10.00     10.00
+      2030-12  harvest       C     -                                     15  150.0     10.00     10.00
+      2031-01  cool ripe     M     C                                      5   65.0     13.00     13.00
+      2031-03  harvest       C     -                                      5   65.0     13.00     13.00
+
+      """,
+  }
 }
 
-test "moves can be limited to one year" with scenarios {
-  with_farms(() => {
-    expect run_command("moves plain.json twenty --year 2031").stdout.lines().size == 3
-    expect run_command("moves plain.json ten --year 2031")
-      == CommandResult { stdout: "No fish are moved.\n" }
-    expect run_command("moves plain.json ten --year 2032")
-      == refusal(2, "--year must be 2030 to 2031")
-  })
+test "moves can be limited to one year" {
+  expect run_on(plain_farm(), "moves farm.json twenty --year 2031").stdout.lines().size == 3
+  expect run_on(plain_farm(), "moves farm.json ten --year 2031")
+    == CommandResult { stdout: "No fish are moved.\n" }
+  expect run_on(plain_farm(), "moves farm.json ten --year 2032")
+    == refusal(2, "--year must be 2030 to 2031")
 }
 
-test "mistakes are explained" with scenarios {
-  with_farms(() => {
-    expect run_command("moves plain.json six")
-      == refusal(2, "there's no plan named six. The farm has: ten, twenty")
-    expect run_command("moves lost.json ten") == refusal(2, `"lost.json": no such file or folder`)
-    expect run_command("moves bad.json ten") == refusal(1, "bad.json: must be an object")
-  })
+test "mistakes are explained" {
+  expect run_on(plain_farm(), "moves farm.json six")
+    == refusal(2, "there's no plan named six. The farm has: ten, twenty")
+  expect run_on(plain_farm(), "moves lost.json ten")
+    == refusal(2, `"lost.json": no such file or folder`)
+  expect run_on_file("[]", "moves farm.json ten") == refusal(1, "farm.json: must be an object")
 }
 
-test "years shows the fish, the output and the tanks" with scenarios {
+test "years shows the fish, the output and the tanks" {
   expected = """
     Fish and output
     Year  Bought  Sold  Harvested  Died  In tanks  Feed kg  Sold kg  Caviar kg  No eggs
@@ -80,32 +92,22 @@ test "years shows the fish, the output and the tanks" with scenarios {
     Shortage of cooling space in 1 month: first in 2030-10, and at worst 5 fish (50 kg) refused in 2030-10.
 
     """
-  with_farms(() => {
-    expect run_command("years plain.json twenty") == CommandResult { stdout: expected }
-  })
+  expect run_on(plain_farm(), "years farm.json twenty") == CommandResult { stdout: expected }
 }
 
 // The nursery takes 100 of the males, who reach 4 kg in March. Then half find room to grow, and all
 // reach 10 kg in September.
-test "years shows overcrowding and sales, and doesn't count fish that were turned away"
-    with scenarios {
-  with_farms(() => {
-    write_file(
-      "males.json",
-      plain_file
-        .replace(`"fish": 20`, `"fish": 130`)
-        .replace(`"female_percent": 100`, `"female_percent": 0`),
-    )
-    lines = run_command("years males.json twenty").stdout
-      .lines()
-      .map(line => line.words().list().join(" "))
-    expect lines[2] == "2030 100 100 0 0 0 1,800 1,000 0.0 0"
-    expect lines[7] == "N nursery !500% 0%"
-    expect lines.has("Overcrowded: first N in 2030-01, and at worst N at 500% in 2030-09.")
-  })
+test "years shows overcrowding and sales, and doesn't count fish that were turned away" {
+  var farm = plain_farm()
+  farm.species.female_percent = 0.0
+  farm.plans[1].purchases[0].fish = 130
+  lines = rows_on(farm, "years farm.json twenty")
+  expect lines[2] == "2030 100 100 0 0 0 1,800 1,000 0.0 0"
+  expect lines[7] == "N nursery !500% 0%"
+  expect lines.has("Overcrowded: first N in 2030-01, and at worst N at 500% in 2030-09.")
 }
 
-test "compare sets the plans side by side" with scenarios {
+test "compare sets the plans side by side" {
   expected = """
     2030 to 2031, with 2 runs of each plan
 
@@ -136,40 +138,35 @@ test "compare sets the plans side by side" with scenarios {
       First caviar in 2030-12 at the earliest.
 
     """
-  with_farms(() => {
-    expect run_command("compare plain.json --runs 2") == CommandResult { stdout: expected }
-    expect run_command("compare plain.json --runs 0").exit_code == 2
-    expect run_command("compare plain.json --runs 2 --seed {max_seed}").exit_code == 2
-  })
+  expect run_on(plain_farm(), "compare farm.json --runs 2") == CommandResult { stdout: expected }
+  expect run_on(plain_farm(), "compare farm.json --runs 0").exit_code == 2
+  expect run_on(plain_farm(), "compare farm.json --runs 2 --seed {max_seed}").exit_code == 2
 }
 
-test "a plan that buys nothing has no ratios" with scenarios {
-  with_farms(() => {
-    var idle = plain_farm()
-    for edit plan in idle.plans { plan.purchases.clear() }
-    write_file("idle.json", json.encode(idle))
-    report = run_command("compare idle.json --runs 1").stdout
-    lines = report.lines().map(line => line.words().list().join(" "))
-    expect lines.has("ten 0 0 0.0 -") and lines.has("ten 0.0 0.0 0.0 -")
-    expect report.ends_with(
-      "twenty fits the farm through 2031, in 1 of 1 run.\n  No caviar in these years.\n"
-    )
-  })
+test "a plan that buys nothing has no ratios" {
+  var idle = plain_farm()
+  for edit plan in idle.plans { plan.purchases.clear() }
+  report = run_on(idle, "compare farm.json --runs 1").stdout
+  lines = squeezed(report)
+  expect lines.has("ten 0 0 0.0 -") and lines.has("ten 0.0 0.0 0.0 -")
+  expect report.ends_with(
+    "twenty fits the farm through 2031, in 1 of 1 run.\n  No caviar in these years.\n"
+  )
 }
 
-test "the seed that compare names shows the same overcrowding in years" with scenarios {
-  small_farm = example_file
-    .replace(`"cubic_meters": 50`, `"cubic_meters": 0.5`)
-    .replace("000, \"kg_each", "5, \"kg_each")
-  with_farms(() => {
-    write_file("small.json", small_farm)
-    report = run_command("compare small.json --runs 4 --seed 30").stdout
-    words = words_after(report, "steady runs out of space.\n  Overcrowded in ")
-    [_, "of", "4", "runs,", "from", "as", "early", "as", month, "(tank", tank, "seed", seed, ..] =
-      words else panic("{report}")
-    years = run_command("years small.json steady --seed {seed.trim_suffix(").")}").stdout
-    expect years.contains("Overcrowded: first {tank.trim_suffix(",")} in {month},")
-  })
+test "the seed that compare names shows the same overcrowding in years" {
+  var farm = example_farm()
+  for edit group in farm.tanks {
+    if group.stage == :growing { group.cubic_meters = 0.5 }
+  }
+
+  for at, fish in [15, 25, 35] { farm.plans[at].purchases[0].fish = fish }
+  report = run_on(farm, "compare farm.json --runs 4 --seed 30").stdout
+  words = words_after(report, "steady runs out of space.\n  Overcrowded in ")
+  [_, "of", "4", "runs,", "from", "as", "early", "as", month, "(tank", tank, "seed", seed, ..] =
+    words else panic("{report}")
+  years = run_on(farm, "years farm.json steady --seed {seed.trim_suffix(").")}").stdout
+  expect years.contains("Overcrowded: first {tank.trim_suffix(",")} in {month},")
 }
 
 fn words_after(text: Str, start: Str) -> List<Str> {
@@ -178,106 +175,81 @@ fn words_after(text: Str, start: Str) -> List<Str> {
 
 // Fifteen females outgrow the one maturing tank before their eggs are first checked, so the only
 // moves that are refused are those that would thin it.
-test "a refused thinning is a shortage in every report" with scenarios {
-  with_farms(() => {
-    write_file(
-      "late.json",
-      plain_file
-        .replace(`"fish": 20`, `"fish": 15`)
-        .replace(`"check_eggs_from_months": 9`, `"check_eggs_from_months": 99`),
-    )
-    expect rows_of("moves late.json twenty --year 2031")[1..] == [
-      "2031-04 thin M REFUSED: shortage of maturing space 3 48.0 16.00 16.00",
-      "2031-07 thin M REFUSED: shortage of maturing space 5 95.0 19.00 19.00",
-      "2031-10 sell too old M - 15 330.0 22.00 22.00",
-    ]
+test "a refused thinning is a shortage in every report" {
+  var farm = plain_farm()
+  farm.plans[1].purchases[0].fish = 15
+  farm.rules.check_eggs_from_months = 99
+  expect rows_on(farm, "moves farm.json twenty --year 2031")[1..] == [
+    "2031-04 thin M REFUSED: shortage of maturing space 3 48.0 16.00 16.00",
+    "2031-07 thin M REFUSED: shortage of maturing space 5 95.0 19.00 19.00",
+    "2031-10 sell too old M - 15 330.0 22.00 22.00",
+  ]
 
-    expect rows_of("years late.json twenty").last()
-      == "Shortage of maturing space in 2 months: first in 2031-04, "
-        + "and at worst 5 fish (95 kg) refused in 2031-07."
+  expect rows_on(farm, "years farm.json twenty").last()
+    == "Shortage of maturing space in 2 months: first in 2031-04, "
+      + "and at worst 5 fish (95 kg) refused in 2031-07."
 
-    compared = rows_of("compare late.json --runs 2")
-    expect compared.has("twenty 165% 9.0 8.0")
-    expect compared.has(
-      "Moves refused in 2 of 2 runs, from as early as 2031-04 (maturing tanks, seed 1)."
-    )
-  })
+  compared = rows_on(farm, "compare farm.json --runs 2")
+  expect compared.has("twenty 165% 9.0 8.0")
+  expect compared.has(
+    "Moves refused in 2 of 2 runs, from as early as 2031-04 (maturing tanks, seed 1)."
+  )
 }
 
-fn rows_of(command: Str) -> List<Text> { squeezed(run_command(command).stdout) }
-
-test "every command follows the seed that it's given" with scenarios {
-  file = plain_file.replace(`"growth_spread_percent": 0`, `"growth_spread_percent": 30`)
-  lucky = farm.parse(file)
+test "every command follows the seed that it's given" {
+  var lucky = plain_farm()
+  lucky.species.growth_spread_percent = 30.0
   plan = lucky.plans[0]
   tanks = lucky.list_tanks()
-  with_farms(() => {
-    write_file("lucky.json", file)
-    years = simulation.run(lucky, plan, 7)
-    expect run_command("moves lucky.json ten --seed 7").stdout == moves_report.render(tanks, years)
-    expect run_command("years lucky.json ten --seed 7").stdout == years_report.render(lucky, years)
-    expect rows_of("moves lucky.json ten --seed 8") != rows_of("moves lucky.json ten --seed 7")
+  years = simulation.run(lucky, plan, 7)
+  expect run_on(lucky, "moves farm.json ten --seed 7").stdout == moves_report.render(tanks, years)
+  expect run_on(lucky, "years farm.json ten --seed 7").stdout == years_report.render(lucky, years)
+  expect rows_on(lucky, "moves farm.json ten --seed 8")
+    != rows_on(lucky, "moves farm.json ten --seed 7")
 
-    trials = lucky.plans.map(tried => Trial {
-      plan: tried.name,
-      runs: List.filled_by(3, at => comparison.try_plan(lucky, tried, [7, 8, 9][at])),
-    })
-
-    expect run_command("compare lucky.json --seed 7 --runs 3").stdout
-      == compare_report.render(lucky, trials)
+  trials = lucky.plans.map(tried => Trial {
+    plan: tried.name,
+    runs: List.filled_by(3, at => comparison.try_plan(lucky, tried, [7, 8, 9][at])),
   })
-}
 
-// Runs a command that names farm.json, with this farm in that file.
-fn run_on(farm: Farm, command: Str) -> CommandResult {
-  write_file("farm.json", json.encode(farm))
-  run_command(command)
-}
-
-fn moves_on(farm: Farm) -> List<Text> {
-  outcome = run_on(farm, "moves farm.json p")
-  expect outcome.exit_code == 0 and outcome.stderr == ""
-  copy squeezed(outcome.stdout)[1..]
+  expect run_on(lucky, "compare farm.json --seed 7 --runs 3").stdout
+    == compare_report.render(lucky, trials)
 }
 
 // The young fish triple their weight after the sorting, so one tank couldn't hold them all.
-test "young and old fish share the tanks, and then both tanks fit" with scenarios {
+test "young and old fish share the tanks, and then both tanks fit" {
   var farm = still_farm(
     [one_tank("G1", :growing, 30.0), one_tank("G2", :growing, 30.0)],
     [buy(1, 2, 7, age_months: 6), buy(1, 14, 1, age_months: 0)],
   )
   farm.species.female_kg_by_month = [(3.0, 0.0), (5.0, 2.0)]
   farm.rules.leave_nursery_kg = 1
-  with_farms(() => {
-    expect moves_on(farm) == [
-      "2030-01 deliver - N 16 28.0 1.00 7.00",
-      "2030-04 move grown N G1 8 14.0 1.00 7.00",
-      "2030-04 move grown N G2 8 14.0 1.00 7.00",
-    ]
+  expect moves_on(farm) == [
+    "2030-01 deliver - N 16 28.0 1.00 7.00",
+    "2030-04 move grown N G1 8 14.0 1.00 7.00",
+    "2030-04 move grown N G2 8 14.0 1.00 7.00",
+  ]
 
-    expect rows_of("compare farm.json --runs 1").has("p fits the farm through 2030, in 1 of 1 run.")
-  })
+  expect rows_on(farm, "compare farm.json --runs 1")
+    .has("p fits the farm through 2030, in 1 of 1 run.")
 }
 
-test "a delivered fish goes to the tank that's least full with it, or the first on a tie"
-    with scenarios {
+test "a delivered fish goes to the tank that's least full with it, or the first on a tie" {
   farm = still_farm(
     [one_tank("Small", :nursery, 10.0), one_tank("Big", :nursery, 40.0)],
     [buy(1, 1, 5, age_months: 0), buy(2, 4, 5, age_months: 0), buy(3, 6, 5, age_months: 0)],
   )
-  with_farms(() => {
-    expect moves_on(farm) == [
-      "2030-01 deliver - Big 1 5.0 5.00 5.00",
-      "2030-02 deliver - Big 3 15.0 5.00 5.00",
-      "2030-02 deliver - Small 1 5.0 5.00 5.00",
-      "2030-03 deliver - Big 4 20.0 5.00 5.00",
-      "2030-03 deliver - Small 1 5.0 5.00 5.00",
-      "2030-03 deliver - REFUSED: shortage of nursery space 1 5.0 5.00 5.00",
-    ]
-  })
+  expect moves_on(farm) == [
+    "2030-01 deliver - Big 1 5.0 5.00 5.00",
+    "2030-02 deliver - Big 3 15.0 5.00 5.00",
+    "2030-02 deliver - Small 1 5.0 5.00 5.00",
+    "2030-03 deliver - Big 4 20.0 5.00 5.00",
+    "2030-03 deliver - Small 1 5.0 5.00 5.00",
+    "2030-03 deliver - REFUSED: shortage of nursery space 1 5.0 5.00 5.00",
+  ]
 }
 
-test "each thinned fish goes to the tank that's then least full" with scenarios {
+test "each thinned fish goes to the tank that's then least full" {
   var farm = still_farm(["A", "B", "D"].map(name => one_tank(name, :nursery, 100.0)), [
     buy(1, 1, 30, age_months: 24),
     buy(1, 1, 30, age_months: 24),
@@ -285,34 +257,30 @@ test "each thinned fish goes to the tank that's then least full" with scenarios 
   ])
   farm.species.female_kg_by_month = [(0.0, 0.0), (3.0, 12.0)]
   farm.rules.thin_above_percent = 80.0
-  with_farms(() => {
-    expect moves_on(farm) == [
-      "2030-01 deliver - A 1 30.0 30.00 30.00",
-      "2030-01 deliver - B 1 30.0 30.00 30.00",
-      "2030-01 deliver - D 6 12.0 2.00 2.00",
-      "2030-04 thin D A 1 14.0 14.00 14.00",
-      "2030-04 thin D B 1 14.0 14.00 14.00",
-    ]
-  })
+  expect moves_on(farm) == [
+    "2030-01 deliver - A 1 30.0 30.00 30.00",
+    "2030-01 deliver - B 1 30.0 30.00 30.00",
+    "2030-01 deliver - D 6 12.0 2.00 2.00",
+    "2030-04 thin D A 1 14.0 14.00 14.00",
+    "2030-04 thin D B 1 14.0 14.00 14.00",
+  ]
 }
 
-test "ripe females fill the cold tank first, and a warm one is no shortage" with scenarios {
+test "ripe females fill the cold tank first, and a warm one is no shortage" {
   seasonal: farm.Water = [8.0, 8.0, 8.0, 14.0, 14.0, 14.0, 14.0, 14.0, 14.0, 14.0, 14.0, 8.0]
   farm = still_farm(
     [one_tank("Warm", :cooling, 20.0, seasonal), one_tank("Cold", :cooling, 30.0, [8.0])],
     [buy(3, 4, 10, age_months: 59), buy(3, 2, 5, age_months: 59)],
   )
-  with_farms(() => {
-    expect moves_on(farm) == [
-      "2030-03 deliver - N 6 50.0 5.00 10.00",
-      "2030-04 cool ripe N Cold 3 30.0 10.00 10.00",
-      "2030-04 cool ripe N Warm 3 20.0 5.00 10.00",
-      "2030-06 harvest Cold - 3 30.0 10.00 10.00",
-    ]
-  })
+  expect moves_on(farm) == [
+    "2030-03 deliver - N 6 50.0 5.00 10.00",
+    "2030-04 cool ripe N Cold 3 30.0 10.00 10.00",
+    "2030-04 cool ripe N Warm 3 20.0 5.00 10.00",
+    "2030-06 harvest Cold - 3 30.0 10.00 10.00",
+  ]
 }
 
-test "a tank that's about to turn warm gets no ripe female, even by thinning" with scenarios {
+test "a tank that's about to turn warm gets no ripe female, even by thinning" {
   warm_in_may: farm.Water = [8.0, 8.0, 8.0, 8.0, 14.0, 8.0, 8.0, 8.0, 8.0, 8.0, 8.0, 8.0]
   var farm = still_farm(
     [one_tank("Cold", :cooling, 40.0, [8.0]), one_tank("Late", :cooling, 40.0, warm_in_may)],
@@ -320,17 +288,15 @@ test "a tank that's about to turn warm gets no ripe female, even by thinning" wi
   )
   farm.rules.sorting_months = [4, 5]
   farm.rules.thin_above_percent = 50.0
-  with_farms(() => {
-    expect moves_on(farm) == [
-      "2030-03 deliver - N 4 40.0 10.00 10.00",
-      "2030-04 cool ripe N Cold 4 40.0 10.00 10.00",
-      "2030-06 harvest Cold - 4 40.0 10.00 10.00",
-    ]
-  })
+  expect moves_on(farm) == [
+    "2030-03 deliver - N 4 40.0 10.00 10.00",
+    "2030-04 cool ripe N Cold 4 40.0 10.00 10.00",
+    "2030-06 harvest Cold - 4 40.0 10.00 10.00",
+  ]
 }
 
 // Brief is warm in April and June, so it only suits a fish who has had a cool month by May.
-test "thinning counts the cool months that a fish already has" with scenarios {
+test "thinning counts the cool months that a fish already has" {
   brief: farm.Water = [8.0, 8.0, 8.0, 14.0, 8.0, 14.0, 8.0, 8.0, 8.0, 8.0, 8.0, 8.0]
   var farm = still_farm(
     [one_tank("Cold", :cooling, 40.0, [8.0]), one_tank("Brief", :cooling, 40.0, brief)],
@@ -338,19 +304,17 @@ test "thinning counts the cool months that a fish already has" with scenarios {
   )
   farm.rules.sorting_months = [4, 5]
   farm.rules.thin_above_percent = 50.0
-  with_farms(() => {
-    expect moves_on(farm) == [
-      "2030-03 deliver - N 4 40.0 10.00 10.00",
-      "2030-04 cool ripe N Cold 4 40.0 10.00 10.00",
-      "2030-05 thin Cold Brief 2 20.0 10.00 10.00",
-      "2030-06 harvest Brief - 2 20.0 10.00 10.00",
-      "2030-06 harvest Cold - 2 20.0 10.00 10.00",
-    ]
-  })
+  expect moves_on(farm) == [
+    "2030-03 deliver - N 4 40.0 10.00 10.00",
+    "2030-04 cool ripe N Cold 4 40.0 10.00 10.00",
+    "2030-05 thin Cold Brief 2 20.0 10.00 10.00",
+    "2030-06 harvest Brief - 2 20.0 10.00 10.00",
+    "2030-06 harvest Cold - 2 20.0 10.00 10.00",
+  ]
 }
 
 // In April both fish are too light for a sex check. By July, one would be made and would be wrong.
-test "a female who's refused cooling isn't later sold as a male" with scenarios {
+test "a female who's refused cooling isn't later sold as a male" {
   var farm = still_farm([one_tank("C", :cooling, 10.0, [8.0])], [buy(3, 2, 7, age_months: 59)])
   farm.species.female_kg_by_month = [(0.0, 0.0), (120.0, 120.0)]
   farm.species.eggs.stay_ripe_months = 3
@@ -358,22 +322,20 @@ test "a female who's refused cooling isn't later sold as a male" with scenarios 
   farm.rules.sorting_months = [4, 7]
   farm.rules.check_sex_from_kg = 10
   farm.rules.sell_males_from_kg = 10
-  with_farms(() => {
-    expect moves_on(farm) == [
-      "2030-03 deliver - N 2 14.0 7.00 7.00",
-      "2030-04 cool ripe N C 1 8.0 8.00 8.00",
-      "2030-04 cool ripe N REFUSED: shortage of cooling space 1 8.0 8.00 8.00",
-      "2030-06 harvest C - 1 10.0 10.00 10.00",
-      "2030-07 move females N M 1 11.0 11.00 11.00",
-    ]
+  expect moves_on(farm) == [
+    "2030-03 deliver - N 2 14.0 7.00 7.00",
+    "2030-04 cool ripe N C 1 8.0 8.00 8.00",
+    "2030-04 cool ripe N REFUSED: shortage of cooling space 1 8.0 8.00 8.00",
+    "2030-06 harvest C - 1 10.0 10.00 10.00",
+    "2030-07 move females N M 1 11.0 11.00 11.00",
+  ]
 
-    var impatient = copy farm
-    impatient.rules.give_up_at_months = 63
-    expect moves_on(impatient).last() == "2030-07 sell too old N - 1 11.0 11.00 11.00"
-  })
+  var impatient = copy farm
+  impatient.rules.give_up_at_months = 63
+  expect moves_on(impatient).last() == "2030-07 sell too old N - 1 11.0 11.00 11.00"
 }
 
-test "a purchase after last_year is a mistake, in any plan and for every command" with scenarios {
+test "a purchase after last_year is a mistake, in any plan and for every command" {
   var farm = still_farm([], [buy(1, 3, 1, age_months: 0)])
   late = farm.Purchase {
     ..farm.plans[0].purchases[0],
@@ -381,50 +343,38 @@ test "a purchase after last_year is a mistake, in any plan and for every command
   }
 
   farm.plans.push(Plan { name: "typo", purchases: [late] })
-  with_farms(() => {
-    expect run_on(farm, each("years farm.json p", "moves farm.json p", "compare farm.json"))
-      == refusal(1, "farm.json: plan typo buys fish in 2031-01, after last_year")
-  })
+  expect run_on(farm, each(every_command))
+    == refusal(1, "farm.json: plan typo buys fish in 2031-01, after last_year")
 }
 
-test "a standing order may begin in the last month, and end after last_year" with scenarios {
+test "a standing order may begin in the last month, and end after last_year" {
   last = time.YearMonth { year: 2035, month: 6 }
   order = farm.Purchase { ..buy(12, 3, 1, age_months: 0), every_months: 1, last }
-  with_farms(() => {
-    expect moves_on(still_farm([], [order])) == ["2030-12 deliver - N 3 3.0 1.00 1.00"]
-  })
+  expect moves_on(still_farm([], [order])) == ["2030-12 deliver - N 3 3.0 1.00 1.00"]
 }
 
-const every_command = ["years farm.json p", "moves farm.json p", "compare farm.json"]
-
-test "a stocktake in an unknown tank is a mistake, for every command" with scenarios {
-  var farm = still_farm([TankGroup { ..one_tank("G", :growing, 200.0), count: 2 }], [])
+test "a stocktake in an unknown tank is a mistake, for every command" {
+  var farm = still_farm([like_tanks(2, "G", :growing, 200.0)], [])
   farm.stocktake = stocktake_in(1, [counted("G3", 5, 2, 12, :unchecked)])
-  with_farms(() => {
-    expect run_on(farm, each(every_command))
-      == refusal(1, "farm.json: stocktake.groups[0] is in tank G3, but there's no such tank")
-  })
+  expect run_on(farm, each(every_command))
+    == refusal(1, "farm.json: stocktake.groups[0] is in tank G3, but there's no such tank")
 }
 
-test "a purchase before the stocktake is a mistake, in any plan and for every command"
-    with scenarios {
+test "a purchase before the stocktake is a mistake, in any plan and for every command" {
   var farm = still_farm([], [buy(6, 5, 1, age_months: 0)])
   farm.last_year = 2031
   farm.steady_from_year = 2031
   farm.stocktake = stocktake_in(6, [counted("N", 5, 2, 12, :unchecked)])
   early = farm.Purchase { ..buy(5, 5, 1, age_months: 0), every_months: 12 }
   farm.plans.push(Plan { name: "early", purchases: [early] })
-  with_farms(() => {
-    expect run_on(farm, each(every_command)) == refusal(
-      1,
-      "farm.json: plan early first buys fish in 2030-05, before the stocktake in 2030-06",
-    )
-  })
+  expect run_on(farm, each(every_command)) == refusal(
+    1,
+    "farm.json: plan early first buys fish in 2030-05, before the stocktake in 2030-06",
+  )
 }
 
 // April's sorting comes before the stocktake, and no later check gives an answer.
-test "a run begins with the stocktake's month, and sorts its fish by their readings"
-    with scenarios {
+test "a run begins with the stocktake's month, and sorts its fish by their readings" {
   var farm = still_farm([one_tank("G", :growing, 200.0)], [buy(7, 2, 1, age_months: 0)])
   farm.last_year = 2031
   farm.steady_from_year = 2031
@@ -440,18 +390,16 @@ test "a run begins with the stocktake's month, and sorts its fish by their readi
     counted("G", 5, 7, 30, :unchecked),
     counted("N", 1, 2, 30, :female),
   ])
-  with_farms(() => {
-    expect moves_on(farm) == [
-      "2030-07 sell males G - 3 18.0 6.00 6.00",
-      "2030-07 move females G M 4 16.0 4.00 4.00",
-      "2030-07 move females N M 1 2.0 2.00 2.00",
-      "2030-07 deliver - N 2 2.0 1.00 1.00",
-    ]
-  })
+  expect moves_on(farm) == [
+    "2030-07 sell males G - 3 18.0 6.00 6.00",
+    "2030-07 move females G M 4 16.0 4.00 4.00",
+    "2030-07 move females N M 1 2.0 2.00 2.00",
+    "2030-07 deliver - N 2 2.0 1.00 1.00",
+  ]
 }
 
 // W is warm until April, so its fish lose the month that they had.
-test "counted fish go on from the cool months that they have" with scenarios {
+test "counted fish go on from the cool months that they have" {
   warm_till_april: farm.Water = [14.0, 14.0, 14.0, 8.0, 8.0, 8.0, 8.0, 8.0, 8.0, 8.0, 8.0, 8.0]
   var farm = still_farm(
     [one_tank("K", :cooling, 200.0, [8.0]), one_tank("W", :cooling, 200.0, warm_till_april)],
@@ -464,18 +412,16 @@ test "counted fish go on from the cool months that they have" with scenarios {
     counted("K", 3, 12, 70, :female),
     FishGroup { ..counted("W", 4, 13, 70, :female), cool_months: 1 },
   ])
-  with_farms(() => {
-    expect moves_on(farm) == [
-      "2030-01 harvest K - 1 10.0 10.00 10.00",
-      "2030-02 harvest K - 2 22.0 11.00 11.00",
-      "2030-03 harvest K - 3 36.0 12.00 12.00",
-      "2030-06 harvest W - 4 52.0 13.00 13.00",
-    ]
-  })
+  expect moves_on(farm) == [
+    "2030-01 harvest K - 1 10.0 10.00 10.00",
+    "2030-02 harvest K - 2 22.0 11.00 11.00",
+    "2030-03 harvest K - 3 36.0 12.00 12.00",
+    "2030-06 harvest W - 4 52.0 13.00 13.00",
+  ]
 }
 
 // S has a mean pace of 0.75, so its fish start at 57 months, and gain half of one a month.
-test "counted females ripen by their development, or at once if they're past it" with scenarios {
+test "counted females ripen by their development, or at once if they're past it" {
   seasonal: farm.Water = [10.0, 10.0, 10.0, 10.0, 10.0, 10.0, 20.0, 20.0, 20.0, 20.0, 20.0, 20.0]
   var farm =
     still_farm([one_tank("M", :maturing, 200.0), one_tank("S", :maturing, 200.0, seasonal)], [])
@@ -486,24 +432,21 @@ test "counted females ripen by their development, or at once if they're past it"
     counted("S", 2, 11, 76, :female),
     FishGroup { ..counted("M", 3, 12, 80, :female), development_months: 51 },
   ])
-  with_farms(() => {
-    expect moves_on(farm) == [
-      "2030-01 cool ripe M C 1 10.0 10.00 10.00",
-      "2030-03 harvest C - 1 10.0 10.00 10.00",
-      "2030-07 cool ripe S C 2 22.0 11.00 11.00",
-      "2030-09 harvest C - 2 22.0 11.00 11.00",
-      "2030-10 cool ripe M C 3 36.0 12.00 12.00",
-      "2030-12 harvest C - 3 36.0 12.00 12.00",
-    ]
-  })
+  expect moves_on(farm) == [
+    "2030-01 cool ripe M C 1 10.0 10.00 10.00",
+    "2030-03 harvest C - 1 10.0 10.00 10.00",
+    "2030-07 cool ripe S C 2 22.0 11.00 11.00",
+    "2030-09 harvest C - 2 22.0 11.00 11.00",
+    "2030-10 cool ripe M C 3 36.0 12.00 12.00",
+    "2030-12 harvest C - 3 36.0 12.00 12.00",
+  ]
 }
 
-test "years begins with the counted fish, tank by tank, and doesn't call them bought"
-    with scenarios {
+test "years begins with the counted fish, tank by tank, and doesn't call them bought" {
   var farm = still_farm(
     [
       TankGroup { ..one_tank("N", :nursery, 1000.0), cubic_meters: 4.0 },
-      TankGroup { ..one_tank("G", :growing, 200.0), count: 2 },
+      like_tanks(2, "G", :growing, 200.0),
       one_tank("M", :maturing, 400.0),
     ],
     [buy(7, 8, 0.5, age_months: 2)],
@@ -544,14 +487,12 @@ test "years begins with the counted fish, tank by tank, and doesn't call them bo
     No move is refused.
 
     """
-  with_farms(() => {
-    expect run_on(farm, "years farm.json p") == CommandResult { stdout: expected }
-  })
+  expect run_on(farm, "years farm.json p") == CommandResult { stdout: expected }
 }
 
-test "a stocktake may find a tank over its limit, and its fish take up room" with scenarios {
+test "a stocktake may find a tank over its limit, and its fish take up room" {
   var farm = still_farm(
-    [one_tank("N", :nursery, 10.0), TankGroup { ..one_tank("G", :growing, 100.0), count: 2 }],
+    [one_tank("N", :nursery, 10.0), like_tanks(2, "G", :growing, 100.0)],
     [buy(2, 3, 1, age_months: 0)],
   )
   farm.stocktake =
@@ -578,19 +519,17 @@ test "a stocktake may find a tank over its limit, and its fish take up room" wit
     Shortage of nursery space in 1 month: first in 2030-02, and at worst 2 fish (2 kg) refused in 2030-02.
 
     """
-  with_farms(() => {
-    expect run_on(farm, "years farm.json p") == CommandResult { stdout: expected }
+  expect run_on(farm, "years farm.json p") == CommandResult { stdout: expected }
 
-    // If it's thinned before the month ends, it was never overcrowded.
-    var prompt = copy farm
-    prompt.rules.sorting_months = [1]
-    expect run_on(prompt, "years farm.json p").stdout
-      .contains("No tank ends a month over its limit, though the stocktake finds G1 at 120%.")
-  })
+  // If it's thinned before the month ends, it was never overcrowded.
+  var prompt = copy farm
+  prompt.rules.sorting_months = [1]
+  expect run_on(prompt, "years farm.json p").stdout
+    .contains("No tank ends a month over its limit, though the stocktake finds G1 at 120%.")
 }
 
 // Every reading is wrong, so the fish in M are males. Those in C were found ripe, and are females.
-test "compare starts every plan from the stocktake, and names its month" with scenarios {
+test "compare starts every plan from the stocktake, and names its month" {
   var farm = still_farm([one_tank("M", :maturing, 200.0)], [])
   farm.last_year = 2031
   farm.steady_from_year = 2031
@@ -636,77 +575,57 @@ test "compare starts every plan from the stocktake, and names its month" with sc
       First caviar in 2030-12 at the earliest.
 
     """
-  with_farms(() => {
-    expect run_on(farm, "compare farm.json --runs 1") == CommandResult { stdout: expected }
-  })
+  expect run_on(farm, "compare farm.json --runs 1") == CommandResult { stdout: expected }
 }
 
-test "the working example has caviar from its first month, and room to carry on" with scenarios {
-  with_farms(() => {
-    write_file("working.json", working_example_file.replace("2044", "2031"))
-    rows = rows_of("compare working.json --runs 1")
-    expect rows[0] == "2030-07 to 2031, with 1 run of each plan"
-    expect rows.has("carry-on fits the farm through 2031, in 1 of 1 run.")
-      and rows.has("First caviar in 2030-07 at the earliest.")
-  })
+test "the working example has caviar from its first month, and room to carry on" {
+  farm = Farm { ..working_example_farm(), last_year: 2031 }
+  rows = rows_on(farm, "compare farm.json --runs 1")
+  expect rows[0] == "2030-07 to 2031, with 1 run of each plan"
+  expect rows.has("carry-on fits the farm through 2031, in 1 of 1 run.")
+    and rows.has("First caviar in 2030-07 at the earliest.")
 }
 
-test "a purchase for an unknown tank is a mistake, in any plan and for every command"
-    with scenarios {
-  var farm = still_farm(
-    [TankGroup { ..one_tank("Grow", :growing, 200.0), count: 2 }],
-    [buy(2, 5, 1, age_months: 0)],
-  )
+test "a purchase for an unknown tank is a mistake, in any plan and for every command" {
+  var farm = still_farm([like_tanks(2, "Grow", :growing, 200.0)], [buy(2, 5, 1, age_months: 0)])
   farm.plans.push(Plan { name: "q", purchases: [buy(2, 5, 1, age_months: 0, tank: "Grow")] })
-  with_farms(() => {
-    expect run_on(farm, each(every_command))
-      == refusal(1, "farm.json: plan q buys fish for tank Grow, but there's no such tank")
-  })
+  expect run_on(farm, each(every_command))
+    == refusal(1, "farm.json: plan q buys fish for tank Grow, but there's no such tank")
 }
 
-test "a purchase for a cooling tank is a mistake, for every command" with scenarios {
+test "a purchase for a cooling tank is a mistake, for every command" {
   farm = still_farm(
     [one_tank("Chill", :cooling, 200.0, [8.0])],
     [buy(2, 5, 8, age_months: 70, tank: "Chill")],
   )
-  with_farms(() => {
-    expect run_on(farm, each(every_command)) == refusal(
-      1,
-      "farm.json: plan p buys fish for tank Chill, but fish can't be delivered to a cooling tank",
-    )
-  })
+  expect run_on(farm, each(every_command)) == refusal(
+    1,
+    "farm.json: plan p buys fish for tank Chill, but fish can't be delivered to a cooling tank",
+  )
 }
 
-fn two_tanks(name: Str, stage: farm.Stage, limit_kg: F64) -> TankGroup {
-  TankGroup { ..one_tank(name, stage, limit_kg), count: 2 }
-}
-
-test "each delivery of a standing order goes to its named tank" with scenarios {
+test "each delivery of a standing order goes to its named tank" {
   order = farm.Purchase { ..buy(2, 20, 1, age_months: 0, tank: "N2"), every_months: 5 }
-  with_farms(() => {
-    expect moves_on(still_farm([two_tanks("N", :nursery, 100.0)], [order])) == [
-      "2030-02 deliver - N2 20 20.0 1.00 1.00",
-      "2030-07 deliver - N2 20 20.0 1.00 1.00",
-      "2030-12 deliver - N2 20 20.0 1.00 1.00",
-    ]
-  })
+  expect moves_on(still_farm([like_tanks(2, "N", :nursery, 100.0)], [order])) == [
+    "2030-02 deliver - N2 20 20.0 1.00 1.00",
+    "2030-07 deliver - N2 20 20.0 1.00 1.00",
+    "2030-12 deliver - N2 20 20.0 1.00 1.00",
+  ]
 }
 
-test "deliveries come in the file's order, whether they name a tank or not" with scenarios {
-  tanks = [two_tanks("N", :nursery, 100.0)]
+test "deliveries come in the file's order, whether they name a tank or not" {
+  tanks = [like_tanks(2, "N", :nursery, 100.0)]
   named = buy(5, 30, 1, age_months: 0, tank: "N1")
   spread = buy(5, 20, 2, age_months: 0)
-  with_farms(() => {
-    expect moves_on(still_farm(tanks, [named, spread]))
-      == ["2030-05 deliver - N1 33 36.0 1.00 2.00", "2030-05 deliver - N2 17 34.0 2.00 2.00"]
-    expect moves_on(still_farm(tanks, [spread, named]))
-      == ["2030-05 deliver - N1 40 50.0 1.00 2.00", "2030-05 deliver - N2 10 20.0 2.00 2.00"]
-  })
+  expect moves_on(still_farm(tanks, [named, spread]))
+    == ["2030-05 deliver - N1 33 36.0 1.00 2.00", "2030-05 deliver - N2 17 34.0 2.00 2.00"]
+  expect moves_on(still_farm(tanks, [spread, named]))
+    == ["2030-05 deliver - N1 40 50.0 1.00 2.00", "2030-05 deliver - N2 10 20.0 2.00 2.00"]
 }
 
-test "fish that are delivered to a growing tank count as bought" with scenarios {
+test "fish that are delivered to a growing tank count as bought" {
   var farm = still_farm(
-    [one_tank("N", :nursery, 10.0), two_tanks("G", :growing, 200.0)],
+    [one_tank("N", :nursery, 10.0), like_tanks(2, "G", :growing, 200.0)],
     [buy(7, 42, 2, age_months: 18, tank: "G2")],
   )
   farm.species.female_kg_by_month = [(0.0, 0.0), (120.0, 30.0)]
@@ -728,40 +647,33 @@ test "fish that are delivered to a growing tank count as bought" with scenarios 
     No move is refused.
 
     """
-  with_farms(() => {
-    expect run_on(farm, "years farm.json p") == CommandResult { stdout: expected }
-  })
+  expect run_on(farm, "years farm.json p") == CommandResult { stdout: expected }
 }
 
 // They come after April's sorting.
-test "fish arrive unchecked in a maturing tank, and males are sold at the next sorting"
-    with scenarios {
+test "fish arrive unchecked in a maturing tank, and males are sold at the next sorting" {
   var farm = still_farm([], [buy(4, 6, 5, age_months: 40, tank: "M")])
   farm.species.female_percent = 0.0
   farm.species.male_kg_by_month = farm.species.female_kg_by_month
   farm.rules.sorting_months = [4, 10]
   farm.rules.check_sex_from_kg = 3
   farm.rules.sell_males_from_kg = 4
-  with_farms(() => {
-    expect moves_on(farm)
-      == ["2030-04 deliver - M 6 30.0 5.00 5.00", "2030-10 sell males M - 6 30.0 5.00 5.00"]
-  })
+  expect moves_on(farm)
+    == ["2030-04 deliver - M 6 30.0 5.00 5.00", "2030-10 sell males M - 6 30.0 5.00 5.00"]
 }
 
-test "a named tank is used though another is empty, and is then thinned as usual" with scenarios {
+test "a named tank is used though another is empty, and is then thinned as usual" {
   var farm =
-    still_farm([two_tanks("G", :growing, 200.0)], [buy(1, 30, 4, age_months: 24, tank: "G1")])
+    still_farm([like_tanks(2, "G", :growing, 200.0)], [buy(1, 30, 4, age_months: 24, tank: "G1")])
   farm.rules.thin_above_percent = 70.0
   farm.stocktake = stocktake_in(1, [counted("G1", 20, 2, 18, :unchecked)])
-  with_farms(() => {
-    expect moves_on(farm)
-      == ["2030-01 deliver - G1 30 120.0 4.00 4.00", "2030-04 thin G1 G2 20 80.0 4.00 4.00"]
-  })
+  expect moves_on(farm)
+    == ["2030-01 deliver - G1 30 120.0 4.00 4.00", "2030-04 thin G1 G2 20 80.0 4.00 4.00"]
 }
 
-test "a bought fish's development is its age, in whichever tank it arrives" with scenarios {
+test "a bought fish's development is its age, in whichever tank it arrives" {
   var farm = still_farm(
-    [one_tank("N", :nursery, 100.0), two_tanks("G", :growing, 200.0)],
+    [one_tank("N", :nursery, 100.0), like_tanks(2, "G", :growing, 200.0)],
     [buy(1, 10, 8.33, age_months: 58, tank: "M")],
   )
   farm.plans.push(Plan { name: "q", purchases: [buy(1, 10, 8.33, age_months: 58)] })
@@ -793,58 +705,51 @@ test "a bought fish's development is its age, in whichever tank it arrives" with
       First caviar in 2030-06 at the earliest.
 
     """
-  with_farms(() => {
-    expect run_on(farm, "compare farm.json --runs 1") == CommandResult { stdout: expected }
-  })
+  expect run_on(farm, "compare farm.json --runs 1") == CommandResult { stdout: expected }
 }
 
 // The nursery and the maturing tank stay empty throughout.
-test "fish that their named tank can't hold go to others of its stage, until that's short of space"
-    with scenarios {
+test "fish that their named tank can't hold go to others of its stage, until that's short of space" {
   farm = still_farm(
-    [TankGroup { ..one_tank("G", :growing, 20.0), count: 3 }],
+    [like_tanks(3, "G", :growing, 20.0)],
     [buy(1, 14, 2, age_months: 18, tank: "G2"), buy(2, 19, 2, age_months: 18, tank: "G3")],
   )
-  with_farms(() => {
-    expect moves_on(farm) == [
-      "2030-01 deliver - G2 10 20.0 2.00 2.00",
-      "2030-01 deliver - G1 2 4.0 2.00 2.00",
-      "2030-01 deliver - G3 2 4.0 2.00 2.00",
-      "2030-02 deliver - G3 8 16.0 2.00 2.00",
-      "2030-02 deliver - G1 8 16.0 2.00 2.00",
-      "2030-02 deliver - REFUSED: shortage of growing space 3 6.0 2.00 2.00",
-    ]
+  expect moves_on(farm) == [
+    "2030-01 deliver - G2 10 20.0 2.00 2.00",
+    "2030-01 deliver - G1 2 4.0 2.00 2.00",
+    "2030-01 deliver - G3 2 4.0 2.00 2.00",
+    "2030-02 deliver - G3 8 16.0 2.00 2.00",
+    "2030-02 deliver - G1 8 16.0 2.00 2.00",
+    "2030-02 deliver - REFUSED: shortage of growing space 3 6.0 2.00 2.00",
+  ]
 
-    years = rows_of("years farm.json p")
-    expect years[2] == "2030 30 0 0 0 30 0 0 0.0 0"
-    expect years.last_items(3) == [
-      "No tank is ever over its limit.",
-      "Shortage of growing space in 1 month: first in 2030-02, "
-        + "and at worst 3 fish (6 kg) refused in 2030-02.",
-      "Diverted for lack of room: 12 fish, first from G2 in 2030-01.",
-    ]
+  years = rows_on(farm, "years farm.json p")
+  expect years[2] == "2030 30 0 0 0 30 0 0 0.0 0"
+  expect years.last_items(3) == [
+    "No tank is ever over its limit.",
+    "Shortage of growing space in 1 month: first in 2030-02, "
+      + "and at worst 3 fish (6 kg) refused in 2030-02.",
+    "Diverted for lack of room: 12 fish, first from G2 in 2030-01.",
+  ]
 
-    expect rows_of("compare farm.json --runs 1")
-      .has("Moves refused in 1 of 1 run, from as early as 2030-02 (growing tanks, seed 1).")
-  })
+  expect rows_on(farm, "compare farm.json --runs 1")
+    .has("Moves refused in 1 of 1 run, from as early as 2030-02 (growing tanks, seed 1).")
 }
 
 // A third of a kilogram a month is no whole number of milligrams.
-test "fish that grow to just the sorting weight are moved" with scenarios {
+test "fish that grow to just the sorting weight are moved" {
   var farm = still_farm([], [buy(1, 10, 1, age_months: 0)])
   farm.species.female_kg_by_month = [(0.0, 0.0), (3.0, 1.0), (120.0, 1.0)]
   farm.rules.leave_nursery_kg = 2
-  with_farms(() => {
-    expect moves_on(farm)
-      == ["2030-01 deliver - N 10 10.0 1.00 1.00", "2030-04 move grown N G 10 20.0 2.00 2.00"]
+  expect moves_on(farm)
+    == ["2030-01 deliver - N 10 10.0 1.00 1.00", "2030-04 move grown N G 10 20.0 2.00 2.00"]
 
-    var stricter = copy farm
-    stricter.rules.leave_nursery_kg = 2.000001
-    expect moves_on(stricter) == ["2030-01 deliver - N 10 10.0 1.00 1.00"]
-  })
+  var stricter = copy farm
+  stricter.rules.leave_nursery_kg = 2.000001
+  expect moves_on(stricter) == ["2030-01 deliver - N 10 10.0 1.00 1.00"]
 }
 
-test "fish that grow to just their tank's limit don't overcrowd it" with scenarios {
+test "fish that grow to just their tank's limit don't overcrowd it" {
   var farm =
     still_farm([one_tank("G", :growing, 300.0)], [buy(1, 100, 1, age_months: 0, tank: "G")])
   farm.species.female_kg_by_month = [(0.0, 0.0), (3.0, 2.0), (120.0, 2.0)]
@@ -865,28 +770,22 @@ test "fish that grow to just their tank's limit don't overcrowd it" with scenari
     No move is refused.
 
     """
-  with_farms(() => {
-    expect run_on(farm, "years farm.json p") == CommandResult { stdout: expected }
-  })
+  expect run_on(farm, "years farm.json p") == CommandResult { stdout: expected }
 }
 
-test "with no growth spread, the example's fish weigh 1 kg at a year old, and move on in time"
-    with scenarios {
-  var farm = Farm { ..samples.example_farm(), last_year: 2028, steady_from_year: 2028 }
+test "with no growth spread, the example's fish weigh 1 kg at a year old, and move on in time" {
+  var farm = Farm { ..example_farm(), last_year: 2028, steady_from_year: 2028 }
   farm.species.growth_spread_percent = 0.0
   farm.rules.leave_nursery_kg = 1
   farm.plans[0].purchases[0].fish = 1300
-  with_farms(() => {
-    first = squeezed(run_on(farm, "moves farm.json steady --year 2028").stdout)[1]
-    expect first.starts_with("2028-01 move grown") and first.ends_with(" 1.00 1.00")
-    expect rows_of("years farm.json steady").last_items(2)
-      == ["No tank is ever over its limit.", "No move is refused."]
-  })
+  first = rows_on(farm, "moves farm.json steady --year 2028")[1]
+  expect first.starts_with("2028-01 move grown") and first.ends_with(" 1.00 1.00")
+  expect rows_on(farm, "years farm.json steady").last_items(2)
+    == ["No tank is ever over its limit.", "No move is refused."]
 }
 
 // The late fish would outgrow the nursery in 2032.
-test "a plan is said to fit only through last_year, and in the runs that were tried"
-    with scenarios {
+test "a plan is said to fit only through last_year, and in the runs that were tried" {
   var farm = still_farm([one_tank("N", :nursery, 100.0)], [])
   farm.last_year = 2031
   farm.species.female_kg_by_month = [(0.0, 0.0), (120.0, 60.0)]
@@ -895,24 +794,21 @@ test "a plan is said to fit only through last_year, and in the runs that were tr
     Plan { name, purchases: [farm.Purchase { ..buy(1, 20, 1, age_months: 0), first }] }
   })
 
-  with_farms(() => {
-    expect run_on(farm, "compare farm.json --runs 3").stdout.lines().last_items(5) == [
-      "late fits the farm through 2031, in 3 of 3 runs.",
-      "  No caviar in these years.",
-      "early runs out of space.",
-      "  Overcrowded in 3 of 3 runs, from as early as 2031-09 (tank N, seed 1).",
-      "  No caviar in these years.",
-    ]
-  })
+  expect run_on(farm, "compare farm.json --runs 3").stdout.lines().last_items(5) == [
+    "late fits the farm through 2031, in 3 of 3 runs.",
+    "  No caviar in these years.",
+    "early runs out of space.",
+    "  Overcrowded in 3 of 3 runs, from as early as 2031-09 (tank N, seed 1).",
+    "  No caviar in these years.",
+  ]
 }
 
 fn small_tanks() -> List<TankGroup> {
-  [two_tanks("G", :growing, 20.0), two_tanks("M", :maturing, 30.0)]
+  [like_tanks(2, "G", :growing, 20.0), like_tanks(2, "M", :maturing, 30.0)]
 }
 
 // M2 comes after G2 on the farm, but its delivery comes first. Three of June's fish fit nowhere.
-test "years ends with the fish that were diverted, and not those that were turned away"
-    with scenarios {
+test "years ends with the fish that were diverted, and not those that were turned away" {
   farm = still_farm(small_tanks(), [
     buy(2, 12, 3, age_months: 0, tank: "M2"),
     buy(2, 13, 2, age_months: 0, tank: "G2"),
@@ -937,88 +833,77 @@ test "years ends with the fish that were diverted, and not those that were turne
     Diverted for lack of room: 12 fish, first from M2 in 2030-02.
 
     """
-  with_farms(() => {
-    expect run_on(farm, "years farm.json p") == CommandResult { stdout: expected }
-  })
+  expect run_on(farm, "years farm.json p") == CommandResult { stdout: expected }
 }
 
-test "compare mentions diverted deliveries, and such a plan can still fit" with scenarios {
+test "compare mentions diverted deliveries, and such a plan can still fit" {
   var farm = still_farm(small_tanks(), [])
   farm.plans = [
     Plan { name: "whole", purchases: [buy(2, 10, 2, age_months: 0, tank: "G2")] },
     Plan { name: "split", purchases: [buy(2, 13, 2, age_months: 0, tank: "G2")] },
     Plan { name: "too-many", purchases: [buy(3, 23, 2, age_months: 0, tank: "G1")] },
   ]
-  with_farms(() => {
-    report = run_on(farm, "compare farm.json --runs 2").stdout
-    expect squeezed(report).has("split 100% 0.0 0.0")
-      and squeezed(report).has("too-many 100% 0.0 3.0")
-    expect report.lines().last_items(9) == [
-      "whole fits the farm through 2030, in 2 of 2 runs.",
-      "  No caviar in these years.",
-      "split fits the farm through 2030, in 2 of 2 runs.",
-      "  Deliveries diverted in 2 of 2 runs, from as early as 2030-02 (tank G2, seed 1).",
-      "  No caviar in these years.",
-      "too-many runs out of space.",
-      "  Moves refused in 2 of 2 runs, from as early as 2030-03 (growing tanks, seed 1).",
-      "  Deliveries diverted in 2 of 2 runs, from as early as 2030-03 (tank G1, seed 1).",
-      "  No caviar in these years.",
-    ]
-  })
-}
-
-// A still farm that sorts in January, just after a stocktake of these groups.
-fn counted_farm(tanks: TankGroup, groups: farm.FishGroups) -> Farm {
-  var farm = Farm { ..still_farm([tanks], []), stocktake: stocktake_in(1, groups) }
-  farm.rules.sorting_months = [1]
-  farm
+  report = run_on(farm, "compare farm.json --runs 2").stdout
+  expect squeezed(report).has("split 100% 0.0 0.0")
+    and squeezed(report).has("too-many 100% 0.0 3.0")
+  expect report.lines().last_items(9) == [
+    "whole fits the farm through 2030, in 2 of 2 runs.",
+    "  No caviar in these years.",
+    "split fits the farm through 2030, in 2 of 2 runs.",
+    "  Deliveries diverted in 2 of 2 runs, from as early as 2030-02 (tank G2, seed 1).",
+    "  No caviar in these years.",
+    "too-many runs out of space.",
+    "  Moves refused in 2 of 2 runs, from as early as 2030-03 (growing tanks, seed 1).",
+    "  Deliveries diverted in 2 of 2 runs, from as early as 2030-03 (tank G1, seed 1).",
+    "  No caviar in these years.",
+  ]
 }
 
 // The stage as a whole is fuller than C1, which is 2 kg over its limit. C3 has room for 10 kg.
-test "a lighter fish leaves an overloaded cooling tank, however full the stage is" with scenarios {
-  farm = counted_farm(TankGroup { ..one_tank("C", :cooling, 100.0, [8.0]), count: 3 }, [
-    counted("C1", 1, 14, 78, :female),
-    counted("C1", 11, 8, 78, :female),
-    counted("C2", 9, 14, 78, :female),
-    counted("C3", 9, 10, 78, :female),
-  ])
-  with_farms(() => {
-    expect moves_on(farm) == [
-      "2030-01 thin C1 REFUSED: shortage of cooling space 1 14.0 14.00 14.00",
-      "2030-01 thin C1 C3 1 8.0 8.00 8.00",
-      "2030-01 thin C2 REFUSED: shortage of cooling space 2 28.0 14.00 14.00",
-      "2030-03 harvest C1 - 11 94.0 8.00 14.00",
-      "2030-03 harvest C3 - 10 98.0 8.00 10.00",
-      "2030-03 harvest C2 - 9 126.0 14.00 14.00",
-    ]
-  })
+test "a lighter fish leaves an overloaded cooling tank, however full the stage is" {
+  farm = counted_farm(
+    [like_tanks(3, "C", :cooling, 100.0, [8.0])],
+    [
+      counted("C1", 1, 14, 78, :female),
+      counted("C1", 11, 8, 78, :female),
+      counted("C2", 9, 14, 78, :female),
+      counted("C3", 9, 10, 78, :female),
+    ],
+  )
+  expect moves_on(farm) == [
+    "2030-01 thin C1 REFUSED: shortage of cooling space 1 14.0 14.00 14.00",
+    "2030-01 thin C1 C3 1 8.0 8.00 8.00",
+    "2030-01 thin C2 REFUSED: shortage of cooling space 2 28.0 14.00 14.00",
+    "2030-03 harvest C1 - 11 94.0 8.00 14.00",
+    "2030-03 harvest C3 - 10 98.0 8.00 10.00",
+    "2030-03 harvest C2 - 9 126.0 14.00 14.00",
+  ]
 }
 
 // The fish of 12 kg fits nowhere either, but isn't among those that put G1 over its limit.
-test "fish that fit nowhere are passed over, and lighter ones relieve a growing tank"
-    with scenarios {
-  farm = counted_farm(TankGroup { ..one_tank("G", :growing, 100.0), count: 3 }, [
-    counted("G1", 1, 15, 30, :unchecked),
-    counted("G1", 1, 12, 30, :unchecked),
-    counted("G1", 26, 3, 30, :unchecked),
-    counted("G2", 9, 15, 30, :unchecked),
-    counted("G3", 9, 10, 30, :unchecked),
-  ])
-  with_farms(() => {
-    expect moves_on(farm) == [
-      "2030-01 thin G1 REFUSED: shortage of growing space 1 15.0 15.00 15.00",
-      "2030-01 thin G1 G3 2 6.0 3.00 3.00",
-      "2030-01 thin G2 REFUSED: shortage of growing space 3 45.0 15.00 15.00",
-    ]
-  })
+test "fish that fit nowhere are passed over, and lighter ones relieve a growing tank" {
+  farm = counted_farm(
+    [like_tanks(3, "G", :growing, 100.0)],
+    [
+      counted("G1", 1, 15, 30, :unchecked),
+      counted("G1", 1, 12, 30, :unchecked),
+      counted("G1", 26, 3, 30, :unchecked),
+      counted("G2", 9, 15, 30, :unchecked),
+      counted("G3", 9, 10, 30, :unchecked),
+    ],
+  )
+  expect moves_on(farm) == [
+    "2030-01 thin G1 REFUSED: shortage of growing space 1 15.0 15.00 15.00",
+    "2030-01 thin G1 G3 2 6.0 3.00 3.00",
+    "2030-01 thin G2 REFUSED: shortage of growing space 3 45.0 15.00 15.00",
+  ]
 }
 
-test "years names the fullest counted tank, if it's only the stocktake that finds any over"
-    with scenarios {
-  farm = counted_farm(TankGroup { ..one_tank("G", :growing, 100.0), count: 3 }, [
-    counted("G1", 26, 4, 30, :unchecked),
-    counted("G2", 28, 4, 30, :unchecked),
-  ])
+test "years names the fullest counted tank, if it's only the stocktake that finds any over" {
+  farm = counted_farm(
+    [like_tanks(3, "G", :growing, 100.0)],
+    [counted("G1", 26, 4, 30, :unchecked), counted("G2", 28, 4, 30, :unchecked)],
+  )
   expected = """
     On hand at the start of 2030-01: 54 fish
     Tank  Stage    Fish     Kg   Full
@@ -1042,8 +927,7 @@ test "years names the fullest counted tank, if it's only the stocktake that find
     No move is refused.
 
     """
-  with_farms(() => {
-    expect run_on(farm, "years farm.json p") == CommandResult { stdout: expected }
-    expect rows_of("compare farm.json --runs 1").has("p fits the farm through 2030, in 1 of 1 run.")
-  })
+  expect run_on(farm, "years farm.json p") == CommandResult { stdout: expected }
+  expect rows_on(farm, "compare farm.json --runs 1")
+    .has("p fits the farm through 2030, in 1 of 1 run.")
 }

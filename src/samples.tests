@@ -2,7 +2,7 @@
 import time
 import ./farm {
   Age, CalendarMonth, Farm, FishCount, FishGroup, FishGroups, FishWeight, Name, Plan, Purchase,
-  ReadAs, Stage, Stocktake, TankGroup, Water,
+  ReadAs, Stage, Stocktake, TankCount, TankGroup, Water,
 }
 import ./stock { Kg, Weight }
 
@@ -67,6 +67,10 @@ pub fn example_farm() -> Farm {
   farm.parse(example_file) catch e { panic("{e.message}") }
 }
 
+pub fn working_example_farm() -> Farm {
+  farm.parse(working_example_file) catch e { panic("{e.message}") }
+}
+
 pub fn one_tank(
   name: Str,
   stage: Stage,
@@ -74,6 +78,17 @@ pub fn one_tank(
   water_celsius: Water = [20.0],
 ) -> TankGroup {
   TankGroup { name, stage, cubic_meters: 1.0, max_kg_per_cubic_meter: limit_kg, water_celsius }
+}
+
+// Like tanks, which are numbered from 1, as in G1 and G2.
+pub fn like_tanks(
+  count: TankCount,
+  name: Str,
+  stage: Stage,
+  limit_kg: F64,
+  water_celsius: Water = [20.0],
+) -> TankGroup {
+  TankGroup { ..one_tank(name, stage, limit_kg, water_celsius), count }
 }
 
 pub fn buy(
@@ -130,6 +145,13 @@ pub fn still_farm(tanks: [TankGroup], purchases: [Purchase]) -> Farm {
     thin_above_percent: 100.0,
   }
 
+  farm
+}
+
+// A still farm that sorts in January, just after a stocktake of these groups.
+pub fn counted_farm(tanks: [TankGroup], groups: FishGroups) -> Farm {
+  var farm = Farm { ..still_farm(tanks, []), stocktake: stocktake_in(1, groups) }
+  farm.rules.sorting_months = [1]
   farm
 }
 
