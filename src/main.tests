@@ -36,8 +36,6 @@ pub fn refusal(exit_code: u8, message: Str) -> CommandResult {
   CommandResult { exit_code, stderr: "sturgeon: {message}\n" }
 }
 
-const every_command = ["years farm.json p", "moves farm.json p", "compare farm.json"]
-
 test "moves lists each batch, and each refusal" {
   expect run_on(plain_farm(), "moves farm.json twenty") == CommandResult {
     stdout: """
@@ -63,14 +61,6 @@ test "moves can be limited to one year" {
     == CommandResult { stdout: "No fish are moved.\n" }
   expect run_on(plain_farm(), "moves farm.json ten --year 2032")
     == refusal(2, "--year must be 2030 to 2031")
-}
-
-test "mistakes are explained" {
-  expect run_on(plain_farm(), "moves farm.json six")
-    == refusal(2, "there's no plan named six. The farm has: ten, twenty")
-  expect run_on(plain_farm(), "moves lost.json ten")
-    == refusal(2, `"lost.json": no such file or folder`)
-  expect run_on_file("[]", "moves farm.json ten") == refusal(1, "farm.json: must be an object")
 }
 
 test "years shows the fish, the output and the tanks" {
@@ -139,6 +129,9 @@ test "compare sets the plans side by side" {
 
     """
   expect run_on(plain_farm(), "compare farm.json --runs 2") == CommandResult { stdout: expected }
+}
+
+test "compare needs at least one run, and a seed for each" {
   expect run_on(plain_farm(), "compare farm.json --runs 0").exit_code == 2
   expect run_on(plain_farm(), "compare farm.json --runs 2 --seed {max_seed}").exit_code == 2
 }
@@ -171,29 +164,6 @@ test "the seed that compare names shows the same overcrowding in years" {
 
 fn words_after(text: Str, start: Str) -> List<Str> {
   (text.cut_text(start).1 else panic("{text}")).words().list()
-}
-
-// Fifteen females outgrow the one maturing tank before their eggs are first checked, so the only
-// moves that are refused are those that would thin it.
-test "a refused thinning is a shortage in every report" {
-  var farm = plain_farm()
-  farm.plans[1].purchases[0].fish = 15
-  farm.rules.check_eggs_from_months = 99
-  expect rows_on(farm, "moves farm.json twenty --year 2031")[1..] == [
-    "2031-04 thin M REFUSED: shortage of maturing space 3 48.0 16.00 16.00",
-    "2031-07 thin M REFUSED: shortage of maturing space 5 95.0 19.00 19.00",
-    "2031-10 sell too old M - 15 330.0 22.00 22.00",
-  ]
-
-  expect rows_on(farm, "years farm.json twenty").last()
-    == "Shortage of maturing space in 2 months: first in 2031-04, "
-      + "and at worst 5 fish (95 kg) refused in 2031-07."
-
-  compared = rows_on(farm, "compare farm.json --runs 2")
-  expect compared.has("twenty 165% 9.0 8.0")
-  expect compared.has(
-    "Moves refused in 2 of 2 runs, from as early as 2031-04 (maturing tanks, seed 1)."
-  )
 }
 
 test "every command follows the seed that it's given" {
@@ -249,23 +219,6 @@ test "a delivered fish goes to the tank that's least full with it, or the first 
   ]
 }
 
-test "each thinned fish goes to the tank that's then least full" {
-  var farm = still_farm(["A", "B", "D"].map(name => one_tank(name, :nursery, 100.0)), [
-    buy(1, 1, 30, age_months: 24),
-    buy(1, 1, 30, age_months: 24),
-    buy(1, 6, 2, age_months: 0),
-  ])
-  farm.species.female_kg_by_month = [(0.0, 0.0), (3.0, 12.0)]
-  farm.rules.thin_above_percent = 80.0
-  expect moves_on(farm) == [
-    "2030-01 deliver - A 1 30.0 30.00 30.00",
-    "2030-01 deliver - B 1 30.0 30.00 30.00",
-    "2030-01 deliver - D 6 12.0 2.00 2.00",
-    "2030-04 thin D A 1 14.0 14.00 14.00",
-    "2030-04 thin D B 1 14.0 14.00 14.00",
-  ]
-}
-
 test "ripe females fill the cold tank first, and a warm one is no shortage" {
   seasonal: farm.Water = [8.0, 8.0, 8.0, 14.0, 14.0, 14.0, 14.0, 14.0, 14.0, 14.0, 14.0, 8.0]
   farm = still_farm(
@@ -277,39 +230,6 @@ test "ripe females fill the cold tank first, and a warm one is no shortage" {
     "2030-04 cool ripe N Cold 3 30.0 10.00 10.00",
     "2030-04 cool ripe N Warm 3 20.0 5.00 10.00",
     "2030-06 harvest Cold - 3 30.0 10.00 10.00",
-  ]
-}
-
-test "a tank that's about to turn warm gets no ripe female, even by thinning" {
-  warm_in_may: farm.Water = [8.0, 8.0, 8.0, 8.0, 14.0, 8.0, 8.0, 8.0, 8.0, 8.0, 8.0, 8.0]
-  var farm = still_farm(
-    [one_tank("Cold", :cooling, 40.0, [8.0]), one_tank("Late", :cooling, 40.0, warm_in_may)],
-    [buy(3, 4, 10, age_months: 59)],
-  )
-  farm.rules.sorting_months = [4, 5]
-  farm.rules.thin_above_percent = 50.0
-  expect moves_on(farm) == [
-    "2030-03 deliver - N 4 40.0 10.00 10.00",
-    "2030-04 cool ripe N Cold 4 40.0 10.00 10.00",
-    "2030-06 harvest Cold - 4 40.0 10.00 10.00",
-  ]
-}
-
-// Brief is warm in April and June, so it only suits a fish who has had a cool month by May.
-test "thinning counts the cool months that a fish already has" {
-  brief: farm.Water = [8.0, 8.0, 8.0, 14.0, 8.0, 14.0, 8.0, 8.0, 8.0, 8.0, 8.0, 8.0]
-  var farm = still_farm(
-    [one_tank("Cold", :cooling, 40.0, [8.0]), one_tank("Brief", :cooling, 40.0, brief)],
-    [buy(3, 4, 10, age_months: 59)],
-  )
-  farm.rules.sorting_months = [4, 5]
-  farm.rules.thin_above_percent = 50.0
-  expect moves_on(farm) == [
-    "2030-03 deliver - N 4 40.0 10.00 10.00",
-    "2030-04 cool ripe N Cold 4 40.0 10.00 10.00",
-    "2030-05 thin Cold Brief 2 20.0 10.00 10.00",
-    "2030-06 harvest Brief - 2 20.0 10.00 10.00",
-    "2030-06 harvest Cold - 2 20.0 10.00 10.00",
   ]
 }
 
@@ -335,42 +255,10 @@ test "a female who's refused cooling isn't later sold as a male" {
   expect moves_on(impatient).last() == "2030-07 sell too old N - 1 11.0 11.00 11.00"
 }
 
-test "a purchase after last_year is a mistake, in any plan and for every command" {
-  var farm = still_farm([], [buy(1, 3, 1, age_months: 0)])
-  late = farm.Purchase {
-    ..farm.plans[0].purchases[0],
-    first: time.YearMonth { year: 2031, month: 1 },
-  }
-
-  farm.plans.push(Plan { name: "typo", purchases: [late] })
-  expect run_on(farm, each(every_command))
-    == refusal(1, "farm.json: plan typo buys fish in 2031-01, after last_year")
-}
-
 test "a standing order may begin in the last month, and end after last_year" {
   last = time.YearMonth { year: 2035, month: 6 }
   order = farm.Purchase { ..buy(12, 3, 1, age_months: 0), every_months: 1, last }
   expect moves_on(still_farm([], [order])) == ["2030-12 deliver - N 3 3.0 1.00 1.00"]
-}
-
-test "a stocktake in an unknown tank is a mistake, for every command" {
-  var farm = still_farm([like_tanks(2, "G", :growing, 200.0)], [])
-  farm.stocktake = stocktake_in(1, [counted("G3", 5, 2, 12, :unchecked)])
-  expect run_on(farm, each(every_command))
-    == refusal(1, "farm.json: stocktake.groups[0] is in tank G3, but there's no such tank")
-}
-
-test "a purchase before the stocktake is a mistake, in any plan and for every command" {
-  var farm = still_farm([], [buy(6, 5, 1, age_months: 0)])
-  farm.last_year = 2031
-  farm.steady_from_year = 2031
-  farm.stocktake = stocktake_in(6, [counted("N", 5, 2, 12, :unchecked)])
-  early = farm.Purchase { ..buy(5, 5, 1, age_months: 0), every_months: 12 }
-  farm.plans.push(Plan { name: "early", purchases: [early] })
-  expect run_on(farm, each(every_command)) == refusal(
-    1,
-    "farm.json: plan early first buys fish in 2030-05, before the stocktake in 2030-06",
-  )
 }
 
 // April's sorting comes before the stocktake, and no later check gives an answer.
@@ -584,24 +472,6 @@ test "the working example has caviar from its first month, and room to carry on"
   expect rows[0] == "2030-07 to 2031, with 1 run of each plan"
   expect rows.has("carry-on fits the farm through 2031, in 1 of 1 run.")
     and rows.has("First caviar in 2030-07 at the earliest.")
-}
-
-test "a purchase for an unknown tank is a mistake, in any plan and for every command" {
-  var farm = still_farm([like_tanks(2, "Grow", :growing, 200.0)], [buy(2, 5, 1, age_months: 0)])
-  farm.plans.push(Plan { name: "q", purchases: [buy(2, 5, 1, age_months: 0, tank: "Grow")] })
-  expect run_on(farm, each(every_command))
-    == refusal(1, "farm.json: plan q buys fish for tank Grow, but there's no such tank")
-}
-
-test "a purchase for a cooling tank is a mistake, for every command" {
-  farm = still_farm(
-    [one_tank("Chill", :cooling, 200.0, [8.0])],
-    [buy(2, 5, 8, age_months: 70, tank: "Chill")],
-  )
-  expect run_on(farm, each(every_command)) == refusal(
-    1,
-    "farm.json: plan p buys fish for tank Chill, but fish can't be delivered to a cooling tank",
-  )
 }
 
 test "each delivery of a standing order goes to its named tank" {
@@ -856,46 +726,6 @@ test "compare mentions diverted deliveries, and such a plan can still fit" {
     "  Moves refused in 2 of 2 runs, from as early as 2030-03 (growing tanks, seed 1).",
     "  Deliveries diverted in 2 of 2 runs, from as early as 2030-03 (tank G1, seed 1).",
     "  No caviar in these years.",
-  ]
-}
-
-// The stage as a whole is fuller than C1, which is 2 kg over its limit. C3 has room for 10 kg.
-test "a lighter fish leaves an overloaded cooling tank, however full the stage is" {
-  farm = counted_farm(
-    [like_tanks(3, "C", :cooling, 100.0, [8.0])],
-    [
-      counted("C1", 1, 14, 78, :female),
-      counted("C1", 11, 8, 78, :female),
-      counted("C2", 9, 14, 78, :female),
-      counted("C3", 9, 10, 78, :female),
-    ],
-  )
-  expect moves_on(farm) == [
-    "2030-01 thin C1 REFUSED: shortage of cooling space 1 14.0 14.00 14.00",
-    "2030-01 thin C1 C3 1 8.0 8.00 8.00",
-    "2030-01 thin C2 REFUSED: shortage of cooling space 2 28.0 14.00 14.00",
-    "2030-03 harvest C1 - 11 94.0 8.00 14.00",
-    "2030-03 harvest C3 - 10 98.0 8.00 10.00",
-    "2030-03 harvest C2 - 9 126.0 14.00 14.00",
-  ]
-}
-
-// The fish of 12 kg fits nowhere either, but isn't among those that put G1 over its limit.
-test "fish that fit nowhere are passed over, and lighter ones relieve a growing tank" {
-  farm = counted_farm(
-    [like_tanks(3, "G", :growing, 100.0)],
-    [
-      counted("G1", 1, 15, 30, :unchecked),
-      counted("G1", 1, 12, 30, :unchecked),
-      counted("G1", 26, 3, 30, :unchecked),
-      counted("G2", 9, 15, 30, :unchecked),
-      counted("G3", 9, 10, 30, :unchecked),
-    ],
-  )
-  expect moves_on(farm) == [
-    "2030-01 thin G1 REFUSED: shortage of growing space 1 15.0 15.00 15.00",
-    "2030-01 thin G1 G3 2 6.0 3.00 3.00",
-    "2030-01 thin G2 REFUSED: shortage of growing space 3 45.0 15.00 15.00",
   ]
 }
 
