@@ -1,0 +1,104 @@
+// The tables that the three commands print.
+import server/scenarios { CommandResult }
+import ../main { rows_on, run_on }
+import ../samples { plain_farm, squeezed }
+
+with scenarios
+
+test "moves lists each batch, and each refusal" {
+  expect run_on(plain_farm(), "moves farm.json twenty") == CommandResult {
+    stdout: """
+      Month    Move          From  To                                  Fish     Kg  Lightest  Heaviest
+      2030-01  deliver       -     N                                     20   20.0      1.00      1.00
+      2030-04  move grown    N     G1                                    10   40.0      4.00      4.00
+      2030-04  move grown    N     G2                                    10   40.0      4.00      4.00
+      2030-07  move females  G1    M                                     10   70.0      7.00      7.00
+      2030-07  move females  G2    M                                     10   70.0      7.00      7.00
+      2030-10  cool ripe     M     C                                     15  150.0     10.00     10.00
+      2030-10  cool ripe     M     REFUSED: shortage of cooling space     5   50.0     10.00     10.00
+      2030-12  harvest       C     -                                     15  150.0     10.00     10.00
+      2031-01  cool ripe     M     C                                      5   65.0     13.00     13.00
+      2031-03  harvest       C     -                                      5   65.0     13.00     13.00
+
+      """,
+  }
+}
+
+test "years shows the fish, the output and the tanks" {
+  expected = """
+    Fish and output
+    Year  Bought  Sold  Harvested  Died  In tanks  Feed kg  Sold kg  Caviar kg  No eggs
+    2030      20     0         15     0         5      390        0       15.0        0
+    2031       0     0          5     0         0        0        0        6.5        0
+
+    Each tank at its fullest (! is over its limit)
+    Tank  Stage     2030  2031
+    N     nursery    80%    0%
+    G1    growing    70%    0%
+    G2    growing    70%    0%
+    M     maturing  100%    0%
+    C     cooling   100%   44%
+
+    No tank is ever over its limit.
+    Shortage of cooling space in 1 month: first in 2030-10, and at worst 5 fish (50 kg) refused in 2030-10.
+
+    """
+  expect run_on(plain_farm(), "years farm.json twenty") == CommandResult { stdout: expected }
+}
+
+// The nursery takes 100 of the males, who reach 4 kg in March. Then half find room to grow, and all
+// reach 10 kg in September.
+test "years shows overcrowding and sales, and doesn't count fish that were turned away" {
+  var farm = plain_farm()
+  farm.species.female_percent = 0.0
+  farm.plans[1].purchases[0].fish = 130
+  lines = rows_on(farm, "years farm.json twenty")
+  expect lines[2] == "2030 100 100 0 0 0 1,800 1,000 0.0 0"
+  expect lines[7] == "N nursery !500% 0%"
+  expect lines.has("Overcrowded: first N in 2030-01, and at worst N at 500% in 2030-09.")
+}
+
+test "compare sets the plans side by side" {
+  expected = """
+    2030 to 2031, with 2 runs of each plan
+
+    Feed and output (all years, mean of the runs)
+    Plan    Feed kg  Sold kg  Caviar kg  Feed per kg of caviar
+    ten         180        0       10.0                   18.0
+    twenty      390        0       21.5                   18.1
+
+    Crowding (the fullest tank of any run, and the rest as means)
+    Plan    Fullest tank  Tank-months over limit  Fish moves refused
+    ten              67%                     0.0                 0.0
+    twenty          100%                     0.0                 5.0
+
+    Steadiness of yearly caviar (from 2030, in all runs)
+    Plan    Mean kg  Lowest kg  Highest kg  Variation
+    ten         5.0        0.0        10.0       100%
+    twenty     10.8        6.5        15.0        40%
+
+    Caviar kg by year (mean of the runs)
+    Year   ten  twenty
+    2030  10.0    15.0
+    2031   0.0     6.5
+
+    ten fits the farm through 2031, in 2 of 2 runs.
+      First caviar in 2030-12 at the earliest.
+    twenty runs out of space.
+      Moves refused in 2 of 2 runs, from as early as 2030-10 (cooling tanks, seed 1).
+      First caviar in 2030-12 at the earliest.
+
+    """
+  expect run_on(plain_farm(), "compare farm.json --runs 2") == CommandResult { stdout: expected }
+}
+
+test "a plan that buys nothing has no ratios" {
+  var idle = plain_farm()
+  for edit plan in idle.plans { plan.purchases.clear() }
+  report = run_on(idle, "compare farm.json --runs 1").stdout
+  lines = squeezed(report)
+  expect lines.has("ten 0 0 0.0 -") and lines.has("ten 0.0 0.0 0.0 -")
+  expect report.ends_with(
+    "twenty fits the farm through 2031, in 1 of 1 run.\n  No caviar in these years.\n"
+  )
+}
