@@ -2,7 +2,7 @@
 // a file for each other subject. Each builds a Farm from samples.tests, and runs a command on it.
 import json
 import server/scenarios { CommandResult, run_command }
-import ./samples { plain_farm, squeezed }
+import ./samples { buy, plain_farm, squeezed, still_farm }
 
 with scenarios
 
@@ -38,6 +38,22 @@ test "moves can be limited to one year" {
     == CommandResult { stdout: "No fish are moved.\n" }
   expect run_on(plain_farm(), "moves farm.json ten --year 2032")
     == refusal(2, "--year must be 2030 to 2031")
+  expect run_on(still_farm([], [buy(2, 5, 1, age_months: 0)]), "moves farm.json p --year 2031")
+    == refusal(2, "--year must be 2030 to 2030")
+}
+
+test "a middle year's moves leave out those before and after it" {
+  var farm = still_farm([], [farm.Purchase { ..buy(2, 6, 4, age_months: 30), every_months: 12 }])
+  farm.last_year = 2032
+  farm.species.female_kg_by_month = [(0.0, 0.0), (200.0, 100.0)]
+  farm.rules.give_up_at_months = 44
+  expected = """
+    Month    Move          From  To  Fish    Kg  Lightest  Heaviest
+    2031-02  deliver       -     N      6  24.0      4.00      4.00
+    2031-04  sell too old  N     -      6  66.0     11.00     11.00
+
+    """
+  expect run_on(farm, "moves farm.json p --year 2031") == CommandResult { stdout: expected }
 }
 
 test "compare needs at least one run, and a seed for each" {

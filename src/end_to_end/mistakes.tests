@@ -1,7 +1,7 @@
 // Farm files and command lines that are refused. src/farm.tests has each kind of mistake in a file.
 import time
 import server/scenarios
-import ../farm { Plan, Purchase }
+import ../farm { Plan, Purchase, Water }
 import ../main { refusal, run_on, run_on_file }
 import ../samples { buy, counted, like_tanks, one_tank, plain_farm, still_farm, stocktake_in }
 
@@ -62,4 +62,26 @@ test "a stocktake in an unknown tank is a mistake, for every command" {
   farm.stocktake = stocktake_in(1, [counted("G3", 5, 2, 12, :unchecked)])
   expect run_on(farm, each(every_command))
     == refusal(1, "farm.json: stocktake.groups[0] is in tank G3, but there's no such tank")
+}
+
+test "a cooling tank that's never cool for two months in a row is a mistake" {
+  brief: Water = [8.0, 14.0, 8.0, 14.0, 8.0, 14.0, 8.0, 14.0, 8.0, 14.0, 8.0, 14.0]
+  farm = still_farm([one_tank("Brief", :cooling, 200.0, brief)], [buy(2, 5, 1, age_months: 0)])
+  expect run_on(farm, "years farm.json p") == refusal(
+    1,
+    "farm.json: tank Brief is never cool enough for long enough to finish the cooling period",
+  )
+}
+
+test "a purchase before first_year is named ahead of an unknown tank, and of the stocktake" {
+  var farm = still_farm([], [buy(2, 5, 1, age_months: 0, tank: "X")])
+  early = Purchase {
+    ..buy(2, 5, 1, age_months: 0),
+    first: time.YearMonth { year: 2029, month: 12 },
+  }
+
+  farm.plans.push(Plan { name: "q", purchases: [early] })
+  farm.stocktake = stocktake_in(1, [counted("N", 5, 1, 3, :unchecked)])
+  expect run_on(farm, "compare farm.json")
+    == refusal(1, "farm.json: plan q buys fish in 2029-12, before first_year")
 }

@@ -1,7 +1,9 @@
 // The tables that the three commands print.
+import time
 import server/scenarios { CommandResult }
+import ../farm { Purchase }
 import ../main { rows_on, run_on }
-import ../samples { plain_farm, squeezed }
+import ../samples { buy, one_tank, plain_farm, squeezed, still_farm }
 
 with scenarios
 
@@ -101,4 +103,83 @@ test "a plan that buys nothing has no ratios" {
   expect report.ends_with(
     "twenty fits the farm through 2031, in 1 of 1 run.\n  No caviar in these years.\n"
   )
+}
+
+test "years follows a standing order to its harvests, with ten years to each table of tanks" {
+  last = time.YearMonth { year: 2036, month: 4 }
+  var farm = still_farm(
+    [
+      one_tank("N", :nursery, 100.0),
+      one_tank("G", :growing, 200.0),
+      one_tank("M", :maturing, 400.0),
+    ],
+    [Purchase { ..buy(4, 8, 1, age_months: 0), every_months: 24, last }],
+  )
+  farm.last_year = 2040
+  farm.species.female_kg_by_month = [(0.0, 0.0), (240.0, 60.0)]
+  farm.species.feed_per_kg_gained_by_kg = [(0.0, 1.0)]
+  farm.rules.leave_nursery_kg = 3
+  farm.rules.check_sex_from_kg = 9
+  expected = """
+    Fish and output
+    Year  Bought  Sold  Harvested  Died  In tanks  Feed kg  Sold kg  Caviar kg  No eggs
+    2030       8     0          0     0         8       18        0        0.0        0
+    2031       0     0          0     0         8       24        0        0.0        0
+    2032       8     0          0     0        16       42        0        0.0        0
+    2033       0     0          0     0        16       48        0        0.0        0
+    2034       8     0          0     0        24       66        0        0.0        0
+    2035       0     0          8     0        16       58        0       13.2        0
+    2036       8     0          0     0        24       66        0        0.0        0
+    2037       0     0          8     0        16       58        0       13.2        0
+    2038       0     0          0     0        16       48        0        0.0        0
+    2039       0     0          8     0         8       34        0       13.2        0
+    2040       0     0          0     0         8       24        0        0.0        0
+
+    Each tank at its fullest (! is over its limit)
+    Tank  Stage     2030  2031  2032  2033  2034  2035  2036  2037  2038  2039
+    N     nursery    26%   32%   26%   32%   26%   32%   26%   32%    0%    0%
+    G     growing     0%   25%   37%   40%   37%   40%   37%   40%   37%   40%
+    M     maturing    0%    0%    0%   25%   31%   32%   31%   32%   31%   32%
+    C     cooling     0%    0%    0%    0%    0%   66%    0%   66%    0%   66%
+
+    Tank  Stage     2040
+    N     nursery     0%
+    G     growing     0%
+    M     maturing   31%
+    C     cooling     0%
+
+    No tank is ever over its limit.
+    No move is refused.
+
+    """
+  expect run_on(farm, "years farm.json p") == CommandResult { stdout: expected }
+}
+
+// The fish of 19 kg die once they pass 20 kg, and those of 62 months lose their eggs as they cool.
+test "years shows deaths, upkeep feed and females who are harvested without eggs" {
+  var farm = still_farm(
+    [one_tank("N", :nursery, 400.0)],
+    [buy(3, 5, 8, age_months: 59), buy(3, 3, 6, age_months: 62), buy(1, 4, 19, age_months: 0)],
+  )
+  farm.species.female_kg_by_month = [(0.0, 0.0), (240.0, 60.0)]
+  farm.species.feed_per_kg_gained_by_kg = [(0.0, 1.0)]
+  farm.species.monthly_upkeep_feed_percent = 2.0
+  farm.species.yearly_death_percent_by_kg = [(20.0, 0.0), (20.000001, 100.0)]
+  expected = """
+    Fish and output
+    Year  Bought  Sold  Harvested  Died  In tanks  Feed kg  Sold kg  Caviar kg  No eggs
+    2030      12     0          8     4         0       22        0        4.4        3
+
+    Each tank at its fullest (! is over its limit)
+    Tank  Stage     2030
+    N     nursery    35%
+    G     growing     0%
+    M     maturing    0%
+    C     cooling    32%
+
+    No tank is ever over its limit.
+    No move is refused.
+
+    """
+  expect run_on(farm, "years farm.json p") == CommandResult { stdout: expected }
 }

@@ -196,6 +196,37 @@ test "years names the fullest counted tank, if it's only the stocktake that find
     .has("p fits the farm through 2030, in 1 of 1 run.")
 }
 
+test "of counted tanks that are exactly as full, years names the farm's first" {
+  farm = counted_farm(
+    [one_tank("G1", :growing, 3.0), one_tank("G2", :growing, 1.0), one_tank("G3", :growing, 20.0)],
+    [counted("G2", 1, 1.1, 12, :unchecked), counted("G1", 1, 3.3, 12, :unchecked)],
+  )
+  expected = """
+    On hand at the start of 2030-01: 2 fish
+    Tank  Stage    Fish   Kg   Full
+    G1    growing     1  3.3  !110%
+    G2    growing     1  1.1  !110%
+
+    Fish and output
+    Year  Bought  Sold  Harvested  Died  In tanks  Feed kg  Sold kg  Caviar kg  No eggs
+    2030       0     0          0     0         2        0        0        0.0        0
+
+    Each tank at its fullest (! is over its limit)
+    Tank  Stage     2030
+    G1    growing     0%
+    G2    growing     0%
+    G3    growing    22%
+    N     nursery     0%
+    M     maturing    0%
+    C     cooling     0%
+
+    No tank ends a month over its limit, though the stocktake finds G1 at 110%.
+    No move is refused.
+
+    """
+  expect run_on(farm, "years farm.json p") == CommandResult { stdout: expected }
+}
+
 // Every reading is wrong, so the fish in M are males. Those in C were found ripe, and are females.
 test "compare starts every plan from the stocktake, and names its month" {
   var farm = still_farm([one_tank("M", :maturing, 200.0)], [])
