@@ -1,11 +1,18 @@
 import ./samples {
-  counted, example_farm, example_file, plain_farm, plain_file, stocktake_in, working_example_file,
+  buy, cooling_group, counted, example_farm, example_file, nursery_group, plain_farm, plain_file,
+  stocktake_in, working_example_file,
 }
+
+fn complaint_about_file(file: Str) -> Text {
+  _ = parse(file) catch e { return e.message }
+  "accepted"
+}
+
+fn complaint_about(farm: Farm) -> Text { complaint_about_file(json.encode(farm)) }
 
 // Returns what's said about the plain farm's file after one edit.
 fn complaint(before: Str, after: Str) -> Text {
-  _ = parse(plain_file.replace(before, after)) catch e { return e.message }
-  "accepted"
+  complaint_about_file(plain_file.replace(before, after))
 }
 
 test "a group of tanks is numbered, and each has its own limit" {
@@ -58,6 +65,52 @@ test "parts of the file that disagree are refused" {
   expect complaint("twenty", "ten") == "two plans are named ten"
   expect complaint(`"maturing"`, `"growing"`) == "there's no maturing tank"
   expect complaint("2030-01", "2029-12") == "plan ten buys fish in 2029-12, before first_year"
+}
+
+fn purchase_in(year: time.Year, month: CalendarMonth) -> Purchase {
+  Purchase { ..buy(1, 1, 1, age_months: 0), first: time.YearMonth { year, month } }
+}
+
+// Each step adds a mistake that's named ahead of all those before it.
+test "of several mistakes, the one that's named goes by a fixed order" {
+  var farm = Farm { ..plain_farm(), steady_from_year: 2031 }
+  groups: FishGroups = [counted("X", 1, 1, 1, :male)]
+  farm.stocktake = stocktake_in(1, groups)
+  expect complaint_about(farm) == "stocktake.groups[0] is in tank X, but there's no such tank"
+
+  farm.stocktake = stocktake_in(2, groups)
+  expect complaint_about(farm)
+    == "plan ten first buys fish in 2030-01, before the stocktake in 2030-02"
+
+  farm.steady_from_year = 2030
+  expect complaint_about(farm).starts_with("steady_from_year must be after first_year")
+
+  farm.stocktake = Stocktake { month: time.YearMonth { year: 2031, month: 2 }, groups }
+  expect complaint_about(farm) == "the stocktake's month, 2031-02, isn't in first_year"
+
+  farm.plans[1].purchases[0].tank = "X"
+  expect complaint_about(farm) == "plan twenty buys fish for tank X, but there's no such tank"
+
+  farm.plans[1].purchases.push(purchase_in(2029, 1))
+  expect complaint_about(farm) == "plan twenty buys fish in 2029-01, before first_year"
+
+  farm.plans[0].purchases.push(purchase_in(2032, 1))
+  expect complaint_about(farm) == "plan ten buys fish in 2032-01, after last_year"
+
+  farm.plans[0].purchases.push(purchase_in(2029, 2))
+  expect complaint_about(farm) == "plan ten buys fish in 2029-02, before first_year"
+
+  farm.tanks[cooling_group].water_celsius = [20.0]
+  expect complaint_about(farm).starts_with("tank C is never cool enough")
+
+  farm.tanks[nursery_group].stage = :growing
+  expect complaint_about(farm) == "there's no nursery tank"
+
+  farm.plans[1].name = "ten"
+  expect complaint_about(farm) == "two plans are named ten"
+
+  farm.tanks[nursery_group].name = "C"
+  expect complaint_about(farm) == "two tanks are named C"
 }
 
 type NearYear = Int where 2029 <= it <= 2032

@@ -1,7 +1,8 @@
 import time
 import ./history { Batch }
 import ./samples {
-  counted, growing_1, growing_2, maturing, nursery, plain_farm, squeezed, stocktake_in,
+  counted, growing_1, growing_2, maturing, nursery, one_tank, plain_farm, squeezed, still_farm,
+  stocktake_in,
 }
 
 // A year of one month, in which the 100 kg nursery holds this much.
@@ -73,7 +74,7 @@ test "the line on crowding agrees with the tables above it, and names the fulles
   var farm = plain_farm(), groups = List<farm.FishGroup>()
   for at, (hundreds, tenths) in counts {
     edit tank = farm.tanks[at]
-    tank = samples.one_tank(tank.name, tank.stage, F64(hundreds) / 10.0)
+    tank = one_tank(tank.name, tank.stage, F64(hundreds) / 10.0)
     half = counted(tank.name, tenths, Kg.units(hundreds * 5_000), 1, :female)
     groups = [half] + groups + [half]
   }
@@ -106,4 +107,13 @@ test "counted tanks that are equally overloaded tie, and a milligram settles it"
 
   heavier = stocktake_in(1, groups + [counted("G2", 1, 0.000001, 1, :male)])
   expect describe_no_overloads(pair, heavier).ends_with("finds G2 at 111%.\n")
+}
+
+// Both tanks are 110% full, but here it's the floats that are compared.
+test "overcrowding at worst goes by rounded ratios, so an exact tie may not go to the first" {
+  farm = still_farm([one_tank("G1", :growing, 3.0), one_tank("G2", :growing, 1.0)], [])
+  var year = year_with(2030)
+  year.months[0].loads = [3.3, 1.1, 0, 0, 0]
+  expect render(farm, [year])
+    .contains("Overcrowded: first G1 in 2030-01, and at worst G2 at 110% in 2030-01.")
 }
