@@ -5,6 +5,7 @@ import system
 import ./compare_report
 import ./comparison { Trial }
 import ./farm { Farm, Plan }
+import ./farm_file
 import ./moves_report
 import ./simulation
 import ./years_report
@@ -46,7 +47,7 @@ data Failure { code: ExitCode, message: Text }
 
 fn load(file: cli.File) -> Farm {
   source = io.read(file.path()) catch e { fail Failure { code: :bad_usage, message: "{e}" } }
-  farm.parse(source) catch e {
+  farm_file.parse(source) catch e {
     fail Failure { code: :invalid_farm, message: "{file.text()}: {e.message}" }
   }
 }

@@ -4,6 +4,7 @@ import ./farm {
   Age, CalendarMonth, Farm, FishCount, FishGroup, FishGroups, FishWeight, Name, Plan, Purchase,
   ReadAs, Stage, Stocktake, TankCount, TankGroup, Water,
 }
+import ./farm_file
 import ./stock { Kg, Weight }
 
 pub const example_file: Str = embed "../examples/farm.json"
@@ -60,15 +61,15 @@ pub type PlainTank = Int where nursery <= it <= cooling
 pub type UpTo12 = Int where 1 <= it <= 12
 
 pub fn plain_farm() -> Farm {
-  farm.parse(plain_file) catch e { panic("{e.message}") }
+  farm_file.parse(plain_file) catch e { panic("{e.message}") }
 }
 
 pub fn example_farm() -> Farm {
-  farm.parse(example_file) catch e { panic("{e.message}") }
+  farm_file.parse(example_file) catch e { panic("{e.message}") }
 }
 
 pub fn working_example_farm() -> Farm {
-  farm.parse(working_example_file) catch e { panic("{e.message}") }
+  farm_file.parse(working_example_file) catch e { panic("{e.message}") }
 }
 
 pub fn one_tank(
@@ -91,6 +92,8 @@ pub fn like_tanks(
   TankGroup { ..one_tank(name, stage, limit_kg, water_celsius), count }
 }
 
+pub fn in_2030(month: CalendarMonth) -> time.YearMonth { time.YearMonth { year: 2030, month } }
+
 pub fn buy(
   month: CalendarMonth,
   fish: FishCount,
@@ -98,7 +101,7 @@ pub fn buy(
   age_months: Age,
   tank: Name? = none,
 ) -> Purchase {
-  Purchase { first: time.YearMonth { year: 2030, month }, fish, kg_each, age_months, tank }
+  Purchase { first: in_2030(month), fish, kg_each, age_months, tank }
 }
 
 pub fn counted(
@@ -113,7 +116,7 @@ pub fn counted(
 
 // A stocktake in this month of 2030.
 pub fn stocktake_in(month: CalendarMonth, groups: FishGroups) -> Stocktake {
-  Stocktake { month: time.YearMonth { year: 2030, month }, groups }
+  Stocktake { month: in_2030(month), groups }
 }
 
 // A farm that runs for 2030 and sorts in April. Its females don't grow, and are ripe at 60 months

@@ -1,4 +1,4 @@
-// Farm files and command lines that are refused. src/farm.tests has each kind of mistake in a file.
+// Farm files and command lines that are refused. farm_file.tests tries each mistake in a file.
 import time
 import server/scenarios
 import ../farm { Plan, Purchase, Water }
