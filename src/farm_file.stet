@@ -1,7 +1,6 @@
 // Reads a farm file, and refuses one that has a mistake in it.
 import json
-import time
-import ./farm { Farm, FishGroup, Plan, Rules, Stage, Tank, ids_by_name }
+import ./farm { Farm, Plan, Purchase, Rules, Stage, Stocktake, Tank, ids_by_name }
 
 pub data InvalidFarm { message: Text }
 
@@ -34,42 +33,94 @@ pub fn parse(source: [u8]) -> Farm {
   farm
 }
 
-// Looks for the mistakes that only show when two parts of the file are compared.
+// Looks for the mistakes that only show when two parts of the file are compared. The order here
+// decides which one is named, in a file that has several.
 fn find_mistake(farm: Farm) -> Text? {
   tanks = farm.list_tanks()
+  find_repeated_name(tanks, farm.plans)
+    else find_missing_stage(tanks)
+    else find_warm_cooling_tank(tanks, farm.rules)
+    else find_date_mistake(farm, [:before_first_year, :after_last_year])
+    else find_delivery_mistake(farm.plans, tanks)
+    else find_start_mistake(farm)
+    else find_date_mistake(farm, [:before_stocktake])
+    else find_group_mistake(farm.stocktake, tanks)
+}
+
+fn find_repeated_name(tanks: [Tank], plans: [Plan]) -> Text? {
   if first_repeat(tanks.map(tank => tank.name)) is some(name) {
     return "two tanks are named {name}"
   }
 
-  if first_repeat(farm.plans.map(plan => "{plan.name}")) is some(name) {
-    return "two plans are named {name}"
+  name = try first_repeat(plans.map(plan => "{plan.name}"))
+  "two plans are named {name}"
+}
+
+fn first_repeat(names: [Text]) -> Text? {
+  var seen = Set<Text>()
+  for name in names {
+    if seen.has(name) { return name }
+    seen.add(name)
   }
 
-  for stage in Stage.all {
-    if not tanks.any(tank => tank.stage == stage) { return "there's no {stage.name} tank" }
+  none
+}
+
+fn find_missing_stage(tanks: [Tank]) -> Text? {
+  stage = try Stage.all.first_where(each => not tanks.any(tank => tank.stage == each))
+  "there's no {stage.name} tank"
+}
+
+fn find_warm_cooling_tank(tanks: [Tank], rules: Rules) -> Text? {
+  warm =
+    try tanks.first_where(tank => tank.stage == :cooling and not can_finish_cooling(tank, rules))
+  "tank {warm.name} is never cool enough for long enough to finish the cooling period"
+}
+
+fn can_finish_cooling(tank: Tank, rules: Rules) -> Bool {
+  for start in 0..12 {
+    var months = 0
+    while rules.is_cool(tank.celsius((start + months) % 12 + 1)) {
+      months += 1
+      if months == rules.cooling_months { return true }
+    }
   }
 
-  for tank in tanks {
-    if tank.stage == :cooling and not can_finish_cooling(tank, farm.rules) {
-      return "tank {tank.name} is never cool enough for long enough to finish the cooling period"
+  false
+}
+
+// The ways in which a purchase can begin outside the run.
+type DateMistake = before_first_year | after_last_year | before_stocktake
+
+fn date_mistake(farm: Farm, purchase: Purchase) -> DateMistake? {
+  if purchase.first.year < farm.first_year { return :before_first_year }
+  if purchase.first.year > farm.last_year { return :after_last_year }
+  stocktake = try farm.stocktake
+  if purchase.first < stocktake.month { :before_stocktake } else { none }
+}
+
+// Looks through each plan in turn for these kinds of mistake, in their order.
+fn find_date_mistake(farm: Farm, kinds: [DateMistake]) -> Text? {
+  claim (result is none) == every plan in farm.plans {
+    every purchase in plan.purchases {
+      every kind in kinds { date_mistake(farm, purchase) != kind }
     }
   }
 
   for plan in farm.plans {
-    if plan.purchases.first_where(purchase => purchase.first.year < farm.first_year)
-        is some(early) {
-      return "plan {plan.name} buys fish in {early.first}, before first_year"
-    }
-
-    if plan.purchases.first_where(purchase => purchase.first.year > farm.last_year) is some(late) {
-      return "plan {plan.name} buys fish in {late.first}, after last_year"
+    for kind in kinds {
+      purchase = plan.purchases.first_where(each => date_mistake(farm, each) == kind) else continue
+      buys = "buys fish in {purchase.first}"
+      return match kind {
+        :before_first_year => "plan {plan.name} {buys}, before first_year"
+        :after_last_year => "plan {plan.name} {buys}, after last_year"
+        :before_stocktake =>
+          "plan {plan.name} first {buys}, before the stocktake in {farm.first_month()}"
+      }
     }
   }
 
-  if find_delivery_mistake(farm.plans, tanks) is some(message) { return message }
-
-  stocktake = try farm.stocktake
-  find_start_mistake(farm, stocktake.month) else find_group_mistake(stocktake.groups, tanks)
+  none
 }
 
 // Looks for a purchase that names a tank that it can't be delivered to.
@@ -91,31 +142,26 @@ fn find_delivery_mistake(plans: [Plan], tanks: [Tank]) -> Text? {
   none
 }
 
-// Looks for what doesn't agree with a stocktake in this month.
-fn find_start_mistake(farm: Farm, month: time.YearMonth) -> Text? {
+// Looks for a stocktake whose month doesn't agree with the farm's years.
+fn find_start_mistake(farm: Farm) -> Text? {
   claim (result is none)
-    == (month.year == farm.first_year
-      and (month.month == 1 or farm.steady_from_year > farm.first_year)
-      and every plan in farm.plans {
-        every purchase in plan.purchases { purchase.first >= month }
-      })
+    == if farm.stocktake is some(stocktake) {
+      stocktake.month.year == farm.first_year
+        and (stocktake.month.month == 1 or farm.steady_from_year > farm.first_year)
+    }
 
+  month = try farm.stocktake?.month
   if month.year != farm.first_year { return "the stocktake's month, {month}, isn't in first_year" }
   if month.month != 1 and farm.steady_from_year == farm.first_year {
     return "steady_from_year must be after first_year, "
       + "since the stocktake in {month} leaves only part of that year"
   }
 
-  for plan in farm.plans {
-    if plan.purchases.first_where(purchase => purchase.first < month) is some(early) {
-      return "plan {plan.name} first buys fish in {early.first}, before the stocktake in {month}"
-    }
-  }
-
   none
 }
 
-fn find_group_mistake(groups: [FishGroup], tanks: [Tank]) -> Text? {
+fn find_group_mistake(stocktake: Stocktake?, tanks: [Tank]) -> Text? {
+  groups = try stocktake?.groups
   ids = ids_by_name(tanks)
   for at, group in groups {
     place = "stocktake.groups[{at}] is in tank {group.tank}"
@@ -131,26 +177,4 @@ fn find_group_mistake(groups: [FishGroup], tanks: [Tank]) -> Text? {
   }
 
   none
-}
-
-fn first_repeat(names: [Text]) -> Text? {
-  var seen = Set<Text>()
-  for name in names {
-    if seen.has(name) { return name }
-    seen.add(name)
-  }
-
-  none
-}
-
-fn can_finish_cooling(tank: Tank, rules: Rules) -> Bool {
-  for start in 0..12 {
-    var months = 0
-    while rules.is_cool(tank.celsius((start + months) % 12 + 1)) {
-      months += 1
-      if months == rules.cooling_months { return true }
-    }
-  }
-
-  false
 }

@@ -1,4 +1,5 @@
-import ./farm { CalendarMonth, FishGroups, Months, Purchase, ReadAs, Stocktake }
+import time
+import ./farm { CalendarMonth, FishGroup, FishGroups, Months, ReadAs }
 import ./samples {
   buy, cooling_group, counted, example_file, in_2030, nursery_group, plain_farm, plain_file,
   stocktake_in, working_example_file,
