@@ -160,12 +160,17 @@ pub fn Farm.list_tanks(self) -> List<Tank> {
   tanks
 }
 
+// Purchases and stocktakes name their tanks, and this is how a name is looked up.
 pub fn ids_by_name(tanks: [Tank]) -> Map<Text, TankId> {
-  claim every name, id in result { tanks.get(id)?.name == name }
-  claim every tank in tanks { result.has(tank.name) }
+  claim every name: Text {
+    result.get(name) == tanks.find_where(tank => tank.name == name)
+  }
 
   var ids = Map<Text, TankId>()
-  for id, tank in tanks { ids[tank.name] = id }
+  for id, tank in tanks {
+    if not ids.has(tank.name) { ids[tank.name] = id }
+  }
+
   ids
 }
 
@@ -199,16 +204,6 @@ pub spec fn Purchase.names(self, tank: Tank) -> Bool { @tank is some(name) and t
 // The stage that a purchase's fish are bought for.
 pub spec fn Purchase.stage_in(self, tanks: [Tank]) -> Stage {
   tanks.first_where(tank => @names(tank))?.stage else :nursery
-}
-
-// The tank that a purchase names, if it names one.
-pub fn Purchase.find_tank(self, tanks: [Tank]) -> TankId? {
-  claim (result is none) == (@tank is none)
-  claim result == tanks.find_where(tank => @names(tank))
-
-  name = try @tank
-  id = tanks.find_where(tank => tank.name == name) else panic("a purchase's tank was checked")
-  id
 }
 
 // Whether each tank that the plan names exists, and isn't a cooling tank.

@@ -127,13 +127,13 @@ fn find_date_mistake(farm: Farm, kinds: [DateMistake]) -> Text? {
 fn find_delivery_mistake(plans: [Plan], tanks: [Tank]) -> Text? {
   claim (result is none) == every plan in plans { plan.can_deliver_to(tanks) }
 
+  ids = ids_by_name(tanks)
   for plan in plans {
     for purchase in plan.purchases {
       name = purchase.tank else continue
       place = "plan {plan.name} buys fish for tank {name}"
-      tank =
-        tanks.first_where(each => each.name == name) else return "{place}, but there's no such tank"
-      if tank.stage == :cooling {
+      id = ids.get(name) else return "{place}, but there's no such tank"
+      if tanks[id].stage == :cooling {
         return "{place}, but fish can't be delivered to a cooling tank"
       }
     }

@@ -16,6 +16,7 @@ type Simulation {
   plan: read Plan,
   seed: Int,
   tanks: List<Tank>,
+  tank_ids: Map<Text, TankId>,
   stock: Stock,
   living: List<Fish> = [],
 }
@@ -26,6 +27,9 @@ type Simulation {
   claim is_in_tag_order(@living)
   // The record keeps to the farm's own limits.
   claim @stock.limits == @tanks.map(tank => tank.limit)
+  claim every name: Text {
+    @tank_ids.get(name) == @tanks.find_where(tank => tank.name == name)
+  }
 
 spec fn lists_all(living: [Fish], stock: Stock) -> Bool {
   every tag in 0..stock.fish.size {
@@ -114,12 +118,12 @@ fn Simulation.new(farm: Farm, plan: Plan, seed: Int) -> Simulation {
     and result.seed == seed
 
   tanks = farm.list_tanks()
-  ids = ids_by_name(tanks)
   var simulation = Simulation {
     farm,
     plan,
     seed,
     stock: Stock(tanks.map(tank => tank.limit)),
+    tank_ids: ids_by_name(tanks),
     tanks,
   }
 
@@ -127,10 +131,16 @@ fn Simulation.new(farm: Farm, plan: Plan, seed: Int) -> Simulation {
   for at, group in stocktake.groups {
     invariant simulation.has_just(stocktake.groups[..at])
 
-    simulation.count_in(group, ids.get(group.tank) else panic("a stocktake's tanks were checked"))
+    simulation.count_in(group, simulation.find_tank(group.tank))
   }
 
   simulation
+}
+
+fn Simulation.find_tank(self, name: Str) -> TankId {
+  claim result == @tanks.find_where(tank => tank.name == name)
+
+  @tank_ids.get(name) else panic("a file is refused if it names an unknown tank")
 }
 
 // Counted fish get the first tags, and a tag gives a fish its luck. So they're alike in every plan.
@@ -587,7 +597,7 @@ fn Simulation.deliver(edit self, purchase: Purchase, edit log: MonthLog) -> Dive
   claim overloads_none(old @stock, @stock)
 
   spec loads = @stock.loads
-  named = purchase.find_tank(@tanks)
+  named = purchase.tank.map(name => @find_tank(name))
   stage = allocation.delivery_stage(@tanks, named)
   places = allocation.place_delivery(@tanks, @stock.loads, purchase.fish, purchase.kg_each, named)
   var turned_away: Int = purchase.fish
