@@ -4,6 +4,7 @@
 // keeps a stage's tanks about equally full, and spreads the young, fast-growing fish among them.
 // Among cooling tanks, an earlier harvest comes before that, and in a delivery, a named tank does.
 import ./farm { CalendarMonth, Fill, Rules, Stage, Tank }
+import ./history { Diversion }
 import ./sorting { Card, months_to_harvest }
 import ./sorting_orders {
   Move, Orders, Sale, cools_soonest, goes_by_room, has_room, is_called_for, is_open_to, load_after,
@@ -108,44 +109,52 @@ pub spec fn load_with(loads: [Kg], places: [TankId], weight: Weight, tank: Int) 
 }
 
 // The stage that a delivery is for.
-pub fn delivery_stage(tanks: [Tank], named: TankId?) -> Stage {
-  if named is some(id) { tanks[id].stage } else { :nursery }
+pub spec fn delivery_stage(tanks: [Tank], named: TankId?) -> Stage {
+  id = named else return :nursery
+  tanks.get(id)?.stage else :nursery
 }
 
-// Returns a tank for each fish of a delivery, as far as they fit. A named tank takes all that it
-// has room for. The rest go to the others of its stage, since there's no shortage while they have
-// room.
+// Where a delivery's fish go.
+pub data Placement {
+  stage: Stage,
+  places: List<TankId>,  // A tank for each fish that fits, in the order that they arrive.
+  turned_away: Size,
+  diversion: Diversion?,
+}
+
+// A named tank takes all the fish that it has room for. The rest go to the others of its stage,
+// since there's no shortage while they have room.
 pub fn place_delivery(
   tanks: [Tank],
   loads: [Kg],
   fish: Size,
   weight: Weight,
   named: TankId? = none,
-) -> List<TankId> {
+) -> Placement {
   require loads.size == tanks.size, named is none or (named else 0) < tanks.size
   spec wanted = delivery_stage(tanks, named)
-  claim result.size <= fish
+  claim result.stage == wanted and result.places.size + result.turned_away == fish
 
   // Each fish fits, after those before it.
-  claim every at, id in result {
+  claim every at, id in result.places {
     id < tanks.size
-      and has_room(tanks[id], load_with(loads, result[..at], weight, id), wanted, weight)
+      and has_room(tanks[id], load_with(loads, result.places[..at], weight, id), wanted, weight)
   }
 
   // A fish goes to another tank only when the named one has no room for it.
   claim if named is some(first_choice) {
-    every at, id in result {
-      load = load_with(loads, result[..at], weight, first_choice)
+    every at, id in result.places {
+      load = load_with(loads, result.places[..at], weight, first_choice)
       id == first_choice or not has_room(tanks[first_choice], load, wanted, weight)
     }
   }
 
   // A fish is left over only when the whole stage is full.
-  claim result.size == fish or every id, tank in tanks {
-    not has_room(tank, load_with(loads, result, weight, id), wanted, weight)
+  claim result.turned_away == 0 or every id, tank in tanks {
+    not has_room(tank, load_with(loads, result.places, weight, id), wanted, weight)
   }
 
-  stage = delivery_stage(tanks, named)
+  stage = if named is some(id) { tanks[id].stage } else { Stage.nursery }
   var layout = Layout(tanks, loads), places = List<TankId>()
   while places.size < fish {
     invariant every id in 0..tanks.size {
@@ -162,7 +171,19 @@ pub fn place_delivery(
     places.push(tank)
   }
 
-  places
+  Placement {
+    stage,
+    turned_away: fish - places.size,
+    diversion: find_diversion(named, places),
+    places,
+  }
+}
+
+// The fish that are placed in another tank than the one named, if there are any.
+fn find_diversion(named: TankId?, places: [TankId]) -> Diversion? {
+  id = try named
+  fish = places.count(place => place != id)
+  if fish > 0 { Diversion { named: id, fish } } else { none }
 }
 
 pub spec fn has_no_repeats(cards: [Card]) -> Bool {

@@ -68,8 +68,8 @@ test "with nowhere to go, just an overloaded tank's excess is asked for" {
 
 test "a delivery fills the nursery to its limit, and no further" {
   tanks = plain_farm().list_tanks()
-  expect place_delivery(tanks, [97, 0, 0, 0, 0], 2, 1) == [nursery, nursery]
-  expect place_delivery(tanks, [97, 0, 0, 0, 0], 1_000_000_000, 1).size == 3
+  expect place_delivery(tanks, [97, 0, 0, 0, 0], 2, 1).places == [nursery, nursery]
+  expect place_delivery(tanks, [97, 0, 0, 0, 0], 1_000_000_000, 1).places.size == 3
 }
 
 test "a fish that can't move on may still be thinned" {
@@ -108,12 +108,12 @@ test "the tanks of every stage are thinned" {
 }
 
 test "a delivery leaves the nursery's tanks equally full" {
-  places = place_delivery(three_tanks(:nursery), [10, 40, 0], 70, 1)
+  places = place_delivery(three_tanks(:nursery), [10, 40, 0], 70, 1).places
   expect [0, 1, 2].map(id => places.count(place => place == id)) == [30, 0, 40]
 }
 
 test "a delivery is shared by the emptier tanks, when another is much fuller" {
-  places = place_delivery(three_tanks(:nursery), [90, 0, 0], 40, 1)
+  places = place_delivery(three_tanks(:nursery), [90, 0, 0], 40, 1).places
   expect [0, 1, 2].map(id => places.count(place => place == id)) == [0, 20, 20]
 }
 
@@ -235,7 +235,7 @@ test "a delivered fish never goes to a tank so full that the whole delivery woul
   morning = sketched_loads(sketches)
   weight = kilograms(kg_each)
   var loads = copy morning
-  for id in place_delivery(tanks, morning, fish, weight) {
+  for id in place_delivery(tanks, morning, fish, weight).places {
     expect room_below(tanks[id].fullness(loads[id]), tanks, morning, weight) < F64(fish * kg_each)
     loads[id] += weight
   }
@@ -398,7 +398,7 @@ test "an exact tie goes to the first tank, however floats would round it" {
   var tanks = three_tanks(:nursery)
   tanks[0].limit = 1
   tanks[1].limit = 3
-  expect place_delivery(tanks[..2], [0, 0.2], 1, 0.1) == [0]
+  expect place_delivery(tanks[..2], [0, 0.2], 1, 0.1).places == [0]
 }
 
 test "each delivered fish goes to the tank that would be least full with it" (
@@ -409,7 +409,7 @@ test "each delivered fish goes to the tank that would be least full with it" (
   tanks = sketched_tanks(sketches, :nursery)
   weight = Kg.units(tenths_each * 100_000)
   var loads = sketched_loads(sketches)
-  places = place_delivery(tanks, loads, fish, weight)
+  places = place_delivery(tanks, loads, fish, weight).places
   for at in 0..fish {
     expect places.get(at)
       == least_full(tanks_with_room(tanks, loads, :nursery, weight), tanks, loads, weight)
@@ -419,8 +419,8 @@ test "each delivered fish goes to the tank that would be least full with it" (
 
 test "a delivery may fill its named tank exactly, and a milligram more goes elsewhere" {
   tanks = three_tanks(:growing)
-  expect place_delivery(tanks, [0, 98, 0], 2, 1, named: 1) == [1, 1]
-  expect place_delivery(tanks, [0, 98.000001, 0], 2, 1, named: 1) == [1, 0]
+  expect place_delivery(tanks, [0, 98, 0], 2, 1, named: 1).places == [1, 1]
+  expect place_delivery(tanks, [0, 98.000001, 0], 2, 1, named: 1).places == [1, 0]
 }
 
 type SketchedTank = Int where 0 <= it <= 4
@@ -436,7 +436,7 @@ test "a delivered fish goes to its named tank, or if that's full, to the least f
   tanks = sketched_tanks(nurseries, :nursery) + sketched_tanks(growers, :growing)
   weight = Kg.units(tenths_each * 100_000)
   var loads = sketched_loads(nurseries) + sketched_loads(growers)
-  places = place_delivery(tanks, loads, fish, weight, named)
+  places = place_delivery(tanks, loads, fish, weight, named).places
   for at in 0..fish {
     roomy = tanks_with_room(tanks, loads, tanks[named].stage, weight)
     expect places.get(at)

@@ -100,9 +100,9 @@ fn verdict(tanks: [Tank], last_year: Int, trial: Trial) -> Text {
     text.add("from as early as {first.month} ({first.stage.name} tanks, seed {seed}).\n")
   }
 
-  if diversions.min_by(((diversion, _)) => diversion.month) is some((first, seed)) {
+  if diversions.min_by((((month, _), _)) => month) is some(((month, first), seed)) {
     text.add("  Deliveries diverted in {diversions.size} of {runs}, ")
-    text.add("from as early as {first.month} (tank {tanks[first.named].name}, seed {seed}).\n")
+    text.add("from as early as {month} (tank {tanks[first.named].name}, seed {seed}).\n")
   }
 
   text + match trial.runs.filter_map(run => run.first_caviar).min_by(month => month) {

@@ -74,7 +74,7 @@ test "one run's overload or shortage is enough to say that a plan doesn't fit" {
 }
 
 fn diverted_run(seed: Int, month: farm.CalendarMonth, named: stock.TankId) -> Run {
-  Run { ..quiet_run(seed), first_diversion: Diversion { month: in_2031(month), named, fish: 1 } }
+  Run { ..quiet_run(seed), first_diversion: (in_2031(month), Diversion { named, fish: 1 }) }
 }
 
 test "the earliest diversion is named, with the lowest seed on a tie" {

@@ -17,7 +17,7 @@ pub data Run {
   peak_fullness: F64,
   first_shortage: Shortage?,
   refused_moves: Int,  // A fish counts each time that it's refused.
-  first_diversion: Diversion?,
+  first_diversion: (time.YearMonth, Diversion)?,
 }
 
 pub fn try_plan(farm: Farm, plan: Plan, seed: Int) -> Run {

@@ -13,7 +13,7 @@ pub data Batch { action: Action, from: TankId?, to: Destination }
 pub data Amount { fish: Int = 0, kg: F64 = 0.0, lightest: Kg, heaviest: Kg }
 
 // The fish of one delivery that went to other tanks, since the one that it named had no room.
-pub data Diversion { month: time.YearMonth, named: TankId, fish: Int }
+pub data Diversion { named: TankId, fish: Int }
 
 pub data MonthLog {
   month: time.YearMonth,
@@ -89,7 +89,7 @@ pub fn YearLog.sold_kg(self) -> F64 {
 
 pub fn all_months(years: [YearLog]) -> List<MonthLog> { years.flat_map(year => year.months) }
 
-// In the order of their deliveries.
-pub fn all_diversions(months: [MonthLog]) -> List<Diversion> {
-  months.flat_map(log => log.diversions)
+// Each with its month, in the order of their deliveries.
+pub fn all_diversions(months: [MonthLog]) -> List<(time.YearMonth, Diversion)> {
+  months.flat_map(log => log.diversions.map(diversion => (log.month, diversion)))
 }

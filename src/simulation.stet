@@ -2,7 +2,7 @@
 // farm's decisions, and all that it passes from one to the other is Cards and the tanks' loads.
 import random
 import time
-import ./allocation
+import ./allocation { Placement, load_with }
 import ./biology { Body }
 import ./farm { CalendarMonth, Farm, FishGroup, Plan, Purchase, Rules, Stage, Tank, ids_by_name }
 import ./fish { Fish, is_cooling }
@@ -512,9 +512,9 @@ spec fn is_full(tanks: [Tank], stock: Stock, stage: Stage, weight: Weight) -> Bo
   }
 }
 
-// What the deliveries have diverted, during the current call.
+// What the planner has diverted, during the current call.
 spec fn diversions_so_far() -> [Diversion] {
-  Simulation.deliver.calls.filter_map(call => call.result else none)
+  allocation.place_delivery.calls.filter_map(call => call.result?.diversion)
 }
 
 fn Simulation.deliver_due(edit self, month: time.YearMonth, edit log: MonthLog) {
@@ -538,7 +538,7 @@ fn Simulation.deliver_due(edit self, month: time.YearMonth, edit log: MonthLog) 
 
     if not purchase.is_due(month) { continue }
     spec earlier = @stock.fish
-    if @deliver(purchase, edit log) is some(diversion) { log.diversions.push(diversion) }
+    @deliver(purchase, edit log)
     spec added = @stock.fish[earlier.size..]
     prove @stock.fish[first_tag..] == earlier[first_tag..] + added
     prove every stage: Stage {
@@ -548,8 +548,7 @@ fn Simulation.deliver_due(edit self, month: time.YearMonth, edit log: MonthLog) 
   }
 }
 
-// Returns the fish that were diverted, if any were.
-fn Simulation.deliver(edit self, purchase: Purchase, edit log: MonthLog) -> Diversion? {
+fn Simulation.deliver(edit self, purchase: Purchase, edit log: MonthLog) {
   // Each fish either goes into a tank of the stage that it's bought for, or is logged as a
   // shortage.
   spec wanted = purchase.stage_in(old @tanks)
@@ -575,19 +574,18 @@ fn Simulation.deliver(edit self, purchase: Purchase, edit log: MonthLog) -> Dive
         and every entry in @stock.fish[first_tag..] { entry.place == :tank(id) })
   }
 
-  // Each fish that arrives in another tank than the one named is diverted, and no other is.
+  // Each fish that arrives in another tank than the one named is logged as diverted, and no other
+  // is.
+  claim log.diversions == (old log).diversions + diversions_so_far()
   claim if @tanks.find_where(tank => purchase.names(tank)) is some(id) {
     strays = @stock.fish[first_tag..].count(entry => entry.place != :tank(id))
-    if result is some(diversion) {
-      strays > 0
-        and diversion.fish == strays
-        and diversion.named == id
-        and diversion.month == log.month
+    if strays > 0 {
+      diversions_so_far() is [diversion] and diversion.fish == strays and diversion.named == id
     } else {
-      strays == 0
+      diversions_so_far().is_empty()
     }
   } else {
-    result is none
+    diversions_so_far().is_empty()
   }
 
   // The shortage is real.
@@ -596,44 +594,54 @@ fn Simulation.deliver(edit self, purchase: Purchase, edit log: MonthLog) -> Dive
   claim harvests_none(old @stock, @stock) and cools_none(old self, self)
   claim overloads_none(old @stock, @stock)
 
-  spec loads = @stock.loads
   named = purchase.tank.map(name => @find_tank(name))
-  stage = allocation.delivery_stage(@tanks, named)
-  places = allocation.place_delivery(@tanks, @stock.loads, purchase.fish, purchase.kg_each, named)
-  var turned_away: Int = purchase.fish
+  placement =
+    allocation.place_delivery(@tanks, @stock.loads, purchase.fish, purchase.kg_each, named)
+  @take_in(purchase, placement.places)
+  log_delivery(placement, purchase.kg_each, edit log)
+}
+
+// Puts one of the purchase's fish in each of these places.
+fn Simulation.take_in(edit self, purchase: Purchase, places: [TankId]) {
+  // Each fish fits, after those before it, so the record never refuses one.
+  proved require every at, id in places {
+    id < @tanks.size
+      and load_with(@stock.loads, places[..at], purchase.kg_each, id) + purchase.kg_each.units
+        <= @tanks[id].limit.units
+  }
+
+  claim Stock.receive never returned none
+  claim before Stock.receive(_, id, _) { places.has(id) }
+  claim @stock.fish
+    == (old @stock).fish + places.map(id => Entry { place: :tank(id), weight: purchase.kg_each })
+  claim every id, load in @stock.loads {
+    load.units == load_with((old @stock).loads, places, purchase.kg_each, id)
+  }
+
+  claim cools_none(old self, self) and overloads_none(old @stock, @stock)
+
   for at, tank in places {
-    invariant turned_away == purchase.fish - at
-    invariant if named is some(id) {
-      @stock.fish[first_tag..].count(entry => entry.place != :tank(id))
-        == places[..at].count(place => place != id)
+    invariant every id, load in @stock.loads {
+      load.units == load_with((old @stock).loads, places[..at], purchase.kg_each, id)
     }
 
-    invariant every id in 0..@tanks.size {
-      @stock.loads[id].units == allocation.load_with(loads, places[..at], purchase.kg_each, id)
-    }
-
-    tag = @stock.receive(tank, purchase.kg_each) else continue
+    tag = @stock.receive(tank, purchase.kg_each) else panic("the planner left room for this fish")
     @living.push(Fish(tag, @farm.species, purchase.age_months, random.stream(@seed, tag)))
-    log.record(Batch { action: :delivery, from: none, to: :tank(tank) }, purchase.kg_each)
-    turned_away -= 1
+  }
+}
+
+// Logs the fish that arrived, those that were turned away and those that were diverted.
+fn log_delivery(placement: Placement, weight: Weight, edit log: MonthLog) {
+  for tank in placement.places {
+    log.record(Batch { action: :delivery, from: none, to: :tank(tank) }, weight)
   }
 
-  // The record took every fish that was planned, so the loads are those that the planner foresaw.
-  prove every id, load in @stock.loads {
-    load.units == allocation.load_with(loads, places, purchase.kg_each, id)
+  if placement.turned_away > 0 {
+    refused = Batch { action: :delivery, from: none, to: :no_room(placement.stage) }
+    log.record(refused, weight, placement.turned_away)
   }
 
-  prove @stock.fish.size == first_tag + places.size
-  prove if turned_away > 0 { is_full(@tanks, @stock, stage, purchase.kg_each) }
-
-  if turned_away > 0 {
-    refused = Batch { action: :delivery, from: none, to: :no_room(stage) }
-    log.record(refused, purchase.kg_each, turned_away)
-  }
-
-  id = try named
-  diverted = places.count(tank => tank != id)
-  if diverted > 0 { Diversion { month: log.month, named: id, fish: diverted } } else { none }
+  if placement.diversion is some(diversion) { log.diversions.push(diversion) }
 }
 
 spec fn has_lived(was: Fish, fish: Fish, tank: Tank, month: Int, rules: Rules) -> Bool {

@@ -159,8 +159,8 @@ fn describe_shortages(months: [MonthLog]) -> Text {
 
 fn describe_diversions(tanks: [Tank], months: [MonthLog]) -> Text {
   diversions = history.all_diversions(months)
-  first = diversions.first() else return ""
-  total = diversions.sum(diversion => diversion.fish)
+  (month, first) = diversions.first() else return ""
+  total = diversions.sum(((_, diversion)) => diversion.fish)
   "Diverted for lack of room: {total.with_commas()} fish, "
-    + "first from {tanks[first.named].name} in {first.month}.\n"
+    + "first from {tanks[first.named].name} in {month}.\n"
 }
