@@ -3,7 +3,8 @@
 // Fish are handled heaviest first, and each goes to the tank that would be least full with it. That
 // keeps a stage's tanks about equally full, and spreads the young, fast-growing fish among them.
 // Among cooling tanks, an earlier harvest comes before that, and in a delivery, a named tank does.
-import ./farm { CalendarMonth, Fill, Rules, Stage, Tank }
+import ./farm { CalendarMonth, Rules, Stage, Tank }
+import ./fill { Fill }
 import ./history { Diversion }
 import ./sorting { Card, months_to_harvest }
 import ./sorting_orders {
@@ -17,12 +18,16 @@ type Layout { tanks: [Tank], loads: List<Kg> }
 
 fn Layout.new(tanks: [Tank], loads: [Kg]) -> Layout { Layout { tanks, loads: copy loads } }
 
-fn Layout.fullness(self, tank: TankId) -> F64 { @tanks[tank].fullness(@loads[tank]) }
+fn Layout.fill(self, tank: TankId) -> Fill { @tanks[tank].fill(@loads[tank]) }
+
+// How full a tank would be with one more fish.
+fn Layout.fill_with(self, tank: TankId, weight: Weight) -> Fill {
+  @tanks[tank].fill(@loads[tank] + weight)
+}
 
 // Whether a fish would leave the tank that it goes to less full than its own tank is now.
 fn Layout.evens_out(self, card: Card, to: TankId) -> Bool {
-  with_fish = Fill { load: @loads[to] + card.weight, limit: @tanks[to].limit }
-  with_fish.is_below(Fill { load: @loads[card.tank], limit: @tanks[card.tank].limit })
+  @fill_with(to, card.weight).is_below(@fill(card.tank))
 }
 
 // How full the incoming fish would make a stage's tanks, if they filled the emptiest as water does.
@@ -34,7 +39,7 @@ fn Layout.fill_level(self, stage: Stage, incoming_kg: F64) -> F64 {
   loop {
     var load = incoming_kg, limit = 0.0
     for id, tank in @tanks {
-      if tank.stage != stage or @fullness(id) > level { continue }
+      if tank.stage != stage or @fill(id).ratio() > level { continue }
       load += F64(@loads[id])
       limit += F64(tank.limit)
     }
@@ -93,8 +98,9 @@ fn Layout.choose_tank(self, stage: Stage, weight: Weight, wait_in: fn(Tank) -> I
       }
     }
 
-    if tank.stage != stage or @loads[id] + weight > tank.limit { continue }
-    fill = Fill { load: @loads[id] + weight, limit: tank.limit }
+    if tank.stage != stage { continue }
+    fill = @fill_with(id, weight)
+    if fill.is_over_limit() { continue }
     candidate = Candidate { id, wait: wait_in(tank), fill }
     if best is some(rival) and not candidate.beats(rival) { continue }
     best = candidate
@@ -161,7 +167,7 @@ pub fn place_delivery(
       layout.loads[id].units == load_with(loads, places, weight, id)
     }
 
-    tank = if named is some(id) and layout.loads[id] + weight <= tanks[id].limit {
+    tank = if named is some(id) and not layout.fill_with(id, weight).is_over_limit() {
       id
     } else {
       layout.choose_tank(stage, weight, _ => 0) else break
@@ -445,8 +451,8 @@ fn Draft.thin(edit self, from: TankId, level: F64) {
       }
     }
 
-    is_overloaded = @layout.loads[from] > limit
-    if not is_overloaded and @layout.fullness(from) <= level { break }
+    is_overloaded = @layout.fill(from).is_over_limit()
+    if not is_overloaded and @layout.fill(from).ratio() <= level { break }
 
     // Only her best tank is tried. Any other would be no emptier, or would have her wait longer.
     to = @choose_tank(stage, card)

@@ -236,7 +236,8 @@ test "a delivered fish never goes to a tank so full that the whole delivery woul
   weight = kilograms(kg_each)
   var loads = copy morning
   for id in place_delivery(tanks, morning, fish, weight).places {
-    expect room_below(tanks[id].fullness(loads[id]), tanks, morning, weight) < F64(fish * kg_each)
+    expect room_below(tanks[id].fill(loads[id]).ratio(), tanks, morning, weight)
+      < F64(fish * kg_each)
     loads[id] += weight
   }
 }
@@ -254,7 +255,8 @@ test "a fish never moves on to a tank so full that all who move would fit lower 
   var loads = morning + [moving]
   for move in plan_sorting_day(tanks, loads, plain_farm().rules, april, cards).moves {
     id = move.to else continue
-    expect room_below(tanks[id].fullness(loads[id]), tanks, morning, move.card.weight) < F64(moving)
+    expect room_below(tanks[id].fill(loads[id]).ratio(), tanks, morning, move.card.weight)
+      < F64(moving)
     loads[id] += move.card.weight
   }
 }
@@ -291,7 +293,7 @@ test "a thinned fish never goes to a tank so full that all who may move would fi
     cards_for(loads, heaviest),
   ).moves {
     id = move.to else continue
-    expect room_below(tanks[id].fullness(loads[id]), tanks, fixed, move.card.weight) < movable
+    expect room_below(tanks[id].fill(loads[id]).ratio(), tanks, fixed, move.card.weight) < movable
     loads[move.card.tank] -= move.card.weight
     loads[id] += move.card.weight
   }
@@ -316,10 +318,10 @@ test "a crowded tank is thinned to its stage's average, or until no move would e
   }
 
   for card in cards {
-    fullness = tanks[card.tank].fullness(lowest[card.tank])
+    fullness = tanks[card.tank].fill(lowest[card.tank]).ratio()
     if sketches[card.tank].tenths <= 8 or fullness <= average { continue }
     for id, tank in tanks {
-      with_fish = tank.fullness(loads[id] + card.weight)
+      with_fish = tank.fill(loads[id] + card.weight).ratio()
       expect sketches[id].tenths > 8 or with_fish > 1.0 or with_fish >= fullness
     }
   }
@@ -507,7 +509,7 @@ test "a ripe female goes where she'd be harvested soonest, and thinning needn't 
     to = move.to else continue
     if move.reason == :thinning and loads[from] <= tanks[from].limit {
       expect waits[to] <= waits[from]
-      expect tanks[to].fullness(loads[to] + weight) < tanks[from].fullness(loads[from])
+      expect tanks[to].fill(loads[to] + weight).ratio() < tanks[from].fill(loads[from]).ratio()
     }
 
     loads[from] -= weight

@@ -35,10 +35,10 @@ fn feed_table(trials: [Trial]) -> Text {
 fn crowding_table(trials: [Trial]) -> Text {
   var rows = List<List<Text>>()
   for trial in trials {
-    fullest = trial.runs.max_by(run => run.peak_fullness) else panic("a trial has runs")
+    fullest = trial.runs.max_by(run => run.peak_fill.ratio()) else panic("a trial has runs")
     rows.push([
       trial.plan,
-      percent_full(fullest.peak_fullness),
+      percent_full(fullest.peak_fill),
       tenths(trial.mean(run => F64(run.overloaded_tank_months))),
       tenths(trial.mean(run => F64(run.refused_moves))),
     ])

@@ -1,11 +1,14 @@
 import time
 import ./comparison { Run }
 import ./crowding { Overload, Shortage }
+import ./fill { Fill }
 import ./history { Diversion }
-import ./samples { growing_1, growing_2, nursery, plain_farm, squeezed }
+import ./samples { growing_1, growing_2, kilograms, nursery, plain_farm, squeezed }
 import ./stock
 
 fn in_2031(month: farm.CalendarMonth) -> time.YearMonth { time.YearMonth { year: 2031, month } }
+
+fn filled_to(percent: Size) -> Fill { Fill { load: kilograms(percent), limit: 100 } }
 
 fn quiet_run(seed: Int) -> Run {
   Run {
@@ -16,7 +19,7 @@ fn quiet_run(seed: Int) -> Run {
     first_caviar: none,
     first_overload: none,
     overloaded_tank_months: 0,
-    peak_fullness: 0.5,
+    peak_fill: filled_to(50),
     first_shortage: none,
     refused_moves: 0,
     first_diversion: none,
@@ -24,16 +27,16 @@ fn quiet_run(seed: Int) -> Run {
 }
 
 // A run in which everything first happens in this month of 2031.
-fn troubled_run(seed: Int, month: farm.CalendarMonth, peak_fullness: F64) -> Run {
+fn troubled_run(seed: Int, month: farm.CalendarMonth, peak_percent: Size) -> Run {
   Run {
     seed,
     feed_kg: 200.0,
     sold_kg: 30.0,
     caviar_kg_by_year: [2.0, 4.0],
     first_caviar: in_2031(month),
-    first_overload: Overload { month: in_2031(month), tank: month % 5, fullness: 1.01 },
+    first_overload: Overload { month: in_2031(month), tank: month % 5, fill: filled_to(101) },
     overloaded_tank_months: 2,
-    peak_fullness,
+    peak_fill: filled_to(peak_percent),
     first_shortage: Shortage { month: in_2031(month), stage: :growing, fish: 1, kg: 1.0 },
     refused_moves: 6,
     first_diversion: none,
@@ -43,9 +46,9 @@ fn troubled_run(seed: Int, month: farm.CalendarMonth, peak_fullness: F64) -> Run
 test "runs that differ are averaged, and the earliest and worst troubles are named" {
   runs: comparison.Runs = [
     quiet_run(1),
-    troubled_run(2, 5, 1.5),
-    troubled_run(3, 2, 1.1),
-    troubled_run(4, 9, 1.2),
+    troubled_run(2, 5, 150),
+    troubled_run(3, 2, 110),
+    troubled_run(4, 9, 120),
   ]
   farm = Farm { ..plain_farm(), steady_from_year: 2031 }
   rows = squeezed(render(farm, [Trial { plan: "mixed", runs }]))
@@ -65,7 +68,7 @@ test "runs that differ are averaged, and the earliest and worst troubles are nam
 }
 
 test "one run's overload or shortage is enough to say that a plan doesn't fit" {
-  troubled = troubled_run(2, 5, 1.5)
+  troubled = troubled_run(2, 5, 150)
   run = each(Run { ..troubled, first_overload: none }, Run { ..troubled, first_shortage: none })
   expect verdict(plain_farm().list_tanks(), 2031, Trial {
     plan: "close",
@@ -100,7 +103,7 @@ fn run_with(seed: Int, troubles: Troubles) -> Run {
   Run {
     ..quiet_run(seed),
     first_overload: troubles.overload.map(month => {
-      Overload { month: in_2031(month), tank: seed % 5, fullness: 1.01 }
+      Overload { month: in_2031(month), tank: seed % 5, fill: filled_to(101) }
     }),
     first_shortage: troubles.shortage.map(month => {
       Shortage { month: in_2031(month), stage: :growing, fish: 1, kg: 1.0 }

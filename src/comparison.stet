@@ -2,6 +2,7 @@
 import time
 import ./crowding { Overload, Shortage }
 import ./farm { Farm, Plan }
+import ./fill { Fill }
 import ./history { Diversion, YearLog }
 import ./simulation
 
@@ -14,7 +15,7 @@ pub data Run {
   first_caviar: time.YearMonth?,
   first_overload: Overload?,
   overloaded_tank_months: Int,
-  peak_fullness: F64,
+  peak_fill: Fill,
   first_shortage: Shortage?,
   refused_moves: Int,  // A fish counts each time that it's refused.
   first_diversion: (time.YearMonth, Diversion)?,
@@ -26,11 +27,7 @@ pub fn try_plan(farm: Farm, plan: Plan, seed: Int) -> Run {
   months = history.all_months(years)
   overloads = crowding.find_overloads(tanks, months)
   shortages = crowding.find_shortages(months)
-  var peak_fullness = 0.0
-  for id in 0..tanks.size {
-    peak_fullness = max(peak_fullness, crowding.peak_fullness(tanks, id, months))
-  }
-
+  peaks = List.filled_by(tanks.size, id => crowding.peak_fill(tanks, id, months))
   Run {
     seed,
     feed_kg: years.sum(year => year.feed_kg()),
@@ -39,7 +36,7 @@ pub fn try_plan(farm: Farm, plan: Plan, seed: Int) -> Run {
     first_caviar: months.first_where(log => log.caviar_kg > 0.0)?.month,
     first_overload: overloads.first(),
     overloaded_tank_months: overloads.size,
-    peak_fullness,
+    peak_fill: peaks.max_by(peak => peak.ratio()) else panic("a farm has tanks"),
     first_shortage: shortages.first(),
     refused_moves: shortages.sum(shortage => shortage.fish),
     first_diversion: history.all_diversions(months).first(),

@@ -15,7 +15,7 @@ test "a run is reduced to its totals and its first troubles" {
     first_caviar: time.YearMonth { year: 2030, month: 12 },
     first_overload: none,
     overloaded_tank_months: 0,
-    peak_fullness: 1.0,
+    peak_fill: Fill { load: 200, limit: 200 },
     first_shortage: Shortage {
       month: time.YearMonth { year: 2030, month: 10 },
       stage: :cooling,
@@ -35,9 +35,12 @@ test "a run's sales and overloads cover all its years and tanks" {
   males.plans[0].purchases[0].fish = 100
   males.plans[0].purchases[0].every_months = 12
   run = try_plan(males, males.plans[0], 1)
-  expect run.sold_kg == 2000.0 and run.peak_fullness == 5.0
-  expect run.first_overload
-    == Overload { month: time.YearMonth { year: 2030, month: 1 }, tank: nursery, fullness: 2.0 }
+  expect run.sold_kg == 2000.0 and run.peak_fill == Fill { load: 500, limit: 100 }
+  expect run.first_overload == Overload {
+    month: time.YearMonth { year: 2030, month: 1 },
+    tank: nursery,
+    fill: Fill { load: 200, limit: 100 },
+  }
 
   // The nursery is over its limit for nine months a year, and each growing tank for six.
   expect run.overloaded_tank_months == 2 * (9 + 6 + 6)

@@ -2,10 +2,11 @@
 // refused.
 import time
 import ./farm { Stage, Tank }
+import ./fill { Fill }
 import ./history { MonthLog }
-import ./stock { TankId }
+import ./stock { Kg, TankId }
 
-pub data Overload { month: time.YearMonth, tank: TankId, fullness: F64 }
+pub data Overload { month: time.YearMonth, tank: TankId, fill: Fill }
 
 spec fn is_over_limit(tanks: [Tank], id: Int, log: MonthLog) -> Bool {
   tanks.get(id) is some(tank) and log.loads.get(id) is some(load) and load > tank.limit
@@ -29,22 +30,21 @@ pub fn find_overloads(tanks: [Tank], months: [MonthLog]) -> List<Overload> {
   var overloads = List<Overload>()
   for log in months {
     for id, tank in tanks {
-      if log.loads[id] <= tank.limit { continue }
-      overloads.push(Overload {
-        month: log.month,
-        tank: id,
-        fullness: tank.fullness(log.loads[id]),
-      })
+      fill = tank.fill(log.loads[id])
+      if fill.is_over_limit() {
+        overloads.push(Overload { month: log.month, tank: id, fill })
+      }
     }
   }
 
   overloads
 }
 
-pub fn peak_fullness(tanks: [Tank], id: TankId, months: [MonthLog]) -> F64 {
-  var peak = 0.0
-  for log in months { peak = max(peak, tanks[id].fullness(log.loads[id])) }
-  peak
+// The fullest that a tank was at the end of any of these months.
+pub fn peak_fill(tanks: [Tank], id: TankId, months: [MonthLog]) -> Fill {
+  var peak: Kg = 0
+  for log in months { peak = max(peak, log.loads[id]) }
+  tanks[id].fill(peak)
 }
 
 // The fish that one stage had no room for in one month.

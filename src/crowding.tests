@@ -10,10 +10,13 @@ fn months_with(fish: farm.FishCount) -> List<MonthLog> {
 // Each fish leaves the 100 kg nursery at 4 kg.
 test "a tank that's exactly at its limit isn't overloaded, and with one more fish it is" {
   tanks = plain_farm().list_tanks()
-  expect peak_fullness(tanks, nursery, months_with(25)) == 1.0
+  expect peak_fill(tanks, nursery, months_with(25)) == Fill { load: 100, limit: 100 }
   expect not find_overloads(tanks, months_with(25)).any(overload => overload.tank == nursery)
-  expect find_overloads(tanks, months_with(26)).first()
-    == Overload { month: time.YearMonth { year: 2030, month: 3 }, tank: nursery, fullness: 1.04 }
+  expect find_overloads(tanks, months_with(26)).first() == Overload {
+    month: time.YearMonth { year: 2030, month: 3 },
+    tank: nursery,
+    fill: Fill { load: 104, limit: 100 },
+  }
 }
 
 // The 200 kg maturing tank takes 28 females of 7 kg, and refuses some from each growing tank.

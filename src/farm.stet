@@ -3,6 +3,7 @@
 import json { Json }
 import time
 import ./curve { Curve, never_falls, stays_within }
+import ./fill { Fill }
 import ./stock { Kg, TankId }
 
 pub type Percent = F64 where 0.0 <= it <= 100.0, "must be 0 to 100"
@@ -178,17 +179,9 @@ pub fn Tank.celsius(self, month: CalendarMonth) -> F64 {
   @water_celsius[if @water_celsius.size == 1 { 0 } else { month - 1 }]
 }
 
-// A tank that's at its limit has a fullness of 1.
-pub fn Tank.fullness(self, load: Kg) -> F64 { F64(load) / F64(@limit) }
+pub fn Tank.fill(self, load: Kg) -> Fill { Fill { load, limit: @limit } }
 
-// How full a tank is. It's kept as a fraction, since floats would break a tie by their rounding.
-pub data Fill { load: Kg, limit: Kg }
-
-pub fn Fill.is_below(self, other: Fill) -> Bool {
-  i128(@load.units) * other.limit.units < i128(other.load.units) * @limit.units
-}
-
-// The load that makes a tank this full. Loads compare exactly, where fullnesses may not.
+// The load that makes a tank this full. Loads compare exactly, where ratios may not.
 pub fn Tank.load_at(self, percent: Percent) -> Kg {
   Kg.from_float(F64(@limit) * percent / 100.0, :half_even) else panic("a limit has a range")
 }

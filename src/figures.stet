@@ -1,5 +1,6 @@
 // How the reports write numbers and tables.
 import unicode { Align }
+import ./fill { Fill }
 
 pub fn whole(number: F64) -> Text { number.to_fixed(0).with_commas() }
 
@@ -15,8 +16,8 @@ pub fn format_rows(heading: List<Text>, rows: [List<Text>], text_columns: Int = 
 }
 
 // Rounds up, so that a tank that's over its limit never reads as 100%.
-pub fn percent_full(fullness: F64) -> Text {
+pub fn percent_full(fill: Fill) -> Text {
   // The small margin keeps a float such as 0.55 * 100 from being taken for more than 55.
-  percent = (fullness * 100.0 - 1e-9).ceil().abs()
-  "{whole(if fullness > 1.0 { max(percent, 101.0) } else { percent })}%"
+  percent = (fill.ratio() * 100.0 - 1e-9).ceil().abs()
+  "{whole(if fill.is_over_limit() { max(percent, 101.0) } else { percent })}%"
 }

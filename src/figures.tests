@@ -1,4 +1,7 @@
+import ./stock { Kg }
+
 test "only a tank that's over its limit reads as more than 100%" {
-  expect [0.0, 0.001, 0.55, 0.999, 1.0, 1.0000000000001, 12.5].map(percent_full)
+  loads: List<Kg> = [0, 10_000, 5_500_000, 9_990_000, 10_000_000, 10_000_000.000001, 125_000_000]
+  expect loads.map(load => percent_full(Fill { load, limit: 10_000_000 }))
     == ["0%", "1%", "55%", "100%", "100%", "101%", "1,250%"]
 }

@@ -1,7 +1,8 @@
 // Shows one run year by year: its fish, its output and its tanks.
 import ./crowding
-import ./farm { Farm, Fill, FishGroup, Stage, Stocktake, Tank }
+import ./farm { Farm, FishGroup, Stage, Stocktake, Tank }
 import ./figures { format_rows, percent_full, tenths, whole }
+import ./fill { Fill }
 import ./history { MonthLog, YearLog }
 import ./stock { Census, Kg }
 
@@ -44,7 +45,7 @@ fn describe_stocktake(tanks: [Tank], stocktake: Stocktake) -> Text {
       tank.stage.name,
       fish.with_commas(),
       tenths(F64(load)),
-      mark_fullness(tank.fullness(load)),
+      mark_fill(tank.fill(load)),
     ])
   }
 
@@ -53,8 +54,8 @@ fn describe_stocktake(tanks: [Tank], stocktake: Stocktake) -> Text {
     + format_rows(["Tank", "Stage", "Fish", "Kg", "Full"], rows, text_columns: 2)
 }
 
-fn mark_fullness(fullness: F64) -> Text {
-  "{if fullness > 1.0 { "!" } else { "" }}{percent_full(fullness)}"
+fn mark_fill(fill: Fill) -> Text {
+  "{if fill.is_over_limit() { "!" } else { "" }}{percent_full(fill)}"
 }
 
 fn output_table(years: [YearLog]) -> Text {
@@ -96,7 +97,7 @@ fn tank_tables(tanks: [Tank], years: [YearLog]) -> Text {
     for id, tank in tanks {
       var row: List<Text> = [tank.name, tank.stage.name]
       for log in block {
-        row.push(mark_fullness(crowding.peak_fullness(tanks, id, log.months)))
+        row.push(mark_fill(crowding.peak_fill(tanks, id, log.months)))
       }
 
       rows.push(row)
@@ -111,31 +112,33 @@ fn tank_tables(tanks: [Tank], years: [YearLog]) -> Text {
 fn describe_overloads(tanks: [Tank], stocktake: Stocktake?, months: [MonthLog]) -> Text {
   overloads = crowding.find_overloads(tanks, months)
   first = overloads.first() else return describe_no_overloads(tanks, stocktake)
-  worst = overloads.max_by(overload => overload.fullness) else panic("there's a first")
+
+  // This goes by ratios, so an exact tie between tanks of different sizes may go to either.
+  worst = overloads.max_by(overload => overload.fill.ratio()) else panic("there's a first")
   "Overcrowded: first {tanks[first.tank].name} in {first.month}, "
-    + "and at worst {tanks[worst.tank].name} at {percent_full(worst.fullness)} in {worst.month}.\n"
+    + "and at worst {tanks[worst.tank].name} at {percent_full(worst.fill)} in {worst.month}.\n"
 }
 
 // No tank ends a month over its limit, but one may have been counted over it.
 fn describe_no_overloads(tanks: [Tank], stocktake: Stocktake?) -> Text {
-  if stocktake is some(counted) and fullest_overloaded(tanks, counted) is some((tank, load)) {
+  if stocktake is some(counted) and fullest_overloaded(tanks, counted) is some((tank, fill)) {
     return "No tank ends a month over its limit, "
-      + "though the stocktake finds {tank.name} at {percent_full(tank.fullness(load))}.\n"
+      + "though the stocktake finds {tank.name} at {percent_full(fill)}.\n"
   }
 
   "No tank is ever over its limit.\n"
 }
 
-// Of the tanks that are counted over their limits, the fullest and its load, or the first on a tie.
-fn fullest_overloaded(tanks: [Tank], stocktake: Stocktake) -> (Tank, Kg)? {
+// Of the tanks that are counted over their limits, the fullest and its fill, or the first on a tie.
+fn fullest_overloaded(tanks: [Tank], stocktake: Stocktake) -> (Tank, Fill)? {
   by_tank = count_by_tank(stocktake.groups)
-  var fullest: (Tank, Kg)? = none, to_beat = Fill { load: 1, limit: 1 }
+  var fullest: (Tank, Fill)? = none
   for tank in tanks {
     OnHand { load, .. } = by_tank.get(tank.name) else continue
-    fill = Fill { load, limit: tank.limit }
-    if not to_beat.is_below(fill) { continue }
-    fullest = (tank, load)
-    to_beat = fill
+    fill = tank.fill(load)
+    if not fill.is_over_limit() { continue }
+    if fullest is some((_, rival)) and not rival.is_below(fill) { continue }
+    fullest = (tank, fill)
   }
 
   fullest
