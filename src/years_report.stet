@@ -1,6 +1,7 @@
 // Shows one run year by year: its fish, its output and its tanks.
+import time
 import ./crowding
-import ./farm { Farm, FishGroup, Stage, Stocktake, Tank }
+import ./farm { Farm, FishGroup, Stage, Tank, ids_by_name }
 import ./figures { format_rows, percent_full, tenths, whole }
 import ./fill { Fill }
 import ./history { MonthLog, YearLog }
@@ -11,46 +12,55 @@ const years_per_block = 10  // This many columns fit a narrow terminal.
 pub fn render(farm: Farm, years: [YearLog]) -> Text {
   tanks = farm.list_tanks()
   months = history.all_months(years)
-  var sections: List<Text> = [
-    "Fish and output\n{output_table(years)}",
-    "Each tank at its fullest (! is over its limit)\n{tank_tables(tanks, years)}",
-    describe_overloads(tanks, farm.stocktake, months)
+  var sections = List<Text>(), on_hand = List<OnHand>()
+  if farm.stocktake is some(stocktake) {
+    on_hand = count_by_tank(tanks, stocktake.groups)
+    sections.push(describe_stocktake(stocktake.month, on_hand))
+  }
+
+  sections.push("Fish and output\n{output_table(years)}")
+  sections.push("Each tank at its fullest (! is over its limit)\n{tank_tables(tanks, years)}")
+  sections.push(
+    describe_overloads(tanks, on_hand, months)
       + describe_shortages(months)
-      + describe_diversions(tanks, months),
-  ]
-  if farm.stocktake is some(stocktake) { sections.insert(0, describe_stocktake(tanks, stocktake)) }
+      + describe_diversions(tanks, months)
+  )
   sections.join("\n")
 }
 
-data OnHand { fish: Int = 0, load: Kg = 0 }
+// What the stocktake found in one tank.
+data OnHand { tank: read Tank, fish: Int = 0, load: Kg = 0 }
 
-fn count_by_tank(groups: [FishGroup]) -> Map<Text, OnHand> {
-  var by_tank = Map<Text, OnHand>()
+fn OnHand.fill(self) -> Fill { @tank.fill(@load) }
+
+// The tanks that the stocktake found fish in, in the farm's order.
+fn count_by_tank(tanks: [Tank], groups: [FishGroup]) -> List<OnHand> {
+  ids = ids_by_name(tanks)
+  var on_hand = List<OnHand>()
+  for tank in tanks { on_hand.push(OnHand { tank }) }
   for group in groups {
-    edit on_hand = by_tank.get_or_insert(group.tank, OnHand {})
-    on_hand.fish += group.fish
-    on_hand.load += group.kg_each * group.fish
+    edit count = on_hand[ids.get(group.tank) else panic("a stocktake's tanks were checked")]
+    count.fish += group.fish
+    count.load += group.kg_each * group.fish
   }
 
-  by_tank
+  on_hand.retain(count => count.fish > 0)
+  on_hand
 }
 
-fn describe_stocktake(tanks: [Tank], stocktake: Stocktake) -> Text {
-  by_tank = count_by_tank(stocktake.groups)
+fn describe_stocktake(month: time.YearMonth, on_hand: [OnHand]) -> Text {
   var rows = List<List<Text>>()
-  for tank in tanks {
-    OnHand { fish, load } = by_tank.get(tank.name) else continue
+  for count in on_hand {
     rows.push([
-      tank.name,
-      tank.stage.name,
-      fish.with_commas(),
-      tenths(F64(load)),
-      mark_fill(tank.fill(load)),
+      count.tank.name,
+      count.tank.stage.name,
+      count.fish.with_commas(),
+      tenths(F64(count.load)),
+      mark_fill(count.fill()),
     ])
   }
 
-  total = stocktake.groups.sum(group => group.fish)
-  "On hand at the start of {stocktake.month}: {total.with_commas()} fish\n"
+  "On hand at the start of {month}: {on_hand.sum(count => count.fish).with_commas()} fish\n"
     + format_rows(["Tank", "Stage", "Fish", "Kg", "Full"], rows, text_columns: 2)
 }
 
@@ -109,9 +119,9 @@ fn tank_tables(tanks: [Tank], years: [YearLog]) -> Text {
   blocks.join("\n")
 }
 
-fn describe_overloads(tanks: [Tank], stocktake: Stocktake?, months: [MonthLog]) -> Text {
+fn describe_overloads(tanks: [Tank], on_hand: [OnHand], months: [MonthLog]) -> Text {
   overloads = crowding.find_overloads(tanks, months)
-  first = overloads.first() else return describe_no_overloads(tanks, stocktake)
+  first = overloads.first() else return describe_no_overloads(on_hand)
 
   // This goes by ratios, so an exact tie between tanks of different sizes may go to either.
   worst = overloads.max_by(overload => overload.fill.ratio()) else panic("there's a first")
@@ -120,25 +130,20 @@ fn describe_overloads(tanks: [Tank], stocktake: Stocktake?, months: [MonthLog]) 
 }
 
 // No tank ends a month over its limit, but one may have been counted over it.
-fn describe_no_overloads(tanks: [Tank], stocktake: Stocktake?) -> Text {
-  if stocktake is some(counted) and fullest_overloaded(tanks, counted) is some((tank, fill)) {
+fn describe_no_overloads(on_hand: [OnHand]) -> Text {
+  if find_fullest(on_hand) is some(fullest) and fullest.fill().is_over_limit() {
     return "No tank ends a month over its limit, "
-      + "though the stocktake finds {tank.name} at {percent_full(fill)}.\n"
+      + "though the stocktake finds {fullest.tank.name} at {percent_full(fullest.fill())}.\n"
   }
 
   "No tank is ever over its limit.\n"
 }
 
-// Of the tanks that are counted over their limits, the fullest and its fill, or the first on a tie.
-fn fullest_overloaded(tanks: [Tank], stocktake: Stocktake) -> (Tank, Fill)? {
-  by_tank = count_by_tank(stocktake.groups)
-  var fullest: (Tank, Fill)? = none
-  for tank in tanks {
-    OnHand { load, .. } = by_tank.get(tank.name) else continue
-    fill = tank.fill(load)
-    if not fill.is_over_limit() { continue }
-    if fullest is some((_, rival)) and not rival.is_below(fill) { continue }
-    fullest = (tank, fill)
+// An exact tie goes to the first.
+fn find_fullest(on_hand: [OnHand]) -> OnHand? {
+  var fullest = try on_hand.first()
+  for count in on_hand {
+    if fullest.fill().is_below(count.fill()) { fullest = count }
   }
 
   fullest

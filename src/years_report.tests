@@ -1,8 +1,7 @@
-import time
 import ./history { Batch }
 import ./samples {
-  counted, growing_1, growing_2, maturing, nursery, one_tank, plain_farm, squeezed, still_farm,
-  stocktake_in,
+  counted, growing_1, growing_2, in_2030, maturing, nursery, one_tank, plain_farm, squeezed,
+  still_farm, stocktake_in,
 }
 
 // A year of one month, in which the 100 kg nursery holds this much.
@@ -53,8 +52,9 @@ test "each stage's shortages are shown, with the month that refused the most wei
 
 test "counted fish that fill a tank exactly aren't marked, and with a milligram more they are" {
   full = [counted("G2", 1000, 0.1, 1, :male), counted("G1", 1000, 0.1, 1, :male)]
-  stocktake = stocktake_in(3, full + [counted("G2", 1, 0.000001, 1, :female)])
-  expect squeezed(describe_stocktake(plain_farm().list_tanks(), stocktake)) == [
+  tanks = plain_farm().list_tanks()
+  on_hand = count_by_tank(tanks, full + [counted("G2", 1, 0.000001, 1, :female)])
+  expect squeezed(describe_stocktake(in_2030(3), on_hand)) == [
     "On hand at the start of 2030-03: 2,001 fish",
     "Tank Stage Fish Kg Full",
     "G1 growing 1,000 100.0 100%",
@@ -103,10 +103,10 @@ test "counted tanks that are equally overloaded tie, and a milligram settles it"
   tanks = plain_farm().list_tanks()
   pair = [Tank { ..tanks[growing_1], limit: 3 }, Tank { ..tanks[growing_2], limit: 1 }]
   groups = [counted("G2", 1, 1.1, 1, :male), counted("G1", 1, 3.3, 1, :male)]
-  expect describe_no_overloads(pair, stocktake_in(1, groups)).ends_with("finds G1 at 110%.\n")
+  expect describe_no_overloads(count_by_tank(pair, groups)).ends_with("finds G1 at 110%.\n")
 
-  heavier = stocktake_in(1, groups + [counted("G2", 1, 0.000001, 1, :male)])
-  expect describe_no_overloads(pair, heavier).ends_with("finds G2 at 111%.\n")
+  heavier = count_by_tank(pair, groups + [counted("G2", 1, 0.000001, 1, :male)])
+  expect describe_no_overloads(heavier).ends_with("finds G2 at 111%.\n")
 }
 
 // Both tanks are 110% full, but here it's the floats that are compared.
