@@ -1,7 +1,9 @@
 // Sets the plans side by side.
+import time
 import ./comparison { Trial }
-import ./farm { Farm, Tank }
+import ./farm { Farm, Stage, Tank }
 import ./figures { format_rows, percent_full, tenths, whole }
+import ./stock { TankId }
 
 pub fn render(farm: Farm, trials: [Trial]) -> Text {
   tanks = farm.list_tanks()
@@ -78,11 +80,38 @@ fn yearly_table(farm: Farm, trials: [Trial]) -> Text {
   format_rows(heading, rows)
 }
 
-// Names the seed of each earliest trouble, so that the other commands can show that run.
+// When and where one run first had some kind of trouble.
+data Trouble { seed: Int, month: time.YearMonth, place: Place }
+type Place = tank(TankId) | stage(Stage)
+
+// Names the seed of the earliest trouble, so that the other commands can show that run.
+fn describe_troubles(kind: Str, troubles: [Trouble], runs: Str, tanks: [Tank]) -> Text {
+  first = troubles.min_by(trouble => trouble.month) else return ""
+  place = match first.place {
+    :tank(id) => "tank {tanks[id].name}"
+    :stage(stage) => "{stage.name} tanks"
+  }
+
+  "  {kind} in {troubles.size} of {runs}, "
+    + "from as early as {first.month} ({place}, seed {first.seed}).\n"
+}
+
 fn verdict(tanks: [Tank], last_year: Int, trial: Trial) -> Text {
-  overloads = trial.runs.filter_map(run => (try run.first_overload, run.seed))
-  shortages = trial.runs.filter_map(run => (try run.first_shortage, run.seed))
-  diversions = trial.runs.filter_map(run => (try run.first_diversion, run.seed))
+  overloads = trial.runs.filter_map(run => {
+    first = try run.first_overload
+    Trouble { seed: run.seed, month: first.month, place: :tank(first.tank) }
+  })
+
+  shortages = trial.runs.filter_map(run => {
+    first = try run.first_shortage
+    Trouble { seed: run.seed, month: first.month, place: :stage(first.stage) }
+  })
+
+  diversions = trial.runs.filter_map(run => {
+    (month, first) = try run.first_diversion
+    Trouble { seed: run.seed, month, place: :tank(first.named) }
+  })
+
   runs = trial.runs.size.with_noun("run", "runs")
   var text = if overloads.is_empty() and shortages.is_empty() {
     "{trial.plan} fits the farm through {last_year}, in {trial.runs.size} of {runs}.\n"
@@ -90,21 +119,9 @@ fn verdict(tanks: [Tank], last_year: Int, trial: Trial) -> Text {
     "{trial.plan} runs out of space.\n"
   }
 
-  if overloads.min_by(((overload, _)) => overload.month) is some((first, seed)) {
-    text.add("  Overcrowded in {overloads.size} of {runs}, ")
-    text.add("from as early as {first.month} (tank {tanks[first.tank].name}, seed {seed}).\n")
-  }
-
-  if shortages.min_by(((shortage, _)) => shortage.month) is some((first, seed)) {
-    text.add("  Moves refused in {shortages.size} of {runs}, ")
-    text.add("from as early as {first.month} ({first.stage.name} tanks, seed {seed}).\n")
-  }
-
-  if diversions.min_by((((month, _), _)) => month) is some(((month, first), seed)) {
-    text.add("  Deliveries diverted in {diversions.size} of {runs}, ")
-    text.add("from as early as {month} (tank {tanks[first.named].name}, seed {seed}).\n")
-  }
-
+  text.add(describe_troubles("Overcrowded", overloads, runs, tanks))
+  text.add(describe_troubles("Moves refused", shortages, runs, tanks))
+  text.add(describe_troubles("Deliveries diverted", diversions, runs, tanks))
   text + match trial.runs.filter_map(run => run.first_caviar).min_by(month => month) {
     some(month) => "  First caviar in {month} at the earliest.\n"
     none => "  No caviar in these years.\n"

@@ -1,10 +1,8 @@
-import time
 import ./comparison { Run }
 import ./crowding { Overload, Shortage }
 import ./fill { Fill }
 import ./history { Diversion }
 import ./samples { growing_1, growing_2, kilograms, nursery, plain_farm, squeezed }
-import ./stock
 
 fn in_2031(month: farm.CalendarMonth) -> time.YearMonth { time.YearMonth { year: 2031, month } }
 
@@ -76,7 +74,7 @@ test "one run's overload or shortage is enough to say that a plan doesn't fit" {
   }).starts_with("close runs out of space.")
 }
 
-fn diverted_run(seed: Int, month: farm.CalendarMonth, named: stock.TankId) -> Run {
+fn diverted_run(seed: Int, month: farm.CalendarMonth, named: TankId) -> Run {
   Run { ..quiet_run(seed), first_diversion: (in_2031(month), Diversion { named, fish: 1 }) }
 }
 
