@@ -30,30 +30,26 @@ fn Layout.evens_out(self, card: Card, to: TankId) -> Bool {
   @fill_with(to, card.weight).is_below(@fill(card.tank))
 }
 
-// How full the incoming fish would make a stage's tanks, if they filled the emptiest as water does.
-// A tank that's already above that level takes no share, and its fish don't count toward it.
-fn Layout.fill_level(self, stage: Stage, incoming_kg: F64) -> F64 {
-  var level = F64.infinity()
+// How full a stage would be if its crowded tanks were emptied, and their fish then filled the
+// emptiest tanks as water does. A tank that's above that level takes no share, and its fish don't
+// count toward it.
+fn Layout.level_after_thinning(self, stage: Stage, crowded: [TankId]) -> F64 {
+  crowded_kg = crowded.sum(id => F64(@loads[id]))
+  var emptied = Layout(@tanks, @loads), level = F64.infinity()
+  for id in crowded { emptied.loads[id] = 0 }
 
   // Leaving out the tanks above the level lowers it, which may leave more of them above it.
   loop {
-    var load = incoming_kg, limit = 0.0
+    var load = crowded_kg, limit = 0.0
     for id, tank in @tanks {
-      if tank.stage != stage or @fill(id).ratio() > level { continue }
-      load += F64(@loads[id])
+      if tank.stage != stage or emptied.fill(id).ratio() > level { continue }
+      load += F64(emptied.loads[id])
       limit += F64(tank.limit)
     }
 
     if limit == 0.0 or load / limit >= level { return level }
     level = load / limit
   }
-}
-
-// The fill level if these tanks of a stage were emptied, and their fish were shared out again.
-fn Layout.level_after_thinning(self, stage: Stage, crowded: [TankId]) -> F64 {
-  var emptied = Layout(@tanks, @loads)
-  for id in crowded { emptied.loads[id] = 0 }
-  emptied.fill_level(stage, crowded.sum(id => F64(@loads[id])))
 }
 
 // Whether the choice is a tank with room, or else there is none.
@@ -107,6 +103,11 @@ fn Layout.choose_tank(self, stage: Stage, weight: Weight, wait_in: fn(Tank) -> I
   }
 
   best?.id
+}
+
+// The choice for a fish that isn't going to cool, so that no tank has a wait for a harvest.
+fn Layout.choose_least_full(self, stage: Stage, weight: Weight) -> TankId? {
+  @choose_tank(stage, weight, _ => 0)
 }
 
 // A tank's load, once a fish of this weight has been put in each of these places.
@@ -170,7 +171,7 @@ pub fn place_delivery(
     tank = if named is some(id) and not layout.fill_with(id, weight).is_over_limit() {
       id
     } else {
-      layout.choose_tank(stage, weight, _ => 0) else break
+      layout.choose_least_full(stage, weight) else break
     }
 
     layout.loads[tank] += weight
@@ -425,9 +426,8 @@ fn Draft.thin_stage(edit self, stage: Stage) {
   for id in crowded { @thin(id, level) }
 }
 
-// Takes fish out of a tank until it's within its limit, and no fuller than `level`. While it's over
-// its limit, any fish that fits elsewhere leaves. After that, one only moves if that's worthwhile.
-// Of those that fit nowhere, just the ones that put it over its limit are shortages.
+// Gives each of a tank's fish one turn, heaviest first: to relieve the tank while it's over its
+// limit, and after that to even it out with the others.
 fn Draft.thin(edit self, from: TankId, level: F64) {
   claim (old @orders.moves).is_prefix_of(@orders.moves)
 
@@ -440,31 +440,74 @@ fn Draft.thin(edit self, from: TankId, level: F64) {
 
   cards = heaviest_first(@staying[from])
   @staying[from].clear()
-  Tank { stage, limit, .. } = @layout.tanks[from]
-  var excess = @layout.loads[from] - limit
+  untried = @relieve(from, cards) else return
+  @even_out(from, cards[untried..], level)
+}
+
+// Whether these are distinct fish of this tank, that thinning may still move.
+spec fn Draft.may_thin(self, from: Int, cards: [Card]) -> Bool {
+  has_no_repeats(cards) and every card in cards {
+    card.tank == from
+      and @is_undecided(card)
+      and step_for(card, @layout.tanks, @rules) is not :sell(_)
+  }
+}
+
+// While a tank is over its limit, moves out each of these fish that fits elsewhere. Returns the
+// position of the first one that it didn't need to try, if there is one.
+fn Draft.relieve(edit self, from: TankId, cards: [Card]) -> Size? {
+  proved require from < @layout.tanks.size and @may_thin(from, cards)
+  claim (old @orders.moves).is_prefix_of(@orders.moves)
+  claim if result is some(at) {
+    at < cards.size
+      and @may_thin(from, cards[at..])
+      and @layout.loads[from] <= @layout.tanks[from].limit
+  } else if @layout.loads[from] > @layout.tanks[from].limit {
+    every card in cards {
+      has_moved(@orders.moves, card) or @layout.allows(@layout.tanks[from].stage, card.weight, none)
+    }
+  }
+
+  tank = @layout.tanks[from]
+  var refused: Kg = 0
   for at, card in cards {
     invariant every each in cards[at..] { @is_undecided(each) }
-    invariant excess <= @layout.loads[from] - limit
-    invariant if @layout.loads[from] > limit {
+    invariant if @layout.loads[from] > tank.limit {
       every each in cards[..at] {
-        has_moved(@orders.moves, each) or @layout.allows(stage, each.weight, none)
+        has_moved(@orders.moves, each) or @layout.allows(tank.stage, each.weight, none)
       }
     }
 
-    is_overloaded = @layout.fill(from).is_over_limit()
-    if not is_overloaded and @layout.fill(from).ratio() <= level { break }
+    if not @layout.fill(from).is_over_limit() { return at }
+    to = @choose_tank(tank.stage, card)
+    if to is none {
+      // She's a shortage only if the tank would still be over without those refused before her.
+      if not tank.fill(@layout.loads[from] - refused).is_over_limit() { continue }
+      refused += card.weight
+    }
+
+    @add_move(Move { card, reason: :thinning, stage: tank.stage, to })
+  }
+
+  none
+}
+
+// Moves these fish out of a tank that's within its limit, where that's worthwhile, until it's no
+// fuller than `level`. One that fits nowhere is no shortage.
+fn Draft.even_out(edit self, from: TankId, cards: [Card], level: F64) {
+  proved require from < @layout.tanks.size and @may_thin(from, cards)
+  claim (old @orders.moves).is_prefix_of(@orders.moves)
+  claim @layout.loads[from] <= (old @layout.loads)[from]
+
+  stage = @layout.tanks[from].stage
+  for at, card in cards {
+    invariant every each in cards[at..] { @is_undecided(each) }
+
+    if @layout.fill(from).ratio() <= level { break }
 
     // Only her best tank is tried. Any other would be no emptier, or would have her wait longer.
-    to = @choose_tank(stage, card)
-    is_ordered = match to {
-      some(id) => is_overloaded or @is_worth_thinning(card, id)
-      none => excess > 0
-    }
-
-    if is_ordered {
-      @add_move(Move { card, reason: :thinning, stage, to })
-      excess -= card.weight
-    }
+    to = @choose_tank(stage, card) else continue
+    if @is_worth_thinning(card, to) { @add_move(Move { card, reason: :thinning, stage, to }) }
   }
 }
 

@@ -136,7 +136,7 @@ test "a tank that's too small to help doesn't stop thinning into the others" {
 
 test "a fish goes to the emptiest of like tanks" {
   tanks = three_tanks(:growing)
-  expect Layout(tanks, [70, 50, 60]).choose_tank(:growing, 5, _ => 0) == 1
+  expect Layout(tanks, [70, 50, 60]).choose_least_full(:growing, 5) == 1
 }
 
 type SomeKg = Int where 1 <= it <= 70
