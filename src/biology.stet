@@ -20,12 +20,16 @@ pub type Body {
 // months early, which keeps each change in it from coming a whole month late.
 const rounding_margin = 1e-9
 
+// Every Body is made here.
+fn Body.ripening_at(ripe_at: F64, sex: Sex, vigor: F64, development: F64, take luck: Rng) -> Body {
+  Body { sex, vigor, development, first_ripe_at: ripe_at - rounding_margin, luck }
+}
+
 pub fn Body.new(species: Species, age: Age, take luck: Rng) -> Body {
   sex: Sex = if happens(edit luck, species.female_percent) { :female } else { :male }
   vigor = vary(edit luck, species.growth_spread_percent)
   lateness = vary(edit luck, species.eggs.ripening_spread_percent)
-  first_ripe_at = F64(species.eggs.ripe_at_months) * lateness - rounding_margin
-  Body { sex, vigor, development: F64(age), first_ripe_at, luck }
+  Body.ripening_at(F64(species.eggs.ripe_at_months) * lateness, sex, vigor, F64(age), luck)
 }
 
 // A fish that the stocktake found, with this reading in the farm's records. It hasn't been ripe
@@ -40,14 +44,14 @@ pub fn Body.counted(
   is_female =
     luck.chance(chance_of_female(reading, species.female_percent, checks.sex_wrong_percent))
   vigor = vary(edit luck, species.growth_spread_percent)
-  first_ripe_at = ripening_from(edit luck, species.eggs, development) - rounding_margin
-  Body { sex: if is_female { :female } else { :male }, vigor, development, first_ripe_at, luck }
+  ripe_at = ripening_from(edit luck, species.eggs, development)
+  Body.ripening_at(ripe_at, if is_female { :female } else { :male }, vigor, development, luck)
 }
 
 // A fish that the stocktake found in a cooling tank. Eggs put her there, and they've just ripened.
 pub fn Body.found_ripe(species: Species, development: F64, take luck: Rng) -> Body {
   vigor = vary(edit luck, species.growth_spread_percent)
-  Body { sex: :female, vigor, development, first_ripe_at: development - rounding_margin, luck }
+  Body.ripening_at(development, :female, vigor, development, luck)
 }
 
 // The share of females among the fish with this reading. If no fish could have it, it's taken as
@@ -179,8 +183,6 @@ pub fn Body.check_eggs(edit self, species: Species, checks: Checks) -> Bool {
 
 // The kilograms of caviar that a harvest would give now, or none if there are no ripe eggs.
 pub fn Body.caviar_kg(self, species: Species, weight: Weight) -> F64? {
-  claim if result is not none { @sex == :female and not (@development < @first_ripe_at) }
-
   // Every ripe female gives her share of caviar, and no other fish gives any.
   claim (result is not none) == @has_ripe_eggs(species.eggs)
   claim if result is some(kg) {
