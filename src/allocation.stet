@@ -95,7 +95,7 @@ fn Layout.choose_tank(self, stage: Stage, weight: Weight, wait_in: fn(Tank) -> I
     }
 
     if tank.stage != stage { continue }
-    fill = @fill_with(id, weight)
+    fill = tank.fill(@loads[id] + weight)
     if fill.is_over_limit() { continue }
     candidate = Candidate { id, wait: wait_in(tank), fill }
     if best is some(rival) and not candidate.beats(rival) { continue }
