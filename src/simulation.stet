@@ -632,6 +632,18 @@ fn Simulation.take_in(edit self, purchase: Purchase, places: [TankId]) {
 
 // Logs the fish that arrived, those that were turned away and those that were diverted.
 fn log_delivery(placement: Placement, weight: Weight, edit log: MonthLog) {
+  claim every stage: Stage {
+    log.refused(stage)
+      == (old log).refused(stage) + if stage == placement.stage { placement.turned_away } else { 0 }
+  }
+
+  claim log.diversions
+    == if placement.diversion is some(diversion) {
+      (old log).diversions + [diversion]
+    } else {
+      (old log).diversions
+    }
+
   for tank in placement.places {
     log.record(Batch { action: :delivery, from: none, to: :tank(tank) }, weight)
   }
