@@ -93,6 +93,10 @@ fn can_finish_cooling(tank: Tank, rules: Rules) -> Bool {
 type DateMistake = before_first_year | after_last_year | before_stocktake
 
 fn date_mistake(farm: Farm, purchase: Purchase) -> DateMistake? {
+  claim (result is none)
+    == (farm.first_year <= purchase.first.year <= farm.last_year
+      and purchase.first >= farm.first_month())
+
   if purchase.first.year < farm.first_year { return :before_first_year }
   if purchase.first.year > farm.last_year { return :after_last_year }
   stocktake = try farm.stocktake

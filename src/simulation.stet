@@ -51,6 +51,7 @@ pub fn run(farm: Farm, plan: Plan, seed: Int) -> List<YearLog> uses nothing {
   claim never uses Stock.grow except [Simulation.grow]
   claim never uses Stock.move except [Simulation.sort]
   claim never uses Stock.receive except [Simulation.deliver]
+  claim never uses allocation.place_delivery except [Simulation.deliver]
   claim never uses Stock.remove except [Simulation.harvest, Simulation.sort, Simulation.grow]
   claim never uses MonthLog.record except [Simulation.harvest, Simulation.sort, Simulation.deliver]
 
@@ -574,8 +575,7 @@ fn Simulation.deliver(edit self, purchase: Purchase, edit log: MonthLog) {
         and every entry in @stock.fish[first_tag..] { entry.place == :tank(id) })
   }
 
-  // Each fish that arrives in another tank than the one named is logged as diverted, and no other
-  // is.
+  // Just the fish that arrive in another tank than the one named are logged as diverted.
   claim log.diversions == (old log).diversions + diversions_so_far()
   claim if @tanks.find_where(tank => purchase.names(tank)) is some(id) {
     strays = @stock.fish[first_tag..].count(entry => entry.place != :tank(id))
