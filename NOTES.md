@@ -42,9 +42,9 @@ None.
 - **An egg check** doesn't reveal a male, so one that's read as female stays until he's too old. Eggs aren't
   checked again in a cooling tank.
 - **A harvest** takes place in any month, and kills the fish.
-- **A counted female** has "practically no time left" if fewer than one female in a million would first
-  ripen later than her development. Her `cool_months` are taken at the farm's word, even if the file's
-  water was warm in them.
+- **A counted female** has practically no time left to ripen if fewer than one female in a million would
+  first ripen later than her development. A group's `cool_months` are taken at the farm's word, even if
+  the file's water was warm in them.
 - **Ties in the reports** go to the first: the month's first delivery, the lowest seed, and of the counted
   tanks that are fullest, the farm's first. But overcrowding "at worst" compares rounded ratios, so it may
   name either of two tanks of different sizes that are exactly as full.

@@ -1,40 +1,56 @@
 # Sturgeon Years to Harvest
 
-Grows each sturgeon of an indoor farm, a month at a time, through feeding, sorting and tank moves.
-It shows whether a stocking plan will overcrowd the farm, years before the plan yields caviar.
+This command tells an indoor sturgeon farm whether a plan for buying young fish will overcrowd its
+tanks, years before the plan yields caviar. You describe the farm and its plans in a JSON file. The
+program then grows each fish, a month at a time, through feeding, sorting and tank moves.
 
-Build it with `stet build`, which writes tmp/main. Then:
+## Running it
+From the project's top folder, build the program and compare the example farm's three plans:
 
+    stet build
     tmp/main compare examples/farm.json
+
+Growth and checks involve luck, so **compare** runs each plan 20 times (`--runs`). It prints tables of
+feed, crowding and steadiness of yearly caviar, and ends with a verdict on each plan:
+
+    steady fits the farm through 2046, in 20 of 20 runs.
+      First caviar in 2032-03 at the earliest.
+    ambitious runs out of space.
+      Overcrowded in 20 of 20 runs, from as early as 2032-03 (tank G1, seed 18).
+      Moves refused in 20 of 20 runs, from as early as 2033-10 (maturing tanks, seed 1).
+      First caviar in 2032-03 at the earliest.
+    big-batches runs out of space.
+      Overcrowded in 20 of 20 runs, from as early as 2027-09 (tank N1, seed 1).
+      First caviar in 2032-03 at the earliest.
+
+In its tables, variation is the standard deviation of the yearly caviar over its mean, so lower is
+steadier. A seed stands for one run of luck, and gives the same run in every command. So you can look
+into a run that a verdict names:
+
     tmp/main years examples/farm.json ambitious --seed 18
-    tmp/main moves examples/farm.json ambitious --year 2034
+    tmp/main moves examples/farm.json ambitious --seed 18 --year 2032
 
-- **compare** tries each plan 20 times (`--runs`), and sets the plans side by side by feed, crowding
-  and steadiness of yearly caviar. Variation is the standard deviation of the yearly output over its
-  mean, so lower is steadier. It ends with a verdict on each plan:
+**years** shows where the fish went, the output, how full each tank got, and which stages were short of
+space. **moves** lists the deliveries, moves, sales and harvests, and each move that was refused.
 
-      steady fits the farm through 2046, in 20 of 20 runs.
-        First caviar in 2032-03 at the earliest.
-      ambitious runs out of space.
-        Overcrowded in 20 of 20 runs, from as early as 2032-03 (tank G1, seed 18).
-        Moves refused in 20 of 20 runs, from as early as 2033-10 (maturing tanks, seed 1).
-        First caviar in 2032-03 at the earliest.
+The exit code is 0 whatever the verdict. It's 1 for a mistake in the farm file, 2 for a wrong command
+line or a file that can't be read, and 101 for output that can't be written.
 
-  **A verdict covers only what was tried.** Years after `last_year` aren't judged, so the ambitious plan
+## Limits
+- **A verdict covers only what was tried.** Years after `last_year` aren't judged, so the ambitious plan
   fits too if the years end in 2030. Rare trouble can miss every run, so a plan that's near the farm's
   limit needs more `--runs`.
-- **years** shows one run: where the fish went, the output, how full each tank got, and which stages
-  were short of space. "No eggs" counts the harvested females who had lost theirs.
-- **moves** lists that run's deliveries, moves, sales and harvests, and each move that was refused.
-
-[examples/working_farm.json](examples/working_farm.json) is the same farm with fish in it. It starts
-from a [stocktake](#starting-from-the-fish-that-you-have), and fits its next purchases beside them.
-
-A seed stands for one run of luck, and gives the same run in every command. The exit code is 0
-whatever the verdict, 1 for a mistake in the farm file, and 2 for a wrong command line or a file that
-can't be read. Ten years of a farm that buys a million fish a year take a minute or two and 1 GB for
-each run. With over a thousand tanks, that time doubles, and a run takes 1.5 GB. A stocktake takes about
-260 MB for each million fish in each run, so memory runs out long before a group's limit of a billion.
+- **Count your fish after a sorting, with the ripe ones in cooling tanks.** In a
+  [stocktake](#starting-from-the-fish-that-you-have), a female outside a cooling tank is taken not to have
+  been ripe. So a sorting in the stocktake's month sells nearly all who have reached the give-up age, and
+  a count in a farm's only sorting month loses that year's caviar.
+- **Only `years` shows the females who are harvested without eggs,** under "No eggs". They can be a third
+  of the harvest if cooling works only in winter.
+- **On a large farm, `moves` splits into thousands of small rows a year.**
+- **Large farms take time and memory.** Ten years of buying a million fish a year take a minute or two and
+  1 GB for each run, or with over a thousand tanks, twice as long and 1.5 GB. A stocktake takes about
+  260 MB for each million fish in each run, so memory runs out long before a group's limit of a billion.
+- **The model hasn't been compared with a real farm.**
 
 ## The farm file
 Start from [examples/farm.json](examples/farm.json). Its figures are made up, loosely after Siberian
@@ -68,11 +84,10 @@ level beyond its ends.
 | `cooling_months`, `cooling_max_celsius` | A fish is harvested after this many months in a row in a cooling tank that's no warmer than this. |
 
 ## Buying fish for one tank
-    {"first": "2027-04", "fish": 1000, "kg_each": 2, "age_months": 18, "tank": "G2"}
+    {"first": "2030-08", "fish": 1000, "kg_each": 2, "age_months": 18, "tank": "G3"}
 
-A purchase's optional `tank` is the name of one nursery, growing or maturing tank. Its fish are
-delivered there, however empty the others are, and so is each delivery of a standing order. A cooling
-tank, or a name that no tank has, is a mistake in the file. `G` is one where the tanks are `G1` and `G2`.
+A purchase's optional `tank` names one nursery, growing or maturing tank, such as `G1` but not its group
+`G`. Any other name is a mistake in the file. Each of its deliveries goes there, however empty the others are.
 
 **A delivery never overloads a tank, even one that it names.** That tank takes as many fish as fit, and
 the rest go to the other tanks of its stage, as **moves** shows. Those that fit in none are turned away,
@@ -80,7 +95,7 @@ as a shortage of that stage's space.
 
 A fish that's delivered to another tank than the one named is **diverted**. That's no shortage, so the
 plan can still fit. **years** ends with the run's total and the first such delivery, and **compare** adds
-a line to the verdict:
+a line to the verdict. If the purchase above is a plan's only one in examples/working_farm.json, they say:
 
     Diverted for lack of room: 476 fish, first from G3 in 2030-08.
       Deliveries diverted in 20 of 20 runs, from as early as 2030-08 (tank G3, seed 1).
@@ -94,9 +109,9 @@ moved and thinned like the other fish in their tank.
       {"tank": "M2", "fish": 240, "kg_each": 8.5, "age_months": 63, "read_as": "female"}]}
 
 The run begins with that `month`, which has to be in `first_year`, with these fish in their tanks.
-That month's harvest, sorting and deliveries follow as usual. With one seed, every plan starts from
-the very same fish. They're never refused, even in a tank that's over its limit. **years** lists them
-first, tank by tank. They aren't "Bought", and **moves** shows no arrival for them.
+That month's harvest, sorting and deliveries follow as usual. Counted fish are never refused, even in a
+tank that's over its limit. **years** lists them first, but not as "Bought", and **moves** shows no arrival.
+[examples/working_farm.json](examples/working_farm.json) is the example farm with fish in it.
 
 Crowding is judged at each month's end. So if a tank that's counted over its limit is relieved within
 the month, **compare** can say that the plan fits. If no tank ends a month over, **years** says:
@@ -120,15 +135,14 @@ after `first_year`, since a part year would look lean.
   reading that those figures rule out is taken as true. Unchecked fish go by `female_percent` alone.
 - The default development supposes that a fish has always lived in water like its tank's, or for a
   cooling fish, at a pace of 1. If it hasn't, give `development_months`.
-- Outside cooling tanks, a female hasn't been ripe before. Her first ripening is drawn among the times
-  that she hasn't passed, so a sorting in the stocktake's own month finds hardly any ripe. If
+- Outside cooling tanks, a female's first ripening is drawn among the times that she hasn't passed. If
   practically no time is left, she's ripe from the stocktake.
 - Fish in a cooling tank are truly female, and their ripe months begin at the stocktake.
 
 ## Which tank a fish goes to
 In deliveries, moves and thinning alike, a fish goes to the tank of its stage, among those with room,
 that would be least full with it. An exact tie goes to the first in the file. So sizes are mixed.
-A purchase that names a tank fills that one first.
+A tank that a purchase names is filled first.
 
 Among cooling tanks with room, a ripe female goes to the one where she'd be harvested soonest if she
 were left there, by the file's temperatures. This month counts, and so do the unbroken cool months that
@@ -136,78 +150,81 @@ she already has. Fullness only settles a tie. If only a warm tank has room, she 
 no shortage. Thinning puts off her harvest only if her tank is over its limit, and no fish is moved
 just to reach colder water.
 
-The choice goes by today's weights, and doesn't foresee growth. No move may overload a tank, but fish
-keep growing, so a tank can still outgrow its limit, even while another has room. That's what the
-reports call overcrowding. [NOTES.md](NOTES.md) has the finer rules.
+The choice doesn't foresee growth, so a tank can outgrow its limit even while another has room. That's
+what the reports call overcrowding. [NOTES.md](NOTES.md) has the finer rules.
 
 ## What's proved and what's tested
-The proofs hold for every farm, plan and seed, and cover a run's start and each of its months. Three
-things that they all rest on are only tested:
-- that each tank gets the name, stage, limit and water that the farm file gives it
-- that a run never crashes, since the proofs are about runs that finish
-- that the reports rightly gather and print each month's log, which is the run's list of what happened.
+`stet prove` proves the rules below for every farm, plan and seed, at a run's start and in each of its
+months. `stet test --scripts` runs the tests, which try chosen and drawn cases.
 
-**Proved**
-- **Every fish is accounted for.** Each is in exactly one tank, or is sold, harvested or dead, and is
-  counted once. One that has left never changes. A run grows, checks and harvests only the fish that are
-  in tanks, and overlooks none of them.
-- **A run starts with just the counted fish.** Each is in its group's tank, with its group's weight, age,
-  reading and cool months. With one seed, it's the very same fish in every plan. The estimates of its
-  sex, development and ripening are only tested.
-- **Only growth or the stocktake overloads a tank.** A tank's load is the weight of exactly the fish in
-  it, and no move or delivery takes that over the tank's limit.
-- **Every shortage is real.** A move or a delivery is refused only if no tank of that stage has room
-  for the fish when its turn comes.
-- **Every shortage is logged.** A refused move leaves the fish where it was. For each stage, a month's
-  log counts exactly the fish that were refused or turned away. The search for trouble in a log finds just
-  those shortages, and just the tanks that ended the month over their limits. The kilograms refused, and
-  the months in which a purchase is due, are only tested.
-- **A delivery fills its named tank first.** A fish misses that tank only if there's no room for it there,
-  and is never delivered to another stage. Without a name, it's delivered to the nursery. That each
-  delivery is given its own purchase's tank and weight is only tested. So is the order of a month's
-  deliveries: after its sorting, and as in the file.
-- **Just the fish that miss their named tank are diverted.** A month's log counts each fish that's
-  delivered to another tank than its purchase names, with the tank that was named, and counts no other.
-  Adding those up for the reports is only tested.
-- **No bought fish is delivered to a cooling tank.** A file is accepted only if each tank that its
-  purchases name exists and isn't a cooling tank, and no run of its plans delivers to one.
-- **Sorting goes by what was measured.** Of the fish, it knows only the tanks' loads, and each one's tank,
-  weight, age, cool months and check results. Each check that's due is made once, with the farm's own error
-  rates, and no other is made. A first clear sex reading is kept for life, and an egg check never finds
-  eggs that aren't there. How often the checks err is only tested.
-- **A fish in which eggs were found is never sold as a male.** Eggs give her a female reading, which
-  she keeps, and only a fish that's read as male is sold as one.
-- **A sorting carries out what it decides.** Each fish is sold, stays in its stage or moves on as decided,
-  unless the stage that it's bound for has a shortage. A fish is sent to cool exactly when it's found ripe
-  that day and isn't cooling already. None is sent back a stage. A fish is sold only if it's read as male or
-  too old, and never if it's cooling or was found ripe that day. The other decisions are only tested: that
-  males and old fish do get sold, which fish go on to growing and maturing tanks, which are thinned, and
-  that each goes to the least full tank.
-- **Thinning uses the room that there is.** If a tank is still over its limit when its thinning ends, none
-  of the fish that thinning left there fits in another tank of its stage at that moment. That each overloaded
-  tank is thinned, with all its remaining fish to choose from and heaviest first, is only tested.
-- **A ripe female goes where her forecast wait is shortest.** She's never sent to a cooling tank if
-  another with room has a shorter wait. From a tank that's within its limit, she's never thinned into
-  one with a longer wait. That the forecast matches the wait that she then has is only tested.
-- **A harvest waits for the cooling period.** A month harvests exactly the fish that have finished it.
-  Each month in a cooling tank that's cool enough counts toward the period, and any other month starts it
-  again.
-- **At harvest, exactly the ripe females give caviar,** each her share of her weight. So a male gives none,
-  and nor does a female who hasn't ripened or whose eggs were absorbed. The formula for when she's ripe is
-  only tested, and so is adding up the caviar.
-- **No purchase begins outside the run.** In an accepted file, none begins before `first_year` or the
-  stocktake, or after `last_year`. The stocktake is in `first_year`, and a part year is never among the
-  steady years. That a sound file is accepted, and that a stocktake group's mistakes are refused, is only
-  tested.
+All the proofs rest on three things that are only tested: that each tank gets the name, stage, limit and
+water that the file gives it, that a run never crashes, and that the reports rightly add up and print the
+log, which is the run's list of what happened.
 
-**Checked by the compiler:** only src/fish.stet can call the code that knows a fish's true sex and
-maturity, and a run asks for its caviar only at harvest. A run can't use the clock, files or any luck
-but its seed's.
+### Fish
+It's proved that:
+- Each fish is in exactly one tank, or is sold, harvested or dead, and is counted once. One that has left
+  never changes.
+- A run grows, checks and harvests just the fish that are in tanks, and overlooks none.
+- A run starts with just the counted fish, each with its group's tank, weight, age, reading and cool
+  months. With one seed, they're the very same fish in every plan.
 
-**Checked as the program runs:** a fish that has left is never moved, grown or removed again, and no
-fish is moved to the tank that it's in. Either would stop the program.
+Growth, feed, deaths and ripening are only tested. So are a bought fish's age and development, and the
+estimates of a counted fish's sex, development and ripening.
 
-**Only tested,** besides the above: growth to the milligram, feed, deaths and ripening; a bought fish's age and development;
-that a run takes its months in order, from the right one; that every command follows its seed; what the log
-says of deliveries, sales, harvests and weights; and the rest of reading the farm file. The model hasn't
-been compared with a real farm.
+### Space
+It's proved that:
+- A tank's load is the weight of exactly its fish, and no move or delivery takes it over its limit.
+- A fish is refused only if no tank of that stage has room when its turn comes. It then stays where it was,
+  or isn't delivered.
+- The log counts just the fish that each stage refused. The search for trouble finds just those
+  shortages, and just the tanks that ended a month over their limits.
+- If a tank is still over its limit as its thinning ends, no fish that thinning left there then fits in
+  another tank of its stage.
+
+The choice of the least full tank is only tested. So is which tanks and fish are thinned, and in what order.
+
+### Deliveries
+It's proved that:
+- A fish is delivered to its named tank's stage, or without a name to the nursery, and never to a cooling tank.
+- It misses its named tank only if there's no room there. The log counts just those fish as diverted, with
+  the tank that was named.
+- In an accepted file, each tank that a purchase names exists, and isn't a cooling tank.
+- In an accepted file, no purchase begins before `first_year` or the stocktake, or after `last_year`. The
+  stocktake is in `first_year`, and a part year is never among the steady years.
+
+It's only tested that deliveries come when they're due, after the sorting and in the file's order, each with
+its own purchase's tank and weight. The rest of reading a file, and accepting a sound one, is only tested too.
+
+### Sorting
+It's proved that:
+- Sorting knows only the tanks' loads, and each fish's tank, weight, age, cool months and check results.
+- Just the checks that are due are made, once each, with the farm's own error rates. A first clear sex
+  reading is kept for life, and an egg check never finds eggs that aren't there.
+- A fish is sold only if it's read as male or too old, and never if it's cooling or was found ripe that
+  day. One in which eggs were ever found is never sold as a male.
+- A fish is sent to cool exactly when it's found ripe and isn't cooling already. None is sent back a stage.
+- Each decision is carried out, unless the stage that the fish is bound for has a shortage.
+
+Only tests cover how often the checks err, that males and old fish do get sold, and which fish go on to
+growing and maturing tanks.
+
+### Cooling and harvest
+It's proved that:
+- A ripe female is never sent to a cooling tank if another with room has a shorter forecast wait. From a
+  tank that's within its limit, she's never thinned into a longer one.
+- A month harvests exactly the fish that have finished the cooling period. Each month in a cooling tank
+  that's cool enough counts toward it, and any other month starts it again.
+- At harvest, exactly the ripe females give caviar, each her share of her weight.
+
+Only tests cover that the forecast matches her real wait, the formula for ripeness, and adding up the caviar.
+
+### The run as a whole
+The compiler checks that only src/fish.stet can call the code that knows a fish's true sex and maturity,
+and that a run asks for caviar only at harvest. A run can't use the clock, files or any luck but its seed's.
+
+The program checks as it runs that a fish that has left is never moved, grown or removed again, and that
+none is moved to the tank that it's in. Either would stop it.
+
+It's only tested that a run takes its months in order from the right one, and that every command follows
+its seed. The log's deliveries, sales, harvests and weights, including the kilograms refused, are only tested too.
