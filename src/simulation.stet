@@ -599,6 +599,12 @@ fn Simulation.deliver(edit self, purchase: Purchase, edit log: MonthLog) {
     allocation.place_delivery(@tanks, @stock.loads, purchase.fish, purchase.kg_each, named)
   @take_in(purchase, placement.places)
   log_delivery(placement, purchase.kg_each, edit log)
+
+  // The strays in the record are those that the planner counted.
+  prove if named is some(id) {
+    @stock.fish[first_tag..].count(entry => entry.place != :tank(id))
+      == placement.places.count(place => place != id)
+  }
 }
 
 // Puts one of the purchase's fish in each of these places.
